@@ -1,0 +1,41 @@
+// Who holds which address, and the rules for changing that. Nothing here waits or uses a port.
+import bytes { Bytes }
+import sorted { SortedMap }
+import ./addresses { Address }
+import ./customers { Assignments, Requester }
+
+pub type Refusal = outside_blocks
+
+// An address that's being dropped. Its requesters are in the order in which they asked.
+pub data Blackhole is Bytes { since: Moment, requesters: List<Requester> }
+
+pub type Table {
+  assignments: Assignments = Assignments {},
+  held: SortedMap<Address, Blackhole> = SortedMap.new(),
+}
+
+pub Table is Bytes
+
+pub fn Table.new() -> Table { Table {} }
+
+pub fn Table.assign(edit self, assignments: Assignments) { @assignments = assignments }
+
+// How many requesters hold the address.
+pub fn Table.count(self, address: Address) -> Size {
+  if @held.get(address) is some(blackhole) { blackhole.requesters.size } else { 0 }
+}
+
+pub fn Table.holds(self, requester: Requester, address: Address) -> Bool {
+  @held.get(address) is some(blackhole) and blackhole.requesters.has(requester)
+}
+
+pub fn Table.request(edit self, requester: Requester, address: Address, now: Moment) {
+  if not @assignments.allows(requester.customer, address) { fail Refusal.outside_blocks }
+  if @holds(requester, address) { return }
+
+  if edit @held.get(address) is some(blackhole) {
+    blackhole.requesters.push(requester)
+  } else {
+    _ = @held.put(address, Blackhole { since: now, requesters: [requester] })
+  }
+}

@@ -1,0 +1,43 @@
+// Lets a network's customers blackhole single addresses in their own blocks. README.md describes
+// the protocol and the files.
+import cli
+import net
+import system
+import server/config
+import server/listener
+import server/state_machine
+import ./customers
+import ./state { Engine }
+import ./talk
+
+data Options is cli.Cli {
+  listen: net.Address,  // where customers connect
+  blocks: cli.File,     // the JSON file of each customer's blocks
+  tokens: cli.File,     // the file of customers' tokens
+  data: cli.File,       // the folder that the state is saved in
+}
+
+fn serve_customers(address: net.Address, tokens: config.Tokens) {
+  has_listened = listener.serve(
+    address.host,
+    address.port,
+    talk.options,
+    port => Console.line("listening on {address.line_with_port(port)}"),
+    connection => talk.handle_connection(edit connection, tokens),
+    talk.send_goodbye,
+  )
+  if not has_listened { fail config.exit_error(1, "couldn't listen for customers") }
+}
+
+fn main() {
+  system.private_file_modes()  // so that this machine's other users can't read what it saves
+  options = cli.read<Options>("blackhole")
+  assignments = customers.read_assignments(options.blocks.path())
+  tokens = config.tokens_from_file(options.tokens.path())
+  with Engine = state_machine.new() {
+    state.run(options.data.path(), () => {
+      state.assign(assignments)
+      serve_customers(options.listen, tokens)
+    })
+  }
+}

@@ -1,0 +1,64 @@
+// What a customer sees.
+import server/scenarios { close, power_loss, start, write_bytes }
+import ./scenes { account_line, send, sign_in, with_server }
+
+with scenarios
+
+test "each requester of an address counts once, however it asks" {
+  with_server(() => {
+    sign_in("acme", "ids")
+    sign_in("acme", "noc")
+    expect send("ids", "REQUEST 192.0.2.7") == "OK 1"
+    expect send("ids", "REQUEST ::ffff:192.0.2.7") == "OK 1"
+    expect send("noc", "REQUEST 192.0.2.7") == "OK 2"
+
+    close("ids")
+    sign_in("acme", "ids")
+    expect send("ids", "REQUEST 192.0.2.7") == "OK 2"
+  })
+}
+
+test "an address outside the customer's blocks is refused" {
+  with_server(() => {
+    sign_in("acme", "ids")
+    sign_in("bolt", "edge")
+    expect send("ids", "REQUEST 198.51.100.1") == "ERR outside-blocks"
+    expect send("ids", "REQUEST 192.0.3.0") == "ERR outside-blocks"
+    expect send("ids", "REQUEST 192.0.2.0/24") == "ERR bad-address"
+    expect send("edge", "REQUEST 198.51.100.1") == "OK 1"
+  })
+}
+
+test "a client without the customer's own token is turned away" {
+  with_server(() => {
+    for (line, expected) in [
+      ("ACCOUNT acme ids wrong", "ERR denied\n"),
+      ("ACCOUNT acme ids bolt-token-0123456789", "ERR denied\n"),
+      ("ACCOUNT acme a,b acme-token-0123456789", "ERR sign-in-first\n"),
+      ("REQUEST 192.0.2.7", "ERR sign-in-first\n"),
+    ] {
+      reply = write_bytes(line, "{line}\nREQUEST 192.0.2.7\n", 1s)
+      expect reply.bytes() == expected and reply.is_closed()
+    }
+  })
+}
+
+test "a line that isn't a command closes the connection" {
+  with_server(() => {
+    sign_in("acme", "ids")
+    line = each<Text>("DROP 192.0.2.7", "REQUEST", account_line("bolt", "ids"), "x".repeat(2000))
+    reply = write_bytes("ids", "{line}\nREQUEST 192.0.2.7\n", 1s)
+    expect reply.bytes() == "ERR bad-line\n" and reply.is_closed()
+  })
+}
+
+test "a request survives a power failure" {
+  with_server(() => {
+    sign_in("acme", "ids")
+    expect send("ids", "REQUEST 192.0.2.7") == "OK 1"
+    power_loss()
+    start([])
+    sign_in("acme", "noc")
+    expect send("noc", "REQUEST 192.0.2.7") == "OK 2"
+  })
+}

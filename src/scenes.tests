@@ -1,0 +1,35 @@
+// Helpers for the tests that run the real main on a simulated network, disk and clock.
+import server/scenarios { write_bytes }
+import ./main
+
+const blocks = `{"acme": ["192.0.2.0/24", "2001:db8:a::/48"], "bolt": ["198.51.100.0/24"]}`
+const tokens = "acme 0 acme-token-0123456789\nbolt 0 bolt-token-0123456789\n"
+
+pub fn with_server(scene: fn()) {
+  scenarios.run(
+    main.main,
+    settings: [
+      "--listen=127.0.0.1:8090",
+      "--blocks=blocks.json",
+      "--tokens=tokens",
+      "--data=data",
+    ],
+    files: [("blocks.json", blocks), ("tokens", tokens)],
+    scene,
+  )
+}
+
+// Sends a line on the named connection, which stays open, and returns the reply without its last
+// line break.
+pub fn send(connection: Str, line: Str) -> Text {
+  write_bytes(connection, "{line}\n", 5s).bytes().utf8_lossy().trim_suffix("\n")
+}
+
+pub fn account_line(customer: Str, system: Str) -> Text {
+  "ACCOUNT {customer} {system} {customer}-token-0123456789"
+}
+
+// Opens a connection that's named after the system, and signs in on it.
+pub fn sign_in(customer: Str, system: Str) {
+  expect send(system, account_line(customer, system)) == "OK"
+}
