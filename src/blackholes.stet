@@ -4,7 +4,7 @@ import sorted { SortedMap }
 import ./addresses { Address }
 import ./customers { Assignments, Requester }
 
-pub type Refusal = outside_blocks
+pub type Refusal = outside_blocks | not_held
 
 // An address that's being dropped. Its requesters are in the order in which they asked.
 pub data Blackhole is Bytes { since: Moment, requesters: List<Requester> }
@@ -38,4 +38,12 @@ pub fn Table.request(edit self, requester: Requester, address: Address, now: Mom
   } else {
     _ = @held.put(address, Blackhole { since: now, requesters: [requester] })
   }
+}
+
+pub fn Table.release(edit self, requester: Requester, address: Address) {
+  if not @assignments.allows(requester.customer, address) { fail Refusal.outside_blocks }
+  edit blackhole = @held.get(address) else fail Refusal.not_held
+  index = blackhole.requesters.find(requester) else fail Refusal.not_held
+  _ = blackhole.requesters.remove(index)
+  if blackhole.requesters.is_empty() { _ = @held.remove(address) }
 }

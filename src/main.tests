@@ -29,6 +29,32 @@ test "an address outside the customer's blocks is refused" {
   })
 }
 
+test "a release takes away only the requester's own request" {
+  with_server(() => {
+    for system in ["ids", "noc", "waf"] { sign_in("acme", system) }
+    expect send("ids", "REQUEST 192.0.2.7\nREQUEST 192.0.2.7") == "OK 1\nOK 1"
+    expect send("noc", "REQUEST 192.0.2.7") == "OK 2"
+
+    expect send("waf", "RELEASE 192.0.2.7") == "ERR not-held"
+    expect send("ids", "RELEASE 192.0.2.8") == "ERR not-held"
+    expect send("ids", "RELEASE 192.0.2.7") == "OK 1"
+    expect send("ids", "RELEASE 192.0.2.7") == "ERR not-held"
+    expect send("noc", "RELEASE ::ffff:192.0.2.7") == "OK 0"
+  })
+}
+
+test "another customer can't release an address, or tell whether it's held" {
+  with_server(() => {
+    sign_in("acme", "ids")
+    expect send("ids", "REQUEST 192.0.2.7") == "OK 1"
+
+    expect send("bolt's", account_line("bolt", "ids")) == "OK"
+    expect send("bolt's", "RELEASE 192.0.2.7") == "ERR outside-blocks"
+    expect send("bolt's", "RELEASE 192.0.2.8") == "ERR outside-blocks"
+    expect send("ids", "RELEASE 192.0.2.7") == "OK 0"
+  })
+}
+
 test "a client without the customer's own token is turned away" {
   with_server(() => {
     for (line, expected) in [

@@ -14,16 +14,20 @@ pub fn parse_account_line(line: [u8]) -> AccountLine? {
 }
 
 // What a customer may send after signing in.
-pub type Line = request(Address) | bad_address
+pub type Line = request(Address) | release(Address) | bad_address
 
 pub fn parse_line(line: [u8]) -> Line? {
   match (try line.utf8()).words().list() {
     ["REQUEST", text] => :request(addresses.parse(text) else return :bad_address)
+    ["RELEASE", text] => :release(addresses.parse(text) else return :bad_address)
     else => none
   }
 }
 
-pub table refusal_reply(refusal: Refusal) -> Str { :outside_blocks => "ERR outside-blocks\n" }
+pub table refusal_reply(refusal: Refusal) -> Str {
+  :outside_blocks => "ERR outside-blocks\n"
+  :not_held       => "ERR not-held\n"
+}
 
 pub fn failure_reply(failure: error.Error) -> Str {
   if failure.had_no_effect() { "ERR try-later\n" } else { "ERR unconfirmed\n" }

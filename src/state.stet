@@ -11,7 +11,10 @@ pub type State { table: Table = Table.new() }
 
 pub State is Bytes
 
-pub type Command = assign(Assignments) | request(Requester, Address, now: Moment)
+pub type Command =
+  | assign(Assignments)
+  | request(Requester, Address, now: Moment)
+  | release(Requester, Address)
 
 pub Command is Bytes
 
@@ -28,6 +31,10 @@ fn State.execute(edit self, command: Command) -> Answer fails Refusal {
     }
     :request(requester, address, now) => {
       @table.request(requester, address, now)
+      :count(@table.count(address))
+    }
+    :release(requester, address) => {
+      @table.release(requester, address)
       :count(@table.count(address))
     }
   }

@@ -34,6 +34,7 @@ pub fn handle_connection(edit connection: listener.Connection, tokens: config.To
       else return connection.send("ERR bad-line\n")
     match line {
       :request(address) => connection.send(run_command(:request(requester, address, Clock.now())))
+      :release(address) => connection.send(run_command(:release(requester, address)))
       :bad_address => connection.send("ERR bad-address\n")
     }
   }
