@@ -10,7 +10,7 @@ pub type Refusal = outside_blocks | not_held
 pub data Blackhole is Bytes { since: Moment, requesters: List<Requester> }
 
 pub type Table {
-  assignments: Assignments = Assignments {},
+  assignments: Assignments = Assignments.empty(),
   held: SortedMap<Address, Blackhole> = SortedMap.new(),
 }
 

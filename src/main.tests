@@ -1,5 +1,7 @@
 // What a customer sees.
-import server/scenarios { close, power_loss, start, write_bytes }
+import server/scenarios {
+  close, power_loss, run_command, send_sigterm, start, write_bytes, write_file,
+}
 import ./scenes { account_line, send, sign_in, with_server }
 
 with scenarios
@@ -86,5 +88,20 @@ test "a request survives a power failure" {
     start([])
     sign_in("acme", "noc")
     expect send("noc", "REQUEST 192.0.2.7") == "OK 2"
+  })
+}
+
+test "the server won't start with a mistake in the blocks" {
+  with_server(() => {
+    send_sigterm()
+    for (blocks, message) in [
+      (`{"acme": ["192.0.2.1/24"]}`, `"192.0.2.1/24" isn't a network`),
+      (`{"a b": []}`, "isn't a valid name"),
+      (`{"acme": ["192.0.2.0/24"], "bolt": ["192.0.2.9"]}`, `"192.0.2.9" is assigned to both`),
+    ] {
+      write_file("blocks.json", blocks)
+      result = run_command(scenes.flags)
+      expect result.exit_code == 2 and result.stderr.contains(message)
+    }
   })
 }
