@@ -2,7 +2,7 @@
 import bytes { Bytes }
 import sorted { SortedMap }
 import ./addresses { Address }
-import ./customers { Assignments, Requester }
+import ./customers { Assignments, Name, Requester }
 
 pub type Refusal = outside_blocks | not_held
 
@@ -46,4 +46,25 @@ pub fn Table.release(edit self, requester: Requester, address: Address) {
   index = blackhole.requesters.find(requester) else fail Refusal.not_held
   _ = blackhole.requesters.remove(index)
   if blackhole.requesters.is_empty() { _ = @held.remove(address) }
+}
+
+// Part of a customer's list. If there may be more, `resume_after` is the last address in it.
+pub data Page { entries: List<(Address, Blackhole)> = [], resume_after: Address? = none }
+
+// Returns the customer's blackholes that come after an address, in order. The page ends once it has
+// `max_requests` requests, but never partway through an address.
+pub fn Table.page(self, customer: Name, after: Address?, max_requests: Size) -> Page {
+  blocks = @assignments.blocks.get(customer) else return Page {}
+  var page = Page {}, requests = 0
+  for block in blocks {
+    var entries = @held.iter().at_least(block.first).at_most(block.last)
+    if after is some(address) { entries = entries.greater_than(address) }
+    while entries.next() is some(entry) {
+      page.entries.push((entry.key, entry.value))
+      requests += entry.value.requesters.size
+      if requests >= max_requests { return Page { ..page, resume_after: entry.key } }
+    }
+  }
+
+  page
 }

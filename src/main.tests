@@ -1,8 +1,8 @@
 // What a customer sees.
 import server/scenarios {
-  close, power_loss, run_command, send_sigterm, start, write_bytes, write_file,
+  close, move_clock, power_loss, run_command, send_sigterm, start, write_bytes, write_file,
 }
-import ./scenes { account_line, send, sign_in, with_server }
+import ./scenes { account_line, listing, send, sign_in, with_server }
 
 with scenarios
 
@@ -57,6 +57,42 @@ test "another customer can't release an address, or tell whether it's held" {
   })
 }
 
+test "a list has the customer's own addresses in order, and their requesters" {
+  with_server(() => {
+    sign_in("acme", "ids")
+    sign_in("acme", "noc")
+    sign_in("bolt", "edge")
+    expect send("ids", "LIST") == "END"
+    for address in ["2001:DB8:A::1", "192.0.2.10", "192.0.2.9"] {
+      expect send("noc", "REQUEST {address}") == "OK 1"
+    }
+
+    expect send("ids", "REQUEST 192.0.2.10") == "OK 2"
+    expect send("edge", "REQUEST 198.51.100.1") == "OK 1"
+    expect listing("ids") == ["192.0.2.9 noc", "192.0.2.10 noc,ids", "2001:db8:a::1 noc"]
+    expect listing("edge") == ["198.51.100.1 edge"]
+  })
+}
+
+test "an address keeps the time of its first request until it's withdrawn" {
+  with_server(() => {
+    sign_in("acme", "ids")
+    sign_in("acme", "noc")
+    expect send("ids", "REQUEST 192.0.2.7") == "OK 1"
+    first = send("ids", "LIST")
+    expect first.starts_with("192.0.2.7 2027-03-01T09:00:") and first.ends_with("Z ids\nEND")
+
+    move_clock(1h)
+    expect send("ids", "REQUEST 192.0.2.7") == "OK 1"
+    expect send("noc", "REQUEST 192.0.2.7") == "OK 2"
+    expect send("ids", "RELEASE 192.0.2.7") == "OK 1"
+    expect send("ids", "LIST") == first.replace("ids", "noc")
+
+    expect send("noc", "RELEASE 192.0.2.7\nREQUEST 192.0.2.7") == "OK 0\nOK 1"
+    expect send("ids", "LIST").starts_with("192.0.2.7 2027-03-01T10:00:")
+  })
+}
+
 test "a client without the customer's own token is turned away" {
   with_server(() => {
     for (line, expected) in [
@@ -80,13 +116,16 @@ test "a line that isn't a command closes the connection" {
   })
 }
 
-test "a request survives a power failure" {
+test "a request and its time survive a power failure or a shutdown" {
   with_server(() => {
     sign_in("acme", "ids")
     expect send("ids", "REQUEST 192.0.2.7") == "OK 1"
-    power_loss()
+    before = send("ids", "LIST")
+    if each(true, false) { power_loss() } else { send_sigterm() }
+    move_clock(1h)
     start([])
     sign_in("acme", "noc")
+    expect send("noc", "LIST") == before
     expect send("noc", "REQUEST 192.0.2.7") == "OK 2"
   })
 }

@@ -1,7 +1,7 @@
 // The lines that customers send, and the server's replies. README.md describes them.
 import error
 import ./addresses { Address }
-import ./blackholes { Refusal }
+import ./blackholes { Blackhole, Refusal }
 import ./customers { Name }
 
 pub const max_line_size = 1024
@@ -14,14 +14,20 @@ pub fn parse_account_line(line: [u8]) -> AccountLine? {
 }
 
 // What a customer may send after signing in.
-pub type Line = request(Address) | release(Address) | bad_address
+pub type Line = request(Address) | release(Address) | list | bad_address
 
 pub fn parse_line(line: [u8]) -> Line? {
   match (try line.utf8()).words().list() {
     ["REQUEST", text] => :request(addresses.parse(text) else return :bad_address)
     ["RELEASE", text] => :release(addresses.parse(text) else return :bad_address)
+    ["LIST"] => :list
     else => none
   }
+}
+
+pub fn list_line(address: Address, blackhole: Blackhole) -> Text {
+  systems = blackhole.requesters.map(requester => requester.system[..]).join(",")
+  "{address} {blackhole.since} {systems}\n"
 }
 
 pub table refusal_reply(refusal: Refusal) -> Str {

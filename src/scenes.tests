@@ -30,3 +30,13 @@ pub fn account_line(customer: Str, system: Str) -> Text {
 pub fn sign_in(customer: Str, system: Str) {
   expect send(system, account_line(customer, system)) == "OK"
 }
+
+// Returns the lines of a whole list, without their times.
+pub fn listing(connection: Str) -> List<Text> {
+  reply = send(connection, "LIST")
+  expect reply.ends_with("END")
+  reply.trim_suffix("END").lines().map(line => {
+    [address, _, systems] = line.words().list() else panic("not a line of a list")
+    "{address} {systems}"
+  })
+}

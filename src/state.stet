@@ -4,8 +4,11 @@ import bytes { Bytes }
 import error
 import server/state_machine
 import ./addresses { Address }
-import ./blackholes { Refusal, Table }
-import ./customers { Assignments, Requester }
+import ./blackholes { Page, Refusal, Table }
+import ./customers { Assignments, Name, Requester }
+
+// A long list is read a page at a time, so that it doesn't hold up other customers.
+const requests_per_page = 500
 
 pub type State { table: Table = Table.new() }
 
@@ -21,7 +24,10 @@ pub Command is Bytes
 // `count` is how many requesters hold the address after the command.
 pub type Answer = done | count(Size)
 
-pub shared port Engine = state_machine.Machine<State, Command, (), Answer, Refusal, ()>
+pub type Query = page(customer: Name, after: Address?)
+pub type QueryResult = page(Page)
+
+pub shared port Engine = state_machine.Machine<State, Command, Query, Answer, Refusal, QueryResult>
 
 fn State.execute(edit self, command: Command) -> Answer fails Refusal {
   match command {
@@ -40,6 +46,12 @@ fn State.execute(edit self, command: Command) -> Answer fails Refusal {
   }
 }
 
+fn State.look_up(self, query: Query) -> QueryResult {
+  match query {
+    :page(customer, after) => :page(@table.page(customer, after, requests_per_page))
+  }
+}
+
 // Loads what was saved in `folder`, and runs the engine for as long as `serve` runs.
 pub fn run(folder: Path, serve: concurrent fn() fails error.Error) {
   state_machine.run(
@@ -47,7 +59,7 @@ pub fn run(folder: Path, serve: concurrent fn() fails error.Error) {
     folder,
     () => State {},
     execute: (state, command) => state.execute(command),
-    look_up: (_, _) => (),
+    look_up: (state, query) => state.look_up(query),
     serve: serve,
   )
 }
@@ -58,4 +70,9 @@ pub fn assign(assignments: Assignments) {
   _ = state_machine.execute(Engine, :assign(assignments)) catch Refusal(_) {
     panic("assignments are never refused")
   }
+}
+
+pub fn page(customer: Name, after: Address?) -> Page {
+  :page(found) = state_machine.look_up(Engine, :page(customer, after))
+  found
 }

@@ -6,6 +6,7 @@ import server/auth_throttle
 import server/config
 import server/listener
 import server/state_machine
+import ./addresses { Address }
 import ./blackholes { Refusal }
 import ./customers { Name, Requester }
 import ./protocol { max_line_size }
@@ -35,6 +36,7 @@ pub fn handle_connection(edit connection: listener.Connection, tokens: config.To
     match line {
       :request(address) => connection.send(run_command(:request(requester, address, Clock.now())))
       :release(address) => connection.send(run_command(:release(requester, address)))
+      :list => send_list(edit connection, requester.customer)
       :bad_address => connection.send("ERR bad-address\n")
     }
   }
@@ -71,6 +73,16 @@ fn run_command(command: Command) -> Text {
 
   :count(count) = answer else panic("a customer's command is answered with a count")
   "OK {count}\n"
+}
+
+fn send_list(edit connection: listener.Connection, customer: Name) {
+  var after: Address? = none
+  loop {
+    page = state.page(customer, after) catch _ { return connection.send("ERR try-later\n") }
+    lines = page.entries.map(((address, blackhole)) => protocol.list_line(address, blackhole))
+    connection.send(lines.join(""))
+    after = page.resume_after else return connection.send("END\n")
+  }
 }
 
 // The listener calls this whenever a connection ends, unless handle_connection returned normally.
