@@ -3,6 +3,7 @@ import bytes { Bytes }
 import sorted { SortedMap }
 import ./addresses { Address }
 import ./customers { Assignments, Name, Requester }
+import ./journal { Change }
 
 pub type Refusal = outside_blocks | not_held
 
@@ -29,23 +30,30 @@ pub fn Table.holds(self, requester: Requester, address: Address) -> Bool {
   @held.get(address) is some(blackhole) and blackhole.requesters.has(requester)
 }
 
-pub fn Table.request(edit self, requester: Requester, address: Address, now: Moment) {
+// Returns the announcement, if this is the address's first requester.
+pub fn Table.request(edit self, requester: Requester, address: Address, now: Moment) -> Change? {
   if not @assignments.allows(requester.customer, address) { fail Refusal.outside_blocks }
-  if @holds(requester, address) { return }
+  if @holds(requester, address) { return none }
 
   if edit @held.get(address) is some(blackhole) {
     blackhole.requesters.push(requester)
-  } else {
-    _ = @held.put(address, Blackhole { since: now, requesters: [requester] })
+    return none
   }
+
+  _ = @held.put(address, Blackhole { since: now, requesters: [requester] })
+  Change { action: :announce, address, requester }
 }
 
-pub fn Table.release(edit self, requester: Requester, address: Address) {
+// Returns the withdrawal, if this was the address's last requester.
+pub fn Table.release(edit self, requester: Requester, address: Address) -> Change? {
   if not @assignments.allows(requester.customer, address) { fail Refusal.outside_blocks }
   edit blackhole = @held.get(address) else fail Refusal.not_held
   index = blackhole.requesters.find(requester) else fail Refusal.not_held
   _ = blackhole.requesters.remove(index)
-  if blackhole.requesters.is_empty() { _ = @held.remove(address) }
+  if not blackhole.requesters.is_empty() { return none }
+
+  _ = @held.remove(address)
+  Change { action: :withdraw, address, requester }
 }
 
 // Part of a customer's list. If there may be more, `resume_after` is the last address in it.

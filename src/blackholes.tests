@@ -14,9 +14,9 @@ test "pages of any size add up to the customer's whole list" {
     ("bolt", ["192.0.2.4/30"]),
   ]))
   held = ["192.0.2.0", "192.0.2.3", "192.0.2.8", "192.0.2.11", "2001:db8::"].map(text => at(text))
-  for address in held.reversed() { table.request(acme, address, Moment.epoch()) }
-  table.request(Requester { ..acme, system: "noc" }, held[1], Moment.epoch())
-  table.request(Requester { ..acme, customer: "bolt" }, at("192.0.2.4"), Moment.epoch())
+  for address in held.reversed() { _ = table.request(acme, address, Moment.epoch()) }
+  _ = table.request(Requester { ..acme, system: "noc" }, held[1], Moment.epoch())
+  _ = table.request(Requester { ..acme, customer: "bolt" }, at("192.0.2.4"), Moment.epoch())
 
   page_size = each(1..8)
   var listed = List<Address>(), after: Address? = none

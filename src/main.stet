@@ -3,12 +3,18 @@
 import cli
 import net
 import system
+import tasks
 import server/config
 import server/listener
 import server/state_machine
 import ./customers
+import ./route_log
 import ./state { Engine }
 import ./talk
+
+// After the last customer has been answered, background work has this long to catch up. Whatever it
+// misses is done at the next start.
+const catch_up_time = 500ms
 
 data Options is cli.Cli {
   listen: net.Address,  // where customers connect
@@ -37,7 +43,10 @@ fn main() {
   with Engine = state_machine.new() {
     state.run(options.data.path(), () => {
       state.assign(assignments)
-      serve_customers(options.listen, tokens)
+      tasks.cancel_when(() => {
+        serve_customers(options.listen, tokens)
+        _ = tasks.sleep(catch_up_time)
+      }, route_log.run)
     })
   }
 }

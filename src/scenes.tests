@@ -1,5 +1,5 @@
 // Helpers for the tests that run the real main on a simulated network, disk and clock.
-import server/scenarios { write_bytes }
+import server/scenarios { Checkpoint, write_bytes }
 import ./main
 
 const blocks = `{"acme": ["192.0.2.0/24", "2001:db8:a::/48"], "bolt": ["198.51.100.0/24"]}`
@@ -39,4 +39,8 @@ pub fn listing(connection: Str) -> List<Text> {
     [address, _, systems] = line.words().list() else panic("not a line of a list")
     "{address} {systems}"
   })
+}
+
+pub fn route_lines(since: Checkpoint) -> List<Text> {
+  since.log_lines().filter(line => line.contains(" address="))
 }

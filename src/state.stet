@@ -6,11 +6,15 @@ import server/state_machine
 import ./addresses { Address }
 import ./blackholes { Page, Refusal, Table }
 import ./customers { Assignments, Name, Requester }
+import ./journal { Batch, Journal }
 
 // A long list is read a page at a time, so that it doesn't hold up other customers.
 const requests_per_page = 500
 
-pub type State { table: Table = Table.new() }
+// How many logged changes the journal keeps.
+const changes_kept = 10_000
+
+pub type State { table: Table = Table.new(), journal: Journal = Journal.new() }
 
 pub State is Bytes
 
@@ -18,14 +22,15 @@ pub type Command =
   | assign(Assignments)
   | request(Requester, Address, now: Moment)
   | release(Requester, Address)
+  | mark_logged(end: Int)
 
 pub Command is Bytes
 
 // `count` is how many requesters hold the address after the command.
 pub type Answer = done | count(Size)
 
-pub type Query = page(customer: Name, after: Address?)
-pub type QueryResult = page(Page)
+pub type Query = page(customer: Name, after: Address?) | unlogged_changes
+pub type QueryResult = page(Page) | changes(Batch)
 
 pub shared port Engine = state_machine.Machine<State, Command, Query, Answer, Refusal, QueryResult>
 
@@ -36,12 +41,16 @@ fn State.execute(edit self, command: Command) -> Answer fails Refusal {
       :done
     }
     :request(requester, address, now) => {
-      @table.request(requester, address, now)
+      if @table.request(requester, address, now) is some(change) { @journal.add(change) }
       :count(@table.count(address))
     }
     :release(requester, address) => {
-      @table.release(requester, address)
+      if @table.release(requester, address) is some(change) { @journal.add(change) }
       :count(@table.count(address))
+    }
+    :mark_logged(end) => {
+      @journal.mark_logged(end, changes_kept)
+      :done
     }
   }
 }
@@ -49,6 +58,7 @@ fn State.execute(edit self, command: Command) -> Answer fails Refusal {
 fn State.look_up(self, query: Query) -> QueryResult {
   match query {
     :page(customer, after) => :page(@table.page(customer, after, requests_per_page))
+    :unlogged_changes => :changes(@journal.unlogged())
   }
 }
 
@@ -66,13 +76,22 @@ pub fn run(folder: Path, serve: concurrent fn() fails error.Error) {
 
 // Puts the operator's assignments in force. They go through the log, so that a restart replays
 // each request under the blocks that it was made under.
-pub fn assign(assignments: Assignments) {
-  _ = state_machine.execute(Engine, :assign(assignments)) catch Refusal(_) {
-    panic("assignments are never refused")
+pub fn assign(assignments: Assignments) { execute_own(:assign(assignments)) }
+
+pub fn mark_logged(end: Int) { execute_own(:mark_logged(end)) }
+
+fn execute_own(take command: Command) {
+  _ = state_machine.execute(Engine, command) catch Refusal(_) {
+    panic("only a customer's command is refused")
   }
 }
 
 pub fn page(customer: Name, after: Address?) -> Page {
-  :page(found) = state_machine.look_up(Engine, :page(customer, after))
+  :page(found) = state_machine.look_up(Engine, :page(customer, after)) else panic("not a page")
   found
+}
+
+pub fn unlogged_changes() -> Batch {
+  :changes(batch) = state_machine.look_up(Engine, :unlogged_changes) else panic("not changes")
+  batch
 }
