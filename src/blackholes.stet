@@ -11,7 +11,7 @@ pub type Refusal = outside_blocks | not_held
 pub data Blackhole is Bytes { since: Moment, requesters: List<Requester> }
 
 pub type Table {
-  assignments: Assignments = Assignments.empty(),
+  pub readonly assignments: Assignments = Assignments.empty(),
   held: SortedMap<Address, Blackhole> = SortedMap.new(),
 }
 
@@ -19,7 +19,26 @@ pub Table is Bytes
 
 pub fn Table.new() -> Table { Table {} }
 
-pub fn Table.assign(edit self, assignments: Assignments) { @assignments = assignments }
+// Replaces the assignments, and releases the requests that are now outside their customer's blocks.
+// Returns the withdrawals.
+pub fn Table.assign(edit self, assignments: Assignments) -> List<Change> {
+  var kept = Table { assignments }, withdrawals = List<Change>()
+  for (address, blackhole) in @held.pairs() {
+    for requester in blackhole.requesters {
+      if kept.assignments.allows(requester.customer, address) {
+        kept.add(requester, address, blackhole.since)
+      }
+    }
+
+    if kept.count(address) == 0 {
+      requester = blackhole.requesters.last() else panic("a blackhole has a requester")
+      withdrawals.push(Change { action: :withdraw, address, requester })
+    }
+  }
+
+  self = kept
+  withdrawals
+}
 
 // How many requesters hold the address.
 pub fn Table.count(self, address: Address) -> Size {
@@ -35,13 +54,12 @@ pub fn Table.request(edit self, requester: Requester, address: Address, now: Mom
   if not @assignments.allows(requester.customer, address) { fail Refusal.outside_blocks }
   if @holds(requester, address) { return none }
 
-  if edit @held.get(address) is some(blackhole) {
-    blackhole.requesters.push(requester)
-    return none
-  }
+  @add(requester, address, now)
+  if @count(address) == 1 { Change { action: :announce, address, requester } } else { none }
+}
 
-  _ = @held.put(address, Blackhole { since: now, requesters: [requester] })
-  Change { action: :announce, address, requester }
+fn Table.add(edit self, requester: Requester, address: Address, since: Moment) {
+  @held.get_or_insert(address, Blackhole { since, requesters: [] }).requesters.push(requester)
 }
 
 // Returns the withdrawal, if this was the address's last requester.

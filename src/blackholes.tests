@@ -4,7 +4,7 @@ fn at(text: Str) -> Address { addresses.parse(text) else panic("bad address") }
 
 fn table_with(networks: Map<Text, List<Text>>) -> Table {
   var table = Table.new()
-  table.assign(customers.parse_assignments(networks))
+  _ = table.assign(customers.parse_assignments(networks))
   table
 }
 

@@ -1,8 +1,9 @@
 // What a customer sees.
 import server/scenarios {
-  close, move_clock, power_loss, run_command, send_sigterm, start, write_bytes, write_file,
+  checkpoint, close, kill, move_clock, power_loss, run_command, send_sigterm, set_disk_fault, start,
+  wait, write_bytes, write_file,
 }
-import ./scenes { account_line, listing, send, sign_in, with_server }
+import ./scenes { account_line, listing, route_lines, send, sign_in, with_server }
 
 with scenarios
 
@@ -142,5 +143,44 @@ test "the server won't start with a mistake in the blocks" {
       result = run_command(scenes.flags)
       expect result.exit_code == 2 and result.stderr.contains(message)
     }
+  })
+}
+
+test "a customer's requests go with a block that's taken away, and the rest stay" {
+  with_server(() => {
+    sign_in("acme", "ids")
+    sign_in("acme", "noc")
+    expect send("ids", "REQUEST 192.0.2.7\nREQUEST 192.0.2.200") == "OK 1\nOK 1"
+    expect send("noc", "REQUEST 192.0.2.7\nREQUEST 192.0.2.200") == "OK 2\nOK 2"
+    kept = send("ids", "LIST").lines()[0]
+
+    since = checkpoint()
+    if each(true, false) { kill() } else { send_sigterm() }
+    write_file("blocks.json", `{"acme": ["192.0.2.0/25"], "bolt": ["192.0.2.128/25"]}`)
+    start([])
+    sign_in("acme", "waf")
+    sign_in("bolt", "edge")
+    expect route_lines(since)
+      == [`info: withdraw address="192.0.2.200" requester="acme/noc" change=2`]
+    expect send("waf", "LIST") == "{kept}\nEND"
+    expect send("waf", "REQUEST 192.0.2.200") == "ERR outside-blocks"
+    expect send("edge", "LIST\nREQUEST 192.0.2.200") == "END\nOK 1"
+  })
+}
+
+test "with a full disk, changes are put off, and the server can still restart and list" {
+  with_server(() => {
+    sign_in("acme", "ids")
+    expect send("ids", "REQUEST 192.0.2.7") == "OK 1"
+    set_disk_fault(:full)
+    kill()
+    start([])
+    sign_in("acme", "noc")
+    expect send("noc", "REQUEST 192.0.2.8") == "ERR try-later"
+    expect listing("noc") == ["192.0.2.7 ids"]
+
+    set_disk_fault(:ok)
+    wait(10s)
+    expect send("noc", "REQUEST 192.0.2.8") == "OK 1"
   })
 }

@@ -29,15 +29,15 @@ pub Command is Bytes
 // `count` is how many requesters hold the address after the command.
 pub type Answer = done | count(Size)
 
-pub type Query = page(customer: Name, after: Address?) | unlogged_changes
-pub type QueryResult = page(Page) | changes(Batch)
+pub type Query = assignments | page(customer: Name, after: Address?) | unlogged_changes
+pub type QueryResult = assignments(Assignments) | page(Page) | changes(Batch)
 
 pub shared port Engine = state_machine.Machine<State, Command, Query, Answer, Refusal, QueryResult>
 
 fn State.execute(edit self, command: Command) -> Answer fails Refusal {
   match command {
     :assign(assignments) => {
-      @table.assign(assignments)
+      for change in @table.assign(assignments) { @journal.add(change) }
       :done
     }
     :request(requester, address, now) => {
@@ -57,6 +57,7 @@ fn State.execute(edit self, command: Command) -> Answer fails Refusal {
 
 fn State.look_up(self, query: Query) -> QueryResult {
   match query {
+    :assignments => :assignments(@table.assignments)
     :page(customer, after) => :page(@table.page(customer, after, requests_per_page))
     :unlogged_changes => :changes(@journal.unlogged())
   }
@@ -76,7 +77,12 @@ pub fn run(folder: Path, serve: concurrent fn() fails error.Error) {
 
 // Puts the operator's assignments in force. They go through the log, so that a restart replays
 // each request under the blocks that it was made under.
-pub fn assign(assignments: Assignments) { execute_own(:assign(assignments)) }
+pub fn assign(assignments: Assignments) {
+  :assignments(saved) = state_machine.look_up(Engine, :assignments) else panic("not assignments")
+
+  // An ordinary restart writes nothing here, so it works on a full disk.
+  if assignments != saved { execute_own(:assign(assignments)) }
+}
 
 pub fn mark_logged(end: Int) { execute_own(:mark_logged(end)) }
 
