@@ -45,6 +45,8 @@ pub fn Table.count(self, address: Address) -> Size {
   if @held.get(address) is some(blackhole) { blackhole.requesters.size } else { 0 }
 }
 
+pub fn Table.addresses(self) -> List<Address> { @held.keys() }
+
 pub fn Table.holds(self, requester: Requester, address: Address) -> Bool {
   @held.get(address) is some(blackhole) and blackhole.requesters.has(requester)
 }

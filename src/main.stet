@@ -2,11 +2,13 @@
 // the protocol and the files.
 import cli
 import net
+import settings
 import system
 import tasks
 import server/config
 import server/listener
 import server/state_machine
+import ./announcer
 import ./customers
 import ./route_log
 import ./state { Engine }
@@ -17,10 +19,11 @@ import ./talk
 const catch_up_time = 500ms
 
 data Options is cli.Cli {
-  listen: net.Address,  // where customers connect
-  blocks: cli.File,     // the JSON file of each customer's blocks
-  tokens: cli.File,     // the file of customers' tokens
-  data: cli.File,       // the folder that the state is saved in
+  listen: net.Address,       // where customers connect
+  announcer: settings.Peer,  // where the route announcer listens
+  blocks: cli.File,          // the JSON file of each customer's blocks
+  tokens: cli.File,          // the file of customers' tokens
+  data: cli.File,            // the folder that the state is saved in
 }
 
 fn serve_customers(address: net.Address, tokens: config.Tokens) {
@@ -43,10 +46,13 @@ fn main() {
   with Engine = state_machine.new() {
     state.run(options.data.path(), () => {
       state.assign(assignments)
-      tasks.cancel_when(() => {
-        serve_customers(options.listen, tokens)
-        _ = tasks.sleep(catch_up_time)
-      }, route_log.run)
+      tasks.cancel_when(
+        () => {
+          serve_customers(options.listen, tokens)
+          _ = tasks.sleep(catch_up_time)
+        },
+        () => _ = tasks.all(route_log.run, () => announcer.run(options.announcer)),
+      )
     })
   }
 }

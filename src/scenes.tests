@@ -5,7 +5,8 @@ import ./main
 const blocks = `{"acme": ["192.0.2.0/24", "2001:db8:a::/48"], "bolt": ["198.51.100.0/24"]}`
 const tokens = "acme 0 acme-token-0123456789\nbolt 0 bolt-token-0123456789\n"
 
-pub const flags = "--listen=127.0.0.1:8090 --blocks=blocks.json --tokens=tokens --data=data"
+pub const announcer_port = 9000
+pub const flags = "--listen=127.0.0.1:8090 --announcer=127.0.0.1:9000 --blocks=blocks.json --tokens=tokens --data=data"
 
 pub fn with_server(scene: fn()) {
   scenarios.run(

@@ -11,7 +11,7 @@ import ./journal { Batch, Journal }
 // A long list is read a page at a time, so that it doesn't hold up other customers.
 const requests_per_page = 500
 
-// How many logged changes the journal keeps.
+// An announcer that falls further behind than this may be sent every route again.
 const changes_kept = 10_000
 
 pub type State { table: Table = Table.new(), journal: Journal = Journal.new() }
@@ -29,8 +29,29 @@ pub Command is Bytes
 // `count` is how many requesters hold the address after the command.
 pub type Answer = done | count(Size)
 
-pub type Query = assignments | page(customer: Name, after: Address?) | unlogged_changes
-pub type QueryResult = assignments(Assignments) | page(Page) | changes(Batch)
+// What brings the announcer up to date. `:full` has every route, after the changes before `end`.
+pub type RouteUpdate = full(List<Address>, end: Int) | changes(Batch)
+
+pub fn RouteUpdate.end(self) -> Int {
+  match self {
+    :full(_, end) => end
+    :changes(batch) => batch.end()
+  }
+}
+
+pub fn RouteUpdate.is_empty(self) -> Bool { self is :changes(batch) and batch.changes.is_empty() }
+
+pub type Query =
+  | assignments
+  | page(customer: Name, after: Address?)
+  | unlogged_changes
+  | route_update(next: Int?)
+
+pub type QueryResult =
+  | assignments(Assignments)
+  | page(Page)
+  | changes(Batch)
+  | route_update(RouteUpdate)
 
 pub shared port Engine = state_machine.Machine<State, Command, Query, Answer, Refusal, QueryResult>
 
@@ -60,7 +81,14 @@ fn State.look_up(self, query: Query) -> QueryResult {
     :assignments => :assignments(@table.assignments)
     :page(customer, after) => :page(@table.page(customer, after, requests_per_page))
     :unlogged_changes => :changes(@journal.unlogged())
+    :route_update(next) => :route_update(@route_update(next))
   }
+}
+
+// `next` is the first change that the announcer lacks, or none if it has just been connected to.
+fn State.route_update(self, next: Int?) -> RouteUpdate {
+  if next is some(first) and @journal.since(first) is some(batch) { return :changes(batch) }
+  :full(@table.addresses(), @journal.end())
 }
 
 // Loads what was saved in `folder`, and runs the engine for as long as `serve` runs.
@@ -100,4 +128,10 @@ pub fn page(customer: Name, after: Address?) -> Page {
 pub fn unlogged_changes() -> Batch {
   :changes(batch) = state_machine.look_up(Engine, :unlogged_changes) else panic("not changes")
   batch
+}
+
+pub fn route_update(next: Int?) -> RouteUpdate {
+  :route_update(update) =
+    state_machine.look_up(Engine, :route_update(next)) else panic("not an update")
+  update
 }

@@ -1,0 +1,92 @@
+// The tests play the announcer, on the connection of that name.
+import server/scenarios {
+  checkpoint, close, kill, listen_at, set_disk_fault, start, wait, write_bytes,
+}
+import ./scenes { announcer_port, send, sign_in, with_server }
+
+with scenarios
+
+// Sends the reply, and returns what the server sends next.
+fn reply_and_receive(reply: Str, timeout: Duration = 1s) -> Text {
+  write_bytes("announcer", reply, timeout).bytes().utf8_lossy()
+}
+
+fn receive(timeout: Duration = 1s) -> Text { reply_and_receive("", timeout) }
+
+fn confirm() { expect reply_and_receive("OK\n", 100ms) == "" }
+
+fn accept_and_confirm(expected: Str) {
+  listen_at("announcer", announcer_port)
+  wait(max_retry_delay)
+  expect receive() == expected
+  confirm()
+}
+
+test "a route is announced at its first request, and withdrawn at its last release" {
+  with_server(() => {
+    accept_and_confirm("FULL\nEND\n")
+    sign_in("acme", "ids")
+    sign_in("acme", "noc")
+    expect send("ids", "REQUEST 192.0.2.7") == "OK 1"
+    expect receive() == "ANNOUNCE 192.0.2.7\nEND\n"
+    confirm()
+
+    expect send("noc", "REQUEST 192.0.2.7\nREQUEST 10.0.0.1") == "OK 2\nERR outside-blocks"
+    expect send("ids", "RELEASE 192.0.2.7\nRELEASE 192.0.2.7") == "OK 1\nERR not-held"
+    expect receive() == ""
+
+    expect send("noc", "RELEASE 192.0.2.7") == "OK 0"
+    expect receive() == "WITHDRAW 192.0.2.7\nEND\n"
+  })
+}
+
+test "customers don't wait for a slow announcer, which then gets their changes in order" {
+  with_server(() => {
+    accept_and_confirm("FULL\nEND\n")
+    sign_in("acme", "ids")
+    expect send("ids", "REQUEST 192.0.2.7") == "OK 1"
+    expect receive() == "ANNOUNCE 192.0.2.7\nEND\n"
+
+    expect send("ids", "RELEASE 192.0.2.7\nREQUEST 192.0.2.7") == "OK 0\nOK 1"
+    expect reply_and_receive("OK\n") == "WITHDRAW 192.0.2.7\nANNOUNCE 192.0.2.7\nEND\n"
+  })
+}
+
+test "an announcer that was away gets every route, and so does one whose server restarted" {
+  with_server(() => {
+    sign_in("acme", "ids")
+    expect send("ids", "REQUEST 2001:db8:a::1\nREQUEST 192.0.2.7") == "OK 1\nOK 1"
+    accept_and_confirm("FULL\nANNOUNCE 192.0.2.7\nANNOUNCE 2001:db8:a::1\nEND\n")
+
+    close("announcer")
+    expect send("ids", "RELEASE 2001:db8:a::1") == "OK 0"
+    accept_and_confirm("FULL\nANNOUNCE 192.0.2.7\nEND\n")
+
+    kill()
+    close("announcer")
+    start([])
+    accept_and_confirm("FULL\nANNOUNCE 192.0.2.7\nEND\n")
+  })
+}
+
+test "a heartbeat that isn't confirmed ends the connection, with a warning" {
+  with_server(() => {
+    accept_and_confirm("FULL\nEND\n")
+    since = checkpoint()
+    expect receive(heartbeat_interval) == "END\n"
+    expect write_bytes("announcer", each("", "NO\n"), reply_timeout + 1s).is_closed()
+    expect since.was_logged("the announcer may be out of date")
+    expect receive() == "FULL\nEND\n"
+  })
+}
+
+test "the announcer isn't told of a request until it's saved" {
+  with_server(() => {
+    accept_and_confirm("FULL\nEND\n")
+    sign_in("acme", "ids")
+    set_disk_fault(:slow(2s))
+    expect write_bytes("ids", "REQUEST 192.0.2.7\n", 100ms).bytes() == ""
+    expect receive(1s) == ""
+    expect receive(2s) == "ANNOUNCE 192.0.2.7\nEND\n"
+  })
+}
