@@ -5,7 +5,11 @@ import ./addresses { Address }
 import ./customers { Assignments, Name, Requester }
 import ./journal { Change }
 
-pub type Refusal = outside_blocks | not_held
+// These keep one customer from using up the memory that all of them share.
+const max_requests_per_customer = 100_000
+const max_requesters_per_address = 1000
+
+pub type Refusal = outside_blocks | not_held | too_many
 
 // An address that's being dropped. Its requesters are in the order in which they asked.
 pub data Blackhole is Bytes { since: Moment, requesters: List<Requester> }
@@ -13,6 +17,7 @@ pub data Blackhole is Bytes { since: Moment, requesters: List<Requester> }
 pub type Table {
   pub readonly assignments: Assignments = Assignments.empty(),
   held: SortedMap<Address, Blackhole> = SortedMap.new(),
+  request_counts: Map<Name, Int> = Map(),
 }
 
 pub Table is Bytes
@@ -51,10 +56,16 @@ pub fn Table.holds(self, requester: Requester, address: Address) -> Bool {
   @held.get(address) is some(blackhole) and blackhole.requesters.has(requester)
 }
 
+fn Table.has_room(self, customer: Name, address: Address) -> Bool {
+  (@request_counts.get(customer) else 0) < max_requests_per_customer
+    and @count(address) < max_requesters_per_address
+}
+
 // Returns the announcement, if this is the address's first requester.
 pub fn Table.request(edit self, requester: Requester, address: Address, now: Moment) -> Change? {
   if not @assignments.allows(requester.customer, address) { fail Refusal.outside_blocks }
   if @holds(requester, address) { return none }
+  if not @has_room(requester.customer, address) { fail Refusal.too_many }
 
   @add(requester, address, now)
   if @count(address) == 1 { Change { action: :announce, address, requester } } else { none }
@@ -62,6 +73,7 @@ pub fn Table.request(edit self, requester: Requester, address: Address, now: Mom
 
 fn Table.add(edit self, requester: Requester, address: Address, since: Moment) {
   @held.get_or_insert(address, Blackhole { since, requesters: [] }).requesters.push(requester)
+  @request_counts.get_or_insert(requester.customer, 0) += 1
 }
 
 // Returns the withdrawal, if this was the address's last requester.
@@ -70,6 +82,7 @@ pub fn Table.release(edit self, requester: Requester, address: Address) -> Chang
   edit blackhole = @held.get(address) else fail Refusal.not_held
   index = blackhole.requesters.find(requester) else fail Refusal.not_held
   _ = blackhole.requesters.remove(index)
+  @request_counts.get_or_insert(requester.customer, 0) -= 1
   if not blackhole.requesters.is_empty() { return none }
 
   _ = @held.remove(address)

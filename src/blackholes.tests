@@ -30,3 +30,40 @@ test "pages of any size add up to the customer's whole list" {
   expect listed == held
   expect table.page("nobody", none, page_size) == Page {}
 }
+
+test "an address that has all the requesters it may takes no more until one leaves" {
+  var table = table_with(Map.of_pairs([("acme", ["192.0.2.0/24"])]))
+  address = at("192.0.2.7")
+  _ = table.request(acme, address, Moment.epoch())
+  for i in 1..1000 {
+    _ = table.request(Requester { ..acme, system: "system-{i}" }, address, Moment.epoch())
+  }
+
+  late = Requester { ..acme, system: "late" }
+  expect table.request(late, address, Moment.epoch()) fails :too_many
+  expect table.request(acme, address, Moment.epoch()) is none
+  expect table.release(acme, address) is none
+  expect table.request(late, address, Moment.epoch()) is none
+  expect table.count(address) == 1000
+}
+
+test "a customer's quota counts just the requests that it holds now" {
+  set_time_limit(120s)
+  var table = table_with(Map.of_pairs([("acme", ["10.0.0.0/8"]), ("bolt", ["192.0.2.0/24"])]))
+  for i in 0..100_000 {
+    _ = table.request(acme, at("10.{i >> 16}.{(i >> 8) & 255}.{i & 255}"), Moment.epoch())
+  }
+
+  expect table.request(acme, at("10.9.0.1"), Moment.epoch()) fails :too_many
+  expect table.request(acme, at("10.0.0.1"), Moment.epoch()) is none
+  bolt = Requester { ..acme, customer: "bolt" }
+  expect table.request(bolt, at("192.0.2.7"), Moment.epoch()) is not none
+
+  // A release makes room for one more, and so does losing a block with one request in it.
+  expect table.release(acme, at("10.0.0.1")) is not none
+  expect table.request(acme, at("10.9.0.1"), Moment.epoch()) is not none
+  expect table.assign(customers.parse_assignments(Map.of_pairs([("acme", ["10.0.0.0/13"])]))).size
+    == 2
+  expect table.request(acme, at("10.7.0.1"), Moment.epoch()) is not none
+  expect table.request(acme, at("10.7.0.2"), Moment.epoch()) fails :too_many
+}

@@ -33,6 +33,7 @@ pub fn list_line(address: Address, blackhole: Blackhole) -> Text {
 pub table refusal_reply(refusal: Refusal) -> Str {
   :outside_blocks => "ERR outside-blocks\n"
   :not_held       => "ERR not-held\n"
+  :too_many       => "ERR too-many\n"
 }
 
 pub fn failure_reply(failure: error.Error) -> Str {

@@ -91,12 +91,16 @@ fn State.route_update(self, next: Int?) -> RouteUpdate {
   :full(@table.addresses(), @journal.end())
 }
 
+// When memory is short, only these are put off, so customers can still release addresses.
+fn may_grow(command: Command) -> Bool { command is :request(_, _, _) }
+
 // Loads what was saved in `folder`, and runs the engine for as long as `serve` runs.
 pub fn run(folder: Path, serve: concurrent fn() fails error.Error) {
   state_machine.run(
     Engine,
     folder,
     () => State {},
+    config: state_machine.Config<Command> { may_grow },
     execute: (state, command) => state.execute(command),
     look_up: (state, query) => state.look_up(query),
     serve: serve,
