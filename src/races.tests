@@ -1,0 +1,159 @@
+// Several clients at once, and failures at every step, checked against a model of the spec.
+import concurrency_check { Call, Timing }
+import tasks
+import server/scenarios { listen_at, power_loss, start, write_bytes, write_bytes_until }
+import ./scenes { account_line, announcer_port, listing, sign_in, with_server }
+
+with scenarios
+
+// The last one is outside the customer's blocks.
+table Target | address: Str {
+  first      | "192.0.2.1"
+  second     | "192.0.2.2"
+  foreign    | "198.51.100.1"
+}
+
+type Action = request(Target) | release(Target) | list
+data Step { system: Text, action: Action }
+
+// Which system holds which address, in the order in which they asked.
+data Model { requests: List<(Target, Text)> = [] }
+
+fn Model.holders(self, target: Target) -> List<Text> {
+  @requests.filter(request => request.0 == target).map(request => request.1)
+}
+
+// Takes the step, and returns the reply that the spec calls for.
+fn Model.apply(edit self, step: Step) -> Text {
+  match step.action {
+    :request(:foreign) | :release(:foreign) => "ERR outside-blocks"
+    :request(target) => {
+      _ = @requests.push_unique((target, step.system))
+      "OK {@holders(target).size}"
+    }
+    :release(target) => {
+      if not @requests.has((target, step.system)) { return "ERR not-held" }
+      @requests.retain(request => request != (target, step.system))
+      "OK {@holders(target).size}"
+    }
+    :list => {
+      held = Target.all.filter(target => not @holders(target).is_empty())
+      held.map(target => "{target.address} {@holders(target).join(",")}").join("; ")
+    }
+  }
+}
+
+// Returns the first line of the reply, or none if there wasn't one.
+fn ask(connection: Str, line: Str) -> Text? {
+  reply = write_bytes_until(connection, "{line}\n", 10s, reply => reply.bytes().ends_with("\n"))
+  try reply.bytes().utf8_lossy().strip_suffix("\n")
+}
+
+fn perform(connection: Str, action: Action) -> Text? {
+  match action {
+    :request(target) => ask(connection, "REQUEST {target.address}")
+    :release(target) => ask(connection, "RELEASE {target.address}")
+    :list => listing(connection).join("; ")
+  }
+}
+
+fn is_explained(calls: [Call<Step, Text>]) -> Bool {
+  violation = concurrency_check.find_violation(Model {}, calls, (model, call) => {
+    model.apply(call.request) == call.result
+  })
+
+  violation is none
+}
+
+// Lists on a new connection, as the last call of a history.
+fn final_list() -> Call<Step, Text> {
+  sign_in("acme", "auditor")
+  step = Step { system: "auditor", action: :list }
+  concurrency_check.call_or_unknown(step, Timing {}, _ => perform("auditor", :list))
+}
+
+// Plays the announcer until it has been quiet for a while, and returns the routes that it's left
+// with. It mustn't be told to announce a route twice, or to withdraw one that it doesn't have.
+fn announced_routes() -> List<Text> {
+  var routes = Set<Text>(), reply = "", has_had_full = false
+  loop {
+    batch = write_bytes("announcer", reply, 6s).bytes().utf8_lossy()
+    if batch == "END\n" and has_had_full { return routes.keys().sorted() }
+    for line in batch.lines() {
+      match line.words().list() {
+        ["FULL"] => {
+          routes.clear()
+          has_had_full = true
+        }
+        ["ANNOUNCE", address] => expect routes.add(address)
+        ["WITHDRAW", address] => expect routes.swap_remove(address)
+        else => expect line == "END"
+      }
+    }
+
+    reply = if batch.ends_with("END\n") { "OK\n" } else { "" }
+  }
+}
+
+fn listed_addresses() -> List<Text> { listing("auditor").map(line => line.cut(' ').0) }
+
+// Two of the connections are the same requester.
+const systems: List<Text> = ["ids", "noc", "waf", "ids"]
+
+test "concurrent requests and releases match one order, and so do the routes" (
+  scripts: [[Action; 3]; 4],
+) {
+  set_time_limit(120s)
+  with_server(() => {
+    listen_at("announcer", announcer_port)
+    for i, system in systems {
+      expect ask("client-{i}", account_line("acme", system)) == "OK"
+    }
+
+    (histories, routes) = tasks.all(
+      () => tasks.map_index(systems.size, i => scripts[i].map(action => {
+        step = Step { system: systems[i], action }
+        pace = Timing { gaps: [0s, 1ms, 5ms] }
+        concurrency_check.call_or_unknown(step, pace, _ => perform("client-{i}", action))
+      })),
+      announced_routes,
+    )
+
+    calls = concurrency_check.merge(histories) + [final_list()]
+    expect calls.all(call => call.result is not none)
+    expect is_explained(calls)
+    expect routes == listed_addresses()
+  })
+}
+
+// The call has no result if the server didn't say whether the step was taken.
+fn record(system: Str, action: Action) -> Call<Step, Text> {
+  concurrency_check.call_or_unknown(Step { system, action }, Timing {}, _ => {
+    reply = try perform(system, action)
+    if reply == "ERR unconfirmed" { none } else { some(reply) }
+  })
+}
+
+test "whatever fails, confirmed changes are kept, and the announcer ends up with the right routes" {
+  set_time_limit(120s)
+  with_server(() => {
+    sign_in("acme", "ids")
+    sign_in("acme", "noc")
+    before = record("ids", :request(:first))
+    (release, request) = simulate(
+      () => tasks.all(() => record("ids", :release(:first)), () => record("noc", :request(:second)))
+    )
+
+    if each(true, false) {
+      power_loss()
+      start([])
+    }
+
+    // A step that was put off mustn't have been taken, so the model doesn't see it.
+    calls = concurrency_check.merge([[before, release], [request, final_list()]])
+    expect is_explained(calls.filter(call => call.result != "ERR try-later"))
+
+    listen_at("announcer", announcer_port)
+    expect announced_routes() == listed_addresses()
+  })
+}
