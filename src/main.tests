@@ -184,3 +184,33 @@ test "with a full disk, changes are put off, and the server can still restart an
     expect send("noc", "REQUEST 192.0.2.8") == "OK 1"
   })
 }
+
+test "lines that are sent together are answered in order, however they end or are split" {
+  with_server(() => {
+    sign_in("acme", "ids")
+    lines = ["REQUEST 192.0.2.7", "REQUEST 10.0.0.1", "REQUEST x", "RELEASE 192.0.2.7", "LIST"]
+    ending = each("\n", "\r\n")
+    reply = write_bytes(
+      "ids",
+      "{lines.join(ending)}{ending}REQUEST 192.0.2.8{ending}REQUEST 192.0.2.8",
+      1s,
+    )
+    expect reply.bytes() == "OK 1\nERR outside-blocks\nERR bad-address\nOK 0\nEND\nOK 1\n"
+
+    expect send("ids", "9") == "OK 1"
+    expect listing("ids") == ["192.0.2.8 ids", "192.0.2.89 ids"]
+  })
+}
+
+test "a burst of requests doesn't wait for the disk once for each, and can be listed" {
+  with_server(() => {
+    sign_in("acme", "ids")
+    set_disk_fault(:slow(10ms))
+    burst = List.filled_by(1200, i => "2001:db8:a::{(i + 1).hex(1)}")
+    since = checkpoint()
+    expect send("ids", burst.map(address => "REQUEST {address}").join("\n")).lines()
+      == List.filled(1200, "OK 1")
+    expect checkpoint().at - since.at < 1000
+    expect listing("ids") == burst.map(address => "{address} ids")
+  })
+}

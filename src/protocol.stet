@@ -13,13 +13,15 @@ pub fn parse_account_line(line: [u8]) -> AccountLine? {
   AccountLine { customer, system: try Name.of(system), token }
 }
 
+pub type Order = request(Address) | release(Address)
+
 // What a customer may send after signing in.
-pub type Line = request(Address) | release(Address) | list | bad_address
+pub type Line = order(Order) | list | bad_address
 
 pub fn parse_line(line: [u8]) -> Line? {
   match (try line.utf8()).words().list() {
-    ["REQUEST", text] => :request(addresses.parse(text) else return :bad_address)
-    ["RELEASE", text] => :release(addresses.parse(text) else return :bad_address)
+    ["REQUEST", text] => :order(:request(addresses.parse(text) else return :bad_address))
+    ["RELEASE", text] => :order(:release(addresses.parse(text) else return :bad_address))
     ["LIST"] => :list
     else => none
   }

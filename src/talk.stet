@@ -1,5 +1,4 @@
 // Handles one customer's connection: it signs the customer in, and then answers each line.
-import error
 import net
 import tasks
 import server/auth_throttle
@@ -7,17 +6,18 @@ import server/config
 import server/listener
 import server/state_machine
 import ./addresses { Address }
-import ./blackholes { Refusal }
 import ./customers { Name, Requester }
-import ./protocol { max_line_size }
-import ./state { Command, Engine }
+import ./protocol { Order, max_line_size }
+import ./state { Command, Engine, Query }
 
 const signed_in_idle_timeout = 10m
+const max_orders_at_once = 256
 
 pub const options: listener.Options = listener.Options {
   idle_timeout: 10s,
   shutdown_timeout: 4s,
   files_per_connection: 0,
+  memory_per_connection: 256 << 10,
   limits: tasks.Limits { cpu: :per_slice(10s), memory: 4 << 20 },
 
   // Requests outlive their connection, so an idle client loses nothing by making room.
@@ -34,8 +34,10 @@ pub fn handle_connection(edit connection: listener.Connection, tokens: config.To
     line = protocol.parse_line(connection.read_line(max_line_size))
       else return connection.send("ERR bad-line\n")
     match line {
-      :request(address) => connection.send(run_command(:request(requester, address, Clock.now())))
-      :release(address) => connection.send(run_command(:release(requester, address)))
+      :order(first) => {
+        orders = read_waiting_orders(edit connection, first)
+        connection.send(carry_out(orders, requester))
+      }
       :list => send_list(edit connection, requester.customer)
       :bad_address => connection.send("ERR bad-address\n")
     }
@@ -63,16 +65,39 @@ fn sign_in(edit connection: listener.Connection, tokens: config.Tokens) -> Reque
   none
 }
 
-fn run_command(command: Command) -> Text {
-  answer = state_machine.execute(Engine, command) catch e {
-    return match e {
-      Refusal(refusal) => protocol.refusal_reply(refusal)
-      error.Error(failure) => protocol.failure_reply(failure)
+// Returns `first`, and the orders that have already arrived right behind it. They share one wait
+// for the disk, which matters when a script sends thousands during an attack.
+fn read_waiting_orders(edit connection: listener.Connection, first: Order) -> List<Order> {
+  var orders: List<Order> = [first]
+  while orders.size < max_orders_at_once {
+    end = connection.buffered().first_items(max_line_size).find('\n') else break
+    some(:order(order)) = protocol.parse_line(connection.buffered()[..end]) else break
+    orders.push(order)
+    connection.skip(end + 1)
+  }
+
+  orders
+}
+
+// Returns a line of reply for each order.
+fn carry_out(orders: [Order], requester: Requester) -> Text {
+  now = Clock.now()
+  calls: List<state_machine.Call<Command, Query>> = orders.map(order => match order {
+    :request(address) => :execute(:request(requester, address, now))
+    :release(address) => :execute(:release(requester, address))
+  })
+
+  var lines = ""
+  for reply in state_machine.call_all(Engine, calls) {
+    match reply {
+      :answered(:count(count)) => lines.add("OK {count}\n")
+      :refused(refusal) => lines.add(protocol.refusal_reply(refusal))
+      :failed(failure) => lines.add(protocol.failure_reply(failure))
+      :answered(:done) | :looked_up(_) => panic("an order is answered with a count")
     }
   }
 
-  :count(count) = answer else panic("a customer's command is answered with a count")
-  "OK {count}\n"
+  lines
 }
 
 fn send_list(edit connection: listener.Connection, customer: Name) {
