@@ -16,11 +16,9 @@ pub data Blackhole is Bytes { since: Moment, requesters: List<Requester> }
 
 pub type Table {
   pub readonly assignments: Assignments = Assignments.empty(),
-  held: SortedMap<Address, Blackhole> = SortedMap.new(),
+  pub readonly held: SortedMap<Address, Blackhole> = SortedMap.new(),
   request_counts: Map<Name, Int> = Map(),
 }
-
-pub Table is Bytes
 
 pub fn Table.new() -> Table { Table {} }
 
@@ -45,19 +43,30 @@ pub fn Table.assign(edit self, assignments: Assignments) -> List<Change> {
   withdrawals
 }
 
+// Puts back a blackhole from a snapshot, which has the assignments first.
+pub fn Table.restore(edit self, address: Address, blackhole: Blackhole) {
+  for requester in blackhole.requesters {
+    if not @assignments.allows(requester.customer, address) or @holds(requester, address) {
+      panic("a snapshot has each request once, and inside its customer's blocks")
+    }
+
+    @add(requester, address, blackhole.since)
+  }
+}
+
 // How many requesters hold the address.
 pub fn Table.count(self, address: Address) -> Size {
   if @held.get(address) is some(blackhole) { blackhole.requesters.size } else { 0 }
 }
 
-pub fn Table.addresses(self) -> List<Address> { @held.keys() }
-
 pub fn Table.holds(self, requester: Requester, address: Address) -> Bool {
   @held.get(address) is some(blackhole) and blackhole.requesters.has(requester)
 }
 
+pub fn Table.request_count(self, customer: Name) -> Int { @request_counts.get(customer) else 0 }
+
 fn Table.has_room(self, customer: Name, address: Address) -> Bool {
-  (@request_counts.get(customer) else 0) < max_requests_per_customer
+  @request_count(customer) < max_requests_per_customer
     and @count(address) < max_requesters_per_address
 }
 

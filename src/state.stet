@@ -4,7 +4,7 @@ import bytes { Bytes }
 import error
 import server/state_machine
 import ./addresses { Address }
-import ./blackholes { Page, Refusal, Table }
+import ./blackholes { Blackhole, Page, Refusal, Table }
 import ./customers { Assignments, Name, Requester }
 import ./journal { Batch, Journal }
 
@@ -16,7 +16,26 @@ const changes_kept = 10_000
 
 pub type State { table: Table = Table.new(), journal: Journal = Journal.new() }
 
-pub State is Bytes
+// A snapshot is saved in rows, so that it needs no second copy of the whole table.
+pub type SavedRow = assignments(Assignments) | blackhole(Address, Blackhole) | journal(Journal)
+
+pub SavedRow is Bytes
+
+pub State is state_machine.InRows {
+  fn each_row(self, save: fn(take SavedRow)) {
+    save(:assignments(@table.assignments))
+    for (address, blackhole) in @table.held.pairs() { save(:blackhole(address, blackhole)) }
+    save(:journal(@journal))
+  }
+
+  fn restore(edit self, row: SavedRow) {
+    match row {
+      :assignments(assignments) => _ = @table.assign(assignments)
+      :blackhole(address, blackhole) => @table.restore(address, blackhole)
+      :journal(saved) => @journal = saved
+    }
+  }
+}
 
 pub type Command =
   | assign(Assignments)
@@ -88,7 +107,7 @@ fn State.look_up(self, query: Query) -> QueryResult {
 // `next` is the first change that the announcer lacks, or none if it has just been connected to.
 fn State.route_update(self, next: Int?) -> RouteUpdate {
   if next is some(first) and @journal.since(first) is some(batch) { return :changes(batch) }
-  :full(@table.addresses(), @journal.end())
+  :full(@table.held.keys(), @journal.end())
 }
 
 // When memory is short, only these are put off, so customers can still release addresses.

@@ -16,3 +16,31 @@ test "an announcer that's further behind than the journal goes gets every route 
   expect state.route_update(oldest) is :changes(batch) and batch.end() == end
   expect state.route_update(oldest - 1) == :full([address], end)
 }
+
+test "a snapshot brings back the same state, with its quotas" (steps: List<(Bool, Bool, u8)>) {
+  var state = State {}
+  _ = state.execute(:assign(customers.parse_assignments(Map.of_pairs([
+    ("acme", ["192.0.2.0/24"]),
+  ]))))
+  for i, (is_request, is_ids, host) in steps {
+    requester = Requester { customer: "acme", system: if is_ids { "ids" } else { "noc" } }
+    address = addresses.parse("192.0.2.{host % 4}") else panic("bad address")
+    _ = state.execute(
+      if is_request or not state.table.holds(requester, address) {
+        :request(requester, address, Moment.from_ms(i))
+      } else {
+        :release(requester, address)
+      }
+    )
+  }
+
+  var restored = State {}
+  state.each_row(row => {
+    restored.restore(bytes.try_decode<SavedRow>(bytes.encode(row)) else panic("it reads back"))
+  })
+
+  expect restored.table.assignments == state.table.assignments
+  expect restored.table.page("acme", none, 100) == state.table.page("acme", none, 100)
+  expect restored.table.request_count("acme") == state.table.request_count("acme")
+  expect restored.journal == state.journal
+}
