@@ -19,6 +19,22 @@ pub type Table {
   pub readonly held: SortedMap<Address, Blackhole> = SortedMap.new(),
   request_counts: Map<Name, Int> = Map(),
 }
+  claim @held.is_valid()
+
+  // No address is dropped without a requester.
+  claim every entry in @held.entries() { entry.value.requesters.size > 0 }
+
+  // Nobody holds an address outside their own blocks.
+  claim every entry in @held.entries() {
+    every requester in entry.value.requesters { @assignments.allows(requester.customer, entry.key) }
+  }
+
+  // Nobody is counted twice.
+  claim every entry in @held.entries() {
+    every requester in entry.value.requesters {
+      entry.value.requesters.count(other => other == requester) == 1
+    }
+  }
 
 pub fn Table.new() -> Table { Table {} }
 
@@ -27,13 +43,10 @@ pub fn Table.new() -> Table { Table {} }
 pub fn Table.assign(edit self, assignments: Assignments) -> List<Change> {
   var kept = Table { assignments }, withdrawals = List<Change>()
   for (address, blackhole) in @held.pairs() {
-    for requester in blackhole.requesters {
-      if kept.assignments.allows(requester.customer, address) {
-        kept.add(requester, address, blackhole.since)
-      }
-    }
-
-    if kept.count(address) == 0 {
+    requesters =
+      blackhole.requesters.filter(requester => assignments.allows(requester.customer, address))
+    kept.restore(address, Blackhole { since: blackhole.since, requesters })
+    if requesters.is_empty() {
       requester = blackhole.requesters.last() else panic("a blackhole has a requester")
       withdrawals.push(Change { action: :withdraw, address, requester })
     }
@@ -43,11 +56,11 @@ pub fn Table.assign(edit self, assignments: Assignments) -> List<Change> {
   withdrawals
 }
 
-// Puts back a blackhole from a snapshot, which has the assignments first.
+// Puts back the requests of an earlier table or a snapshot, once the assignments are in place.
 pub fn Table.restore(edit self, address: Address, blackhole: Blackhole) {
   for requester in blackhole.requesters {
     if not @assignments.allows(requester.customer, address) or @holds(requester, address) {
-      panic("a snapshot has each request once, and inside its customer's blocks")
+      panic("each request is restored once, and inside its customer's blocks")
     }
 
     @add(requester, address, blackhole.since)
@@ -70,8 +83,57 @@ fn Table.has_room(self, customer: Name, address: Address) -> Bool {
     and @count(address) < max_requesters_per_address
 }
 
+// A route is announced exactly when at least one requester holds the address.
+pub proof fn dropped_only_while_held(table: Table, address: Address) {
+  claim table.held.has(address) == any requester: Requester { table.holds(requester, address) }
+
+  prove if table.held.get(address) is some(blackhole) {
+    table.holds(blackhole.requesters[0], address)
+  }
+}
+
+// Whether the tables differ in nothing but this requester's hold on this address.
+spec fn only_changes(before: Table, after: Table, requester: Requester, address: Address) -> Bool {
+  identical(after.assignments, before.assignments)
+    and (every other: Address {
+      other == address or after.held.get(other) == before.held.get(other)
+    })
+    and (every other: Requester {
+      other == requester or after.holds(other, address) == before.holds(other, address)
+    })
+    and (if before.held.get(address) is some(earlier) and after.held.get(address) is some(later) {
+      later.since == earlier.since
+    })
+}
+
 // Returns the announcement, if this is the address's first requester.
 pub fn Table.request(edit self, requester: Requester, address: Address, now: Moment) -> Change? {
+  spec is_own = (old self).assignments.allows(requester.customer, address)
+  spec is_repeat = (old self).holds(requester, address)
+  spec fits =
+    (old self).request_count(requester.customer) < 100_000 and (old self).count(address) < 1000
+
+  claim if not is_own {
+    fails :outside_blocks
+  } else if is_repeat or fits {
+    succeeds
+  } else {
+    fails :too_many
+  }
+
+  claim if fails or is_repeat { identical(self, old self) }
+  claim if succeeds { @holds(requester, address) }
+  claim if succeeds and not is_repeat { @count(address) == (old self).count(address) + 1 }
+  claim only_changes(old self, self, requester, address)
+  claim if succeeds {
+    result
+      == if (old self).held.has(address) {
+        none
+      } else {
+        some(Change { action: :announce, address, requester })
+      }
+  }
+
   if not @assignments.allows(requester.customer, address) { fail Refusal.outside_blocks }
   if @holds(requester, address) { return none }
   if not @has_room(requester.customer, address) { fail Refusal.too_many }
@@ -81,12 +143,41 @@ pub fn Table.request(edit self, requester: Requester, address: Address, now: Mom
 }
 
 fn Table.add(edit self, requester: Requester, address: Address, since: Moment) {
-  @held.get_or_insert(address, Blackhole { since, requesters: [] }).requesters.push(requester)
+  proved require @assignments.allows(requester.customer, address) and not @holds(requester, address)
+  claim @holds(requester, address)
+  claim @count(address) == (old self).count(address) + 1
+  claim only_changes(old self, self, requester, address)
+
+  if edit @held.get(address) is some(blackhole) {
+    blackhole.requesters.push(requester)
+  } else {
+    _ = @held.put(address, Blackhole { since, requesters: [requester] })
+  }
+
   @request_counts.get_or_insert(requester.customer, 0) += 1
 }
 
 // Returns the withdrawal, if this was the address's last requester.
 pub fn Table.release(edit self, requester: Requester, address: Address) -> Change? {
+  spec is_own = (old self).assignments.allows(requester.customer, address)
+  spec was_held = (old self).holds(requester, address)
+
+  // Whoever holds an address can always release it.
+  claim succeeds == was_held
+  claim if fails { identical(self, old self) }
+  claim if not is_own { fails :outside_blocks }
+  claim not @holds(requester, address)
+  claim if succeeds { @count(address) == (old self).count(address) - 1 }
+  claim only_changes(old self, self, requester, address)
+  claim if succeeds {
+    result
+      == if @held.has(address) {
+        none
+      } else {
+        some(Change { action: :withdraw, address, requester })
+      }
+  }
+
   if not @assignments.allows(requester.customer, address) { fail Refusal.outside_blocks }
   edit blackhole = @held.get(address) else fail Refusal.not_held
   index = blackhole.requesters.find(requester) else fail Refusal.not_held
@@ -104,6 +195,9 @@ pub data Page { entries: List<(Address, Blackhole)> = [], resume_after: Address?
 // Returns the customer's blackholes that come after an address, in order. The page ends once it has
 // `max_requests` requests, but never partway through an address.
 pub fn Table.page(self, customer: Name, after: Address?, max_requests: Size) -> Page {
+  // A customer is never shown an address outside its own blocks.
+  claim every entry in result.entries { @assignments.allows(customer, entry.0) }
+
   blocks = @assignments.blocks.get(customer) else return Page {}
   var page = Page {}, requests = 0
   for block in blocks {

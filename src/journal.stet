@@ -15,7 +15,11 @@ pub data Batch { first: Int, changes: List<Change> }
 pub fn Batch.end(self) -> Int { @first + @changes.size }
 
 // The changes before `first` have been dropped, and those before `first_unlogged` are in the log.
-pub type Journal { first: Int = 0, first_unlogged: Int = 0, changes: List<Change> = [] }
+pub type Journal {
+  first: Int = 0,
+  first_unlogged: Int = 0,
+  pub readonly changes: List<Change> = [],
+}
 
 pub Journal is Bytes
 

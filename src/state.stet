@@ -6,7 +6,7 @@ import server/state_machine
 import ./addresses { Address }
 import ./blackholes { Blackhole, Page, Refusal, Table }
 import ./customers { Assignments, Name, Requester }
-import ./journal { Batch, Journal }
+import ./journal { Batch, Change, Journal }
 
 // A long list is read a page at a time, so that it doesn't hold up other customers.
 const requests_per_page = 500
@@ -74,7 +74,22 @@ pub type QueryResult =
 
 pub shared port Engine = state_machine.Machine<State, Command, Query, Answer, Refusal, QueryResult>
 
+// Whether the journal has gained just the announcement or withdrawal that the address calls for.
+spec fn is_journaled(before: State, after: State, requester: Requester, address: Address) -> Bool {
+  was_dropped = before.table.held.has(address)
+  is_dropped = after.table.held.has(address)
+  if was_dropped == is_dropped { return after.journal.changes == before.journal.changes }
+  change = Change { action: if is_dropped { :announce } else { :withdraw }, address, requester }
+  after.journal.changes == before.journal.changes + [change]
+}
+
 fn State.execute(edit self, command: Command) -> Answer fails Refusal {
+  // The engine doesn't roll back a refused command, so it has to have changed nothing.
+  claim if fails { identical(self, old self) }
+  claim if command is :request(requester, address, _) | :release(requester, address) {
+    is_journaled(old self, self, requester, address)
+  }
+
   match command {
     :assign(assignments) => {
       for change in @table.assign(assignments) { @journal.add(change) }
