@@ -1,0 +1,117 @@
+// Runs the built server at its limits, on real sockets and a real disk: a thousand systems share
+// one address, a customer fills its quota, and both are still there after a kill.
+import conns { Conns }
+import exec
+import io
+import net
+import settings
+
+const max_requests = 100_000
+const max_requesters = 1000
+const clients_at_once = 200
+
+fn start_server(port: net.Port) -> exec.Child {
+  program = Env.get("PROGRAM") else panic("PROGRAM isn't set")
+  command = exec.any_program(program, [
+    "--listen=127.0.0.1:{port}",
+    "--announcer=127.0.0.1:{port + 1}",
+    "--blocks=blocks.json",
+    "--tokens=tokens",
+    "--data=data",
+  ])
+  :started(server) =
+    exec.start(command, exec.Start { output: :pipe }) else panic("the server didn't start")
+  if Exec.stream(server, :output)?.next() is none { panic("the server didn't listen") }
+  server
+}
+
+// Sends each text on a connection of its own, all at once, and returns what each gets back.
+fn exchange(port: net.Port, texts: [Text]) -> List<Text> {
+  var clients = Conns<Int>.new(conns.Limits {
+    max_unsent_bytes: 16 << 20,
+    max_connections: texts.size,
+    idle_timeout: 60s,
+    write_timeout: 60s,
+  })
+
+  for i, text in texts {
+    if not clients.add(i, net.connect("127.0.0.1", port)) or clients.send(i, text) is not :queued {
+      panic("couldn't send")
+    }
+
+    clients.shutdown(i)
+  }
+
+  var replies = List.filled(texts.size, List<u8>())
+  while not clients.is_empty() {
+    clients.wait()
+    while clients.next() is some(event) {
+      if event is :data(i, bytes) { replies[i].extend(bytes) }
+    }
+  }
+
+  replies.map(reply => reply.utf8_lossy())
+}
+
+// Signs in under a name that's as long as a name may be.
+fn account_line(customer: Str, system: Int) -> Text {
+  "ACCOUNT {customer} {system.zero_pad(63)} {customer}-token-0123456789\n"
+}
+
+fn address(number: Int) -> Text { "10.{number >> 16}.{(number >> 8) & 255}.{number & 255}" }
+
+fn share_one_address(port: net.Port) {
+  texts = List.filled_by(max_requesters + 1, i => account_line("bolt", i) + "REQUEST 192.0.2.7\n")
+  var replies = Set<Text>()
+  for chunk in texts.chunks(clients_at_once) { replies.extend(exchange(port, chunk)) }
+
+  expected = List.filled_by(max_requesters, i => "OK\nOK {i + 1}\n") + ["OK\nERR too-many\n"]
+  if replies != Set.of(expected) { panic("the requesters didn't each get their own count") }
+}
+
+fn fill_quota(port: net.Port) {
+  requests = List.filled_by(max_requests + 1, i => "REQUEST {address(i)}\n").join("")
+  replies = exchange(port, [account_line("acme", 0) + requests])
+  if replies[0] != "OK\n{"OK 1\n".repeat(max_requests)}ERR too-many\n" {
+    panic("the quota wasn't granted exactly")
+  }
+}
+
+fn lists(port: net.Port) -> List<Text> {
+  exchange(port, ["acme", "bolt"].map(customer => account_line(customer, 0) + "LIST\n"))
+}
+
+// Plays the announcer, and returns the first batch that it's sent.
+fn first_batch(announcer: net.Conn) -> Text {
+  :ok(server) = announcer.next_client() else panic("the server didn't connect")
+  var batch = List<u8>()
+  while not batch.ends_with("END\n") { batch.extend(server.next() else panic("no whole batch")) }
+  batch.utf8_lossy()
+}
+
+fn main() {
+  port = settings.port("PORT") else panic("PORT isn't set")
+  io.save("blocks.json", `{"acme": ["10.0.0.0/8"], "bolt": ["192.0.2.0/24"]}`)
+  io.save("tokens", "acme 0 acme-token-0123456789\nbolt 0 bolt-token-0123456789\n")
+
+  first = start_server(port)
+  share_one_address(port)
+  fill_quota(port)
+  before = lists(port)
+  if before[0].lines().size != max_requests + 2 or before[1].count(",") != max_requesters - 1 {
+    panic("a list is incomplete")
+  }
+
+  if exec.stop(first, :kill, 10s) is not :killed(_) { panic("the server wasn't killed") }
+
+  announcer = net.listen("127.0.0.1", port + 1)
+  second = start_server(port)
+  if lists(port) != before { panic("the lists changed in a restart") }
+
+  routes = List.filled_by(max_requests, i => "ANNOUNCE {address(i)}\n").join("")
+  if first_batch(announcer) != "FULL\n{routes}ANNOUNCE 192.0.2.7\nEND\n" {
+    panic("the announcer wasn't sent every route")
+  }
+
+  if exec.stop(second, :term, 10s) is not :exited(0) { panic("the server didn't stop cleanly") }
+}
