@@ -21,9 +21,18 @@ pub type Journal {
   pub readonly changes: List<Change> = [],
 }
 
-pub Journal is Bytes
-
 pub fn Journal.new() -> Journal { Journal {} }
+
+// A snapshot has the position and then each change, since losing a block can add very many at once.
+pub data Position is Bytes { first: Int, first_unlogged: Int }
+
+pub fn Journal.position(self) -> Position {
+  Position { first: @first, first_unlogged: @first_unlogged }
+}
+
+pub fn Journal.empty_at(position: Position) -> Journal {
+  Journal { first: position.first, first_unlogged: position.first_unlogged }
+}
 
 // The number that the next change will have.
 pub fn Journal.end(self) -> Int { @first + @changes.size }

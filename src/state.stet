@@ -17,7 +17,11 @@ const changes_kept = 10_000
 pub type State { table: Table = Table.new(), journal: Journal = Journal.new() }
 
 // A snapshot is saved in rows, so that it needs no second copy of the whole table.
-pub type SavedRow = assignments(Assignments) | blackhole(Address, Blackhole) | journal(Journal)
+pub type SavedRow =
+  | assignments(Assignments)
+  | blackhole(Address, Blackhole)
+  | journal(journal.Position)
+  | change(Change)
 
 pub SavedRow is Bytes
 
@@ -25,14 +29,16 @@ pub State is state_machine.InRows {
   fn each_row(self, save: fn(take SavedRow)) {
     save(:assignments(@table.assignments))
     for (address, blackhole) in @table.held.pairs() { save(:blackhole(address, blackhole)) }
-    save(:journal(@journal))
+    save(:journal(@journal.position()))
+    for change in @journal.changes { save(:change(change)) }
   }
 
   fn restore(edit self, row: SavedRow) {
     match row {
       :assignments(assignments) => _ = @table.assign(assignments)
       :blackhole(address, blackhole) => @table.restore(address, blackhole)
-      :journal(saved) => @journal = saved
+      :journal(position) => @journal = Journal.empty_at(position)
+      :change(change) => @journal.add(change)
     }
   }
 }

@@ -34,6 +34,8 @@ test "a snapshot brings back the same state, with its quotas" (steps: List<(Bool
     )
   }
 
+  state.journal.mark_logged(state.journal.end() / 2, 1)
+
   var restored = State {}
   state.each_row(row => {
     restored.restore(bytes.try_decode<SavedRow>(bytes.encode(row)) else panic("it reads back"))
