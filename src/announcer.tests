@@ -1,8 +1,9 @@
 // The tests play the announcer, on the connection of that name.
+import tasks
 import server/scenarios {
-  checkpoint, close, kill, listen_at, set_disk_fault, start, wait, write_bytes,
+  checkpoint, close, kill, listen_at, send_sigterm, set_disk_fault, start, wait, write_bytes,
 }
-import ./scenes { announcer_port, send, sign_in, with_server }
+import ./scenes { announcer_port, route_lines, send, sign_in, with_server }
 
 with scenarios
 
@@ -88,5 +89,25 @@ test "the announcer isn't told of a request until it's saved" {
     expect write_bytes("ids", "REQUEST 192.0.2.7\n", 100ms).bytes() == ""
     expect receive(1s) == ""
     expect receive(2s) == "ANNOUNCE 192.0.2.7\nEND\n"
+  })
+}
+
+test "a shutdown answers a request that has begun, passes it on, and withdraws nothing" {
+  with_server(() => {
+    accept_and_confirm("FULL\nEND\n")
+    sign_in("acme", "ids")
+    set_disk_fault(:slow(200ms))
+    since = checkpoint()
+    (reply, _) = tasks.all(
+      () => send("ids", "REQUEST 192.0.2.7"),
+      () => {
+        wait(100ms)
+        send_sigterm()
+      },
+    )
+
+    expect reply == "OK 1" and since.exit_codes() == [0]
+    expect receive() == "ANNOUNCE 192.0.2.7\nEND\n"
+    expect route_lines(since).size == 1
   })
 }

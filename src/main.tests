@@ -214,3 +214,17 @@ test "a burst of requests doesn't wait for the disk once for each, and can be li
     expect listing("ids") == burst.map(address => "{address} ids")
   })
 }
+
+test "a silent client is dropped, sooner if it hasn't signed in, and keeps its requests" {
+  with_server(() => {
+    expect write_bytes("stranger", "", 11s).is_closed()
+
+    sign_in("acme", "ids")
+    expect send("ids", "REQUEST 192.0.2.7") == "OK 1"
+    expect not write_bytes("ids", "", 9m).is_closed()
+    expect write_bytes("ids", "", 2m).is_closed()
+
+    sign_in("acme", "noc")
+    expect listing("noc") == ["192.0.2.7 ids"]
+  })
+}
