@@ -7,6 +7,7 @@ import ./journal { Change }
 import ./state
 
 const retry_delay = 1s
+const lines_between_yields = 1000
 
 // Runs until it's canceled.
 pub fn run() {
@@ -29,6 +30,7 @@ fn log_new_changes(edit next: Int) {
 
   for number in max(next, batch.first)..batch.end() {
     log_change(number, batch.changes[number - batch.first])
+    if (number + 1) % lines_between_yields == 0 { _ = tasks.yield_now() }
   }
 
   next = batch.end()
