@@ -13,3 +13,15 @@
 4. Asking twice counts once, so one release always undoes it.
 5. A request or release that was confirmed survives a restart, a crash or a power failure.
 6. Nobody sees or changes a customer's requests without that customer's token.
+
+## Other rules
+- `::ffff:192.0.2.1` is the same address as `192.0.2.1`, and an IPv6 block such as `::/0` has no IPv4 address in it.
+- Names and commands are case-sensitive. Lines end in LF or CR LF and have at most 1,024 bytes, and a blank one isn't a command.
+- A request never expires. Taking away a customer's token leaves its requests in place, and taking away its blocks releases them.
+- An address's time is that of the request that announced it, even after that requester has left. It starts again once the address has been withdrawn.
+- A release of an address that isn't held gets `ERR not-held`, so a script that repeats an unconfirmed release should take that as success.
+- A list of over 500 requests is read in pages. Each line was true when it was read, and an address that's held throughout is listed once.
+- A client has 10 s to begin signing in, and may then be silent for 10 minutes. When the server is full, an idle client may be dropped sooner.
+- A route change is logged when it's saved, whether or not the announcer is connected. A crash may repeat a line, with the same `change` number.
+- A shutdown withdraws nothing. What the announcer missed is sent at the next start.
+- The server won't start if the blocks have changed and it can't save that.
