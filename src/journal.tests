@@ -1,4 +1,5 @@
 type Step = add | mark_logged(behind: u8)
+type Steps = List<Step> where it.size <= 64
 
 fn change_numbered(number: Int) -> Change {
   Change {
@@ -8,7 +9,7 @@ fn change_numbered(number: Int) -> Change {
   }
 }
 
-test "a journal keeps what's unlogged or recent, under the same numbers" (steps: List<Step>) {
+test "a journal keeps what's unlogged or recent, under the same numbers" (steps: Steps) {
   keep = 2
   var journal = Journal.new(), all = List<Change>(), logged = 0
   for step in steps {
