@@ -92,6 +92,52 @@ pub proof fn dropped_only_while_held(table: Table, address: Address) {
   }
 }
 
+// Who holds the address, in the order in which they asked.
+pub spec fn Table.requesters(self, address: Address) -> List<Requester> {
+  if @held.get(address) is some(blackhole) { blackhole.requesters } else { [] }
+}
+
+// Why a request has to be refused, or none if it has to succeed.
+pub spec fn Table.request_refusal(self, requester: Requester, address: Address) -> Refusal? {
+  if not @assignments.allows(requester.customer, address) { return :outside_blocks }
+  fits = @request_count(requester.customer) < 100_000 and @requesters(address).size < 1000
+  if fits or @requesters(address).has(requester) { none } else { :too_many }
+}
+
+// Why a release has to be refused, or none if it has to succeed.
+pub spec fn Table.release_refusal(self, requester: Requester, address: Address) -> Refusal? {
+  if not @assignments.allows(requester.customer, address) { return :outside_blocks }
+  if @requesters(address).has(requester) { none } else { :not_held }
+}
+
+// Whether `after` is what a request that succeeds at `now` makes of `before`. A new requester goes
+// last, and a new address gets the request's time.
+pub spec fn is_after_request(
+  before: Table,
+  after: Table,
+  requester: Requester,
+  address: Address,
+  now: Moment,
+) -> Bool {
+  if before.requesters(address).has(requester) { return identical(after, before) }
+  only_changes(before, after, requester, address)
+    and after.held.get(address) is some(blackhole)
+    and blackhole.requesters == before.requesters(address) + [requester]
+    and (before.held.has(address) or blackhole.since == now)
+}
+
+// Whether `after` is what a release that succeeds makes of `before`. The others keep their order.
+pub spec fn is_after_release(
+  before: Table,
+  after: Table,
+  requester: Requester,
+  address: Address,
+) -> Bool {
+  only_changes(before, after, requester, address)
+    and before.requesters(address).find(requester) is some(index)
+    and after.requesters(address) == before.requesters(address).without(index)
+}
+
 // Whether the tables differ in nothing but this requester's hold on this address.
 spec fn only_changes(before: Table, after: Table, requester: Requester, address: Address) -> Bool {
   identical(after.assignments, before.assignments)
@@ -108,17 +154,12 @@ spec fn only_changes(before: Table, after: Table, requester: Requester, address:
 
 // Returns the announcement, if this is the address's first requester.
 pub fn Table.request(edit self, requester: Requester, address: Address, now: Moment) -> Change? {
-  spec is_own = (old self).assignments.allows(requester.customer, address)
   spec is_repeat = (old self).holds(requester, address)
-  spec fits =
-    (old self).request_count(requester.customer) < 100_000 and (old self).count(address) < 1000
 
-  claim if not is_own {
-    fails :outside_blocks
-  } else if is_repeat or fits {
-    succeeds
+  claim if (old self).request_refusal(requester, address) is some(expected) {
+    fails refusal and refusal == expected
   } else {
-    fails :too_many
+    succeeds and is_after_request(old self, self, requester, address, now)
   }
 
   claim if fails or is_repeat { identical(self, old self) }
@@ -144,9 +185,7 @@ pub fn Table.request(edit self, requester: Requester, address: Address, now: Mom
 
 fn Table.add(edit self, requester: Requester, address: Address, since: Moment) {
   proved require @assignments.allows(requester.customer, address) and not @holds(requester, address)
-  claim @holds(requester, address)
-  claim @count(address) == (old self).count(address) + 1
-  claim only_changes(old self, self, requester, address)
+  claim is_after_request(old self, self, requester, address, since)
 
   if edit @held.get(address) is some(blackhole) {
     blackhole.requesters.push(requester)
@@ -159,13 +198,15 @@ fn Table.add(edit self, requester: Requester, address: Address, since: Moment) {
 
 // Returns the withdrawal, if this was the address's last requester.
 pub fn Table.release(edit self, requester: Requester, address: Address) -> Change? {
-  spec is_own = (old self).assignments.allows(requester.customer, address)
-  spec was_held = (old self).holds(requester, address)
+  claim if (old self).release_refusal(requester, address) is some(expected) {
+    fails refusal and refusal == expected
+  } else {
+    succeeds and is_after_release(old self, self, requester, address)
+  }
 
   // Whoever holds an address can always release it.
-  claim succeeds == was_held
+  claim succeeds == (old self).holds(requester, address)
   claim if fails { identical(self, old self) }
-  claim if not is_own { fails :outside_blocks }
   claim not @holds(requester, address)
   claim if succeeds { @count(address) == (old self).count(address) - 1 }
   claim only_changes(old self, self, requester, address)

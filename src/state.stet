@@ -4,7 +4,7 @@ import bytes { Bytes }
 import error
 import server/state_machine
 import ./addresses { Address }
-import ./blackholes { Blackhole, Page, Refusal, Table }
+import ./blackholes { Blackhole, Page, Refusal, Table, is_after_release, is_after_request }
 import ./customers { Assignments, Name, Requester }
 import ./journal { Batch, Change, Journal }
 
@@ -89,7 +89,42 @@ spec fn is_journaled(before: State, after: State, requester: Requester, address:
   after.journal.changes == before.journal.changes + [change]
 }
 
+// Why a command has to be refused, or none if it has to succeed.
+spec fn refusal_of(table: Table, command: Command) -> Refusal? {
+  match command {
+    :request(requester, address, _) => table.request_refusal(requester, address)
+    :release(requester, address) => table.release_refusal(requester, address)
+    :assign(_) | :mark_logged(_) => none
+  }
+}
+
+// Whether the table has changed just as a command that succeeds should change it.
+spec fn is_carried_out(before: Table, after: Table, command: Command) -> Bool {
+  match command {
+    :request(requester, address, now) => is_after_request(before, after, requester, address, now)
+    :release(requester, address) => is_after_release(before, after, requester, address)
+    :assign(assignments) => identical(after.assignments, assignments)
+    :mark_logged(_) => identical(after, before)
+  }
+}
+
 fn State.execute(edit self, command: Command) -> Answer fails Refusal {
+  claim if refusal_of(old @table, command) is some(expected) {
+    fails refusal and refusal == expected
+  } else {
+    succeeds and is_carried_out(old @table, @table, command)
+  }
+
+  // A customer is told how many requesters hold the address now.
+  claim if succeeds {
+    match command {
+      :request(_, address, _) | :release(_, address) => {
+        result is :count(count) and count == @table.requesters(address).size
+      }
+      :assign(_) | :mark_logged(_) => result is :done
+    }
+  }
+
   // The engine doesn't roll back a refused command, so it has to have changed nothing.
   claim if fails { identical(self, old self) }
   claim if command is :request(requester, address, _) | :release(requester, address) {
