@@ -26,7 +26,10 @@ fn from_ip(ip: addr.Addr) -> Address {
 pub fn parse(text: Str) -> Address? { from_ip((try addr.parse(text)).unmapped()) }
 
 // The addresses from `first` to `last`, inclusive.
-pub data Block is Bytes { first: Address, last: Address }
+pub type Block { pub readonly first: Address, pub readonly last: Address }
+  claim @first <= @last
+
+pub Block is Bytes, Equal
 
 // Parses a network such as 192.0.2.0/24. One that's written in IPv4-mapped form is an IPv4 block.
 pub fn parse_block(text: Str) -> Block? {
@@ -39,3 +42,7 @@ pub fn parse_block(text: Str) -> Block? {
 }
 
 pub fn Block.contains(self, address: Address) -> Bool { @first <= address <= @last }
+
+pub fn Block.extended_to(self, last: Address) -> Block {
+  if last > @last { Block { first: @first, last } } else { self }
+}

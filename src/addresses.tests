@@ -40,3 +40,21 @@ test "a block agrees with the library's network" (base: addr.Addr, other: addr.A
     expect is_in("{network}", "{ip}") == network.contains(ip)
   }
 }
+
+// Generated addresses seldom fall on these edges.
+test "a block of any size agrees with the library's network, at each edge of the two families" {
+  edges = [
+    "0.0.0.0", "255.255.255.255", "::", "::fffe:ffff:ffff", "::ffff:0:0", "::ffff:ffff:ffff",
+    "::1:0:0:0", "::ffff:ffff:ffff:ffff", "0:0:0:1::", "8000::",
+    "ffff:ffff:ffff:ffff:ffff:ffff:ffff:ffff",
+  ].map(text => addr.parse(text) else panic("bad address"))
+  for base in edges {
+    for bits in 0..=128 {
+      network = addr.Net.new(base, bits) else break
+      neighbors = [network.first.previous() else base, network.last().next() else base]
+      for ip in edges + [network.first, network.last(), neighbors[0], neighbors[1]] {
+        expect is_in("{network}", "{ip}") == network.contains(ip)
+      }
+    }
+  }
+}

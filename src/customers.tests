@@ -35,3 +35,37 @@ test "a customer gets just its networks, unless they meet another's" (given: Lis
     for i in 1..blocks.size { expect blocks[i - 1].last < blocks[i].first }
   }
 }
+
+// Networks that nest, touch or look alike across the two families.
+const awkward_networks: List<Text> = [
+  "0.0.0.0/0", "0.0.0.0/1", "128.0.0.0/1", "255.255.255.255", "::ffff:0:0/96",
+  "::ffff:128.0.0.0/97", "::/0", "::/80", "::/96", "::128.0.0.0/97", "::1:0:0:0/80", "::/64",
+  "0:0:0:1::/64", "::/63", "::ffff:ffff:ffff:ffff", "8000::/1",
+  "ffff:ffff:ffff:ffff:ffff:ffff:ffff:ffff",
+]
+
+fn network_of(text: Str) -> addr.Net { addr.parse_net(text) else panic("bad network") }
+
+// Two networks are either apart or one inside the other, so it's enough to try their ends.
+fn have_an_address_in_common(a: addr.Net, b: addr.Net) -> Bool {
+  [a.first, a.last(), b.first, b.last()].any(ip => a.contains(ip) and b.contains(ip))
+}
+
+test "IPv6, mapped and very wide networks are refused just when two customers' meet" {
+  set_time_limit(120s)
+  for first in awkward_networks {
+    for second in awkward_networks {
+      for bolts in awkward_networks {
+        networks: Map<Text, List<Text>> =
+          Map.of_pairs([("acme", [first, second]), ("bolt", [bolts])])
+        if [first, second].any(
+          text => have_an_address_in_common(network_of(text), network_of(bolts))
+        ) {
+          expect parse_assignments(networks) fails _
+        } else {
+          expect parse_assignments(networks) succeeds
+        }
+      }
+    }
+  }
+}
