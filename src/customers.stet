@@ -35,7 +35,21 @@ spec fn are_apart(blocks: [Block], others: [Block]) -> Bool {
   }
 }
 
-pub Assignments is Bytes
+pub data SavedAssignments is Bytes { blocks: Map<Name, List<Block>> = Map() }
+
+// Saved blocks are checked by sorting them, since the claims above would compare every pair.
+pub Assignments is StandIn {
+  fn stand_in(self) -> SavedAssignments { SavedAssignments { blocks: @blocks } }
+
+  fn from_stand_in(take saved: SavedAssignments) -> Assignments? {
+    var grants = List<Grant>()
+    for customer, blocks in saved.blocks {
+      for block in blocks { grants.push(Grant { customer, block }) }
+    }
+
+    Assignments.of(grants) catch _ { return none }
+  }
+}
 
 pub fn Assignments.empty() -> Assignments { Assignments {} }
 

@@ -1,4 +1,5 @@
 import addr
+import codec
 
 // A network inside 192.0.2.0/28, so that generated ones often meet.
 data SmallNetwork { is_acme: Bool, host: u8, host_bits: u8 }
@@ -23,6 +24,7 @@ test "a customer gets just its networks, unless they meet another's" (given: Lis
   }
 
   assignments = parse_assignments(networks)
+  expect bytes.try_decode<Assignments>(bytes.encode(assignments)) == assignments
   customer = each<Name>("acme", "bolt")
   for host in 0..=16 {
     ip = addr.Addr.v4(0xc000_0200 + u32(host))
@@ -68,4 +70,25 @@ test "IPv6, mapped and very wide networks are refused just when two customers' m
       }
     }
   }
+}
+
+test "blocks that the first build saved are read as they were" {
+  hex = [
+    "81ceb7644461636d65a202c090f8bb83d0252084f0de1b000200c0000083d0252084f0de1bff0200c0000083",
+    "d0252084f0de001f00000a00b80d01200183d0252084f0de1fffffffffffffffff1fffff0a00b80d01200144",
+    "626f6c74a102c090f8bb83d0252084f0de1b076433c6000083d0252084f0de1b076433c60000",
+  ]
+  saved = codec.from_hex(hex.join("")) else panic("bad hex")
+  assignments = parse_assignments(Map.of_pairs([
+    ("acme", ["192.0.2.0/24", "2001:db8:a::/48"]),
+    ("bolt", ["198.51.100.7"]),
+  ]))
+  expect bytes.try_decode<Assignments>(saved) == assignments
+  expect bytes.encode(assignments) == saved
+}
+
+test "saved blocks that two customers share can't be read" {
+  block = addresses.parse_block("192.0.2.0/24") else panic("bad block")
+  saved = SavedAssignments { blocks: Map.of_pairs([("acme", [block]), ("bolt", [block])]) }
+  expect bytes.try_decode<Assignments>(bytes.encode(saved)) is none
 }
