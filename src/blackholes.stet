@@ -36,13 +36,85 @@ pub type Table {
     }
   }
 
+  // A customer's quota counts the requests that it holds, and nothing else.
+  claim every customer: Name {
+    (@request_counts.get(customer) else 0) == requests_of(@held, customer)
+  }
+
+spec fn requests_of(held: SortedMap<Address, Blackhole>, customer: Name) -> Int {
+  held.entries().sum(entry => entry.value.requesters.count(holder => holder.customer == customer))
+}
+
 pub fn Table.new() -> Table { Table {} }
+
+// The requesters that may go on holding an address under these assignments.
+spec fn still_allowed(
+  requesters: [Requester],
+  address: Address,
+  assignments: Assignments,
+) -> List<Requester> {
+  requesters.filter(requester => assignments.allows(requester.customer, address))
+}
+
+// Whether `after` has just the requests of `before` that the assignments allow, with their times.
+pub spec fn is_after_assign(before: Table, after: Table, assignments: Assignments) -> Bool {
+  identical(after.assignments, assignments) and every address: Address {
+    after.requesters(address) == still_allowed(before.requesters(address), address, assignments)
+      and keeps_time(before, after, address)
+  }
+}
+
+spec fn keeps_time(before: Table, after: Table, address: Address) -> Bool {
+  if before.held.get(address) is some(earlier) and after.held.get(address) is some(later) {
+    later.since == earlier.since
+  }
+}
+
+// Whether the changes withdraw each address that has gone once, in the name of its last requester,
+// and do nothing else.
+pub spec fn withdraws_the_rest(before: Table, after: Table, changes: [Change]) -> Bool {
+  (every change in changes {
+    change.action is :withdraw and before.requesters(change.address).last() == change.requester
+  })
+    and every address: Address {
+      changes.count(change => change.address == address)
+        == if before.held.has(address) and not after.held.has(address) { 1 } else { 0 }
+    }
+}
 
 // Replaces the assignments, and releases the requests that are now outside their customer's blocks.
 // Returns the withdrawals.
 pub fn Table.assign(edit self, assignments: Assignments) -> List<Change> {
+  claim is_after_assign(old self, self, assignments)
+  claim withdraws_the_rest(old self, self, result)
+
   var kept = Table { assignments }, withdrawals = List<Change>()
-  for (address, blackhole) in @held.pairs() {
+  spec all = @held.entries()
+  for at, (address, blackhole) in @held.pairs() {
+    invariant identical(kept.assignments, assignments)
+    invariant 0 <= at <= all.size
+      and identical(_rest.remaining(), all[at..].map(entry => (entry.key, entry.value)))
+    invariant every other: Address {
+      if 0 <= sorted.index_of(all, other) < at {
+        kept.requesters(other) == still_allowed(@requesters(other), other, assignments)
+          and keeps_time(self, kept, other)
+      } else {
+        not kept.held.has(other)
+      }
+    }
+
+    invariant every change in withdrawals {
+      change.action is :withdraw and @requesters(change.address).last() == change.requester
+    }
+
+    invariant every other: Address {
+      withdrawals.count(change => change.address == other)
+        == if 0 <= sorted.index_of(all, other) < at and not kept.held.has(other) { 1 } else { 0 }
+    }
+
+    prove all[at].key == address and all[at].value == blackhole
+    prove sorted.index_of(all, address) == at
+    prove @held.get(address) == blackhole
     requesters =
       blackhole.requesters.filter(requester => assignments.allows(requester.customer, address))
     kept.restore(address, Blackhole { since: blackhole.since, requesters })
@@ -56,9 +128,33 @@ pub fn Table.assign(edit self, assignments: Assignments) -> List<Change> {
   withdrawals
 }
 
+// Whether `after` is `before` with this blackhole, at an address that it didn't have.
+pub spec fn is_after_restore(
+  before: Table,
+  after: Table,
+  address: Address,
+  blackhole: Blackhole,
+) -> Bool {
+  identical(after.assignments, before.assignments)
+    and (every other: Address {
+      other == address or after.held.get(other) == before.held.get(other)
+    })
+    and after.requesters(address) == blackhole.requesters
+    and (if after.held.get(address) is some(restored) { restored.since == blackhole.since })
+}
+
 // Puts back the requests of an earlier table or a snapshot, once the assignments are in place.
 pub fn Table.restore(edit self, address: Address, blackhole: Blackhole) {
-  for requester in blackhole.requesters {
+  claim if not (old self).held.has(address) { is_after_restore(old self, self, address, blackhole) }
+
+  for at, requester in blackhole.requesters {
+    invariant if not (old self).held.has(address) {
+      is_after_restore(old self, self, address, Blackhole {
+        ..blackhole,
+        requesters: blackhole.requesters[..at],
+      })
+    }
+
     if not @assignments.allows(requester.customer, address) or @holds(requester, address) {
       panic("each request is restored once, and inside its customer's blocks")
     }
@@ -147,9 +243,7 @@ spec fn only_changes(before: Table, after: Table, requester: Requester, address:
     and (every other: Requester {
       other == requester or after.holds(other, address) == before.holds(other, address)
     })
-    and (if before.held.get(address) is some(earlier) and after.held.get(address) is some(later) {
-      later.since == earlier.since
-    })
+    and keeps_time(before, after, address)
 }
 
 // Returns the announcement, if this is the address's first requester.
@@ -224,9 +318,18 @@ pub fn Table.release(edit self, requester: Requester, address: Address) -> Chang
   index = blackhole.requesters.find(requester) else fail Refusal.not_held
   _ = blackhole.requesters.remove(index)
   @request_counts.get_or_insert(requester.customer, 0) -= 1
+  prove every customer: Name {
+    (@request_counts.get(customer) else 0) == requests_of(@held, customer)
+  }
+
   if not blackhole.requesters.is_empty() { return none }
 
+  spec emptied = @held
   _ = @held.remove(address)
+  prove every customer: Name {
+    requests_of(@held, customer) == requests_of(emptied, customer)
+  }
+
   Change { action: :withdraw, address, requester }
 }
 

@@ -4,7 +4,9 @@ import bytes { Bytes }
 import error
 import server/state_machine
 import ./addresses { Address }
-import ./blackholes { Blackhole, Page, Refusal, Table, is_after_release, is_after_request }
+import ./blackholes {
+  Blackhole, Page, Refusal, Table, is_after_assign, is_after_release, is_after_request,
+}
 import ./customers { Assignments, Name, Requester }
 import ./journal { Batch, Change, Journal }
 
@@ -103,7 +105,7 @@ spec fn is_carried_out(before: Table, after: Table, command: Command) -> Bool {
   match command {
     :request(requester, address, now) => is_after_request(before, after, requester, address, now)
     :release(requester, address) => is_after_release(before, after, requester, address)
-    :assign(assignments) => identical(after.assignments, assignments)
+    :assign(assignments) => is_after_assign(before, after, assignments)
     :mark_logged(_) => identical(after, before)
   }
 }
