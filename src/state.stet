@@ -1,5 +1,7 @@
 // The saved state, and the commands that change it. The engine runs one command at a time, and
 // answers once it's on disk.
+part proofs/routes
+
 import bytes { Bytes }
 import error
 import server/state_machine
@@ -8,7 +10,7 @@ import ./blackholes {
   Blackhole, Page, Refusal, Table, is_after_assign, is_after_release, is_after_request,
 }
 import ./customers { Assignments, Name, Requester }
-import ./journal { Batch, Change, Journal }
+import ./journal { Batch, Change, Journal, replay }
 
 // A long list is read a page at a time, so that it doesn't hold up other customers.
 const requests_per_page = 500
@@ -82,13 +84,45 @@ pub type QueryResult =
 
 pub shared port Engine = state_machine.Machine<State, Command, Query, Answer, Refusal, QueryResult>
 
-// Whether the journal has gained just the announcement or withdrawal that the address calls for.
-spec fn is_journaled(before: State, after: State, requester: Requester, address: Address) -> Bool {
-  was_dropped = before.table.held.has(address)
-  is_dropped = after.table.held.has(address)
-  if was_dropped == is_dropped { return after.journal.changes == before.journal.changes }
-  change = Change { action: if is_dropped { :announce } else { :withdraw }, address, requester }
-  after.journal.changes == before.journal.changes + [change]
+// Whether the journal has changed just as the command and the change to the table call for.
+spec fn is_journaled(before: State, after: State, command: Command) -> Bool {
+  match command {
+    :request(requester, address, _) | :release(requester, address) => {
+      was_dropped = before.table.held.has(address)
+      is_dropped = after.table.held.has(address)
+      change = Change { action: if is_dropped { :announce } else { :withdraw }, address, requester }
+      has_gained(
+        before.journal,
+        after.journal,
+        if was_dropped == is_dropped { [] } else { [change] },
+      )
+    }
+    :assign(_) => {
+      if after.journal.changes.size < before.journal.changes.size { return false }
+      withdrawals = after.journal.changes[before.journal.changes.size..]
+      has_gained(before.journal, after.journal, withdrawals)
+        and blackholes.withdraws_the_rest(before.table, after.table, withdrawals)
+    }
+    :mark_logged(end) => {
+      after.journal.first_unlogged == max(before.journal.first_unlogged, end)
+        and is_trimmed(before.journal, after.journal)
+    }
+  }
+}
+
+// Whether the journal has gained just these changes, and lost none.
+spec fn has_gained(before: Journal, after: Journal, changes: [Change]) -> Bool {
+  after.first == before.first
+    and after.first_unlogged == before.first_unlogged
+    and after.changes == before.changes + changes
+}
+
+// Whether the journal has at most lost some of its oldest changes, all of which are in the log.
+spec fn is_trimmed(before: Journal, after: Journal) -> Bool {
+  dropped = after.first - before.first
+  0 <= dropped <= before.changes.size
+    and after.changes == before.changes[dropped..]
+    and (dropped == 0 or after.first <= after.first_unlogged)
 }
 
 // Why a command has to be refused, or none if it has to succeed.
@@ -129,9 +163,7 @@ fn State.execute(edit self, command: Command) -> Answer fails Refusal {
 
   // The engine doesn't roll back a refused command, so it has to have changed nothing.
   claim if fails { identical(self, old self) }
-  claim if command is :request(requester, address, _) | :release(requester, address) {
-    is_journaled(old self, self, requester, address)
-  }
+  claim is_journaled(old self, self, command)
 
   match command {
     :assign(assignments) => {
@@ -154,6 +186,13 @@ fn State.execute(edit self, command: Command) -> Answer fails Refusal {
 }
 
 fn State.look_up(self, query: Query) -> QueryResult {
+  // The log is given every change that it lacks, in order.
+  claim if query is :unlogged_changes {
+    result is :changes(batch)
+      and batch.first == @journal.first_unlogged
+      and batch.changes == @journal.changes[batch.first - @journal.first..]
+  }
+
   match query {
     :assignments => :assignments(@table.assignments)
     :page(customer, after) => :page(@table.page(customer, after, requests_per_page))
