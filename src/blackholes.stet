@@ -188,6 +188,21 @@ pub proof fn dropped_only_while_held(table: Table, address: Address) {
   }
 }
 
+pub proof fn same_entries(a: Table, b: Table) {
+  require every address: Address { a.held.get(address) == b.held.get(address) }
+  claim identical(a.held.entries(), b.held.entries())
+
+  prove every entry in a.held.entries() {
+    a.held.get(entry.key) == entry.value and sorted.has_entry(b.held.entries(), entry)
+  }
+
+  prove every entry in b.held.entries() {
+    b.held.get(entry.key) == entry.value and sorted.has_entry(a.held.entries(), entry)
+  }
+
+  same_members_sorted(a.held.entries(), b.held.entries(), (x, y) => x.key < y.key)
+}
+
 // Who holds the address, in the order in which they asked.
 pub spec fn Table.requesters(self, address: Address) -> List<Requester> {
   if @held.get(address) is some(blackhole) { blackhole.requesters } else { [] }

@@ -1,9 +1,10 @@
 // The saved state, and the commands that change it. The engine runs one command at a time, and
 // answers once it's on disk.
-part proofs/routes
+part proofs/routes, proofs/snapshots
 
 import bytes { Bytes }
 import error
+import sorted
 import server/state_machine
 import ./addresses { Address }
 import ./blackholes {
