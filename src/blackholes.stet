@@ -87,6 +87,7 @@ pub spec fn withdraws_the_rest(before: Table, after: Table, changes: [Change]) -
 pub fn Table.assign(edit self, assignments: Assignments) -> List<Change> {
   claim is_after_assign(old self, self, assignments)
   claim withdraws_the_rest(old self, self, result)
+  claim reject_saved_request never called
 
   var kept = Table { assignments }, withdrawals = List<Change>()
   spec all = @held.entries()
@@ -117,6 +118,7 @@ pub fn Table.assign(edit self, assignments: Assignments) -> List<Change> {
     prove @held.get(address) == blackhole
     requesters =
       blackhole.requesters.filter(requester => assignments.allows(requester.customer, address))
+    prove kept.can_restore(address, Blackhole { since: blackhole.since, requesters })
     kept.restore(address, Blackhole { since: blackhole.since, requesters })
     if requesters.is_empty() {
       requester = blackhole.requesters.last() else panic("a blackhole has a requester")
@@ -143,9 +145,17 @@ pub spec fn is_after_restore(
     and (if after.held.get(address) is some(restored) { restored.since == blackhole.since })
 }
 
+pub spec fn Table.can_restore(self, address: Address, blackhole: Blackhole) -> Bool {
+  not @held.has(address) and every requester in blackhole.requesters {
+    @assignments.allows(requester.customer, address)
+      and blackhole.requesters.count(other => other == requester) == 1
+  }
+}
+
 // Puts back the requests of an earlier table or a snapshot, once the assignments are in place.
 pub fn Table.restore(edit self, address: Address, blackhole: Blackhole) {
   claim if not (old self).held.has(address) { is_after_restore(old self, self, address, blackhole) }
+  claim if (old self).can_restore(address, blackhole) { reject_saved_request never called }
 
   for at, requester in blackhole.requesters {
     invariant if not (old self).held.has(address) {
@@ -155,12 +165,21 @@ pub fn Table.restore(edit self, address: Address, blackhole: Blackhole) {
       })
     }
 
+    prove if (old self).can_restore(address, blackhole) {
+      @assignments.allows(requester.customer, address) and not @holds(requester, address)
+    }
+
     if not @assignments.allows(requester.customer, address) or @holds(requester, address) {
-      panic("each request is restored once, and inside its customer's blocks")
+      reject_saved_request()
     }
 
     @add(requester, address, blackhole.since)
   }
+}
+
+// This stops the server from starting. It has a name so that claims can say when it's not reached.
+pub fn reject_saved_request() -> never {
+  panic("each request is restored once, and inside its customer's blocks")
 }
 
 // How many requesters hold the address.

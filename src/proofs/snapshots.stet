@@ -24,6 +24,7 @@ fn saved_rows(state: State) -> List<SavedRow> {
 
 pub fn snapshot_restores(state: State) -> ProofOnly<Bool> fails nothing {
   claim result
+  claim blackholes.reject_saved_request never called
 
   rows = saved_rows(state)
   spec all = state.table.held.entries()
