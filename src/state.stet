@@ -187,6 +187,10 @@ fn State.execute(edit self, command: Command) -> Answer fails Refusal {
 }
 
 fn State.look_up(self, query: Query) -> QueryResult {
+  claim if query is :page(customer, after) {
+    result is :page(page) and blackholes.is_page_of(page, @table.listing(customer, after), 500)
+  }
+
   // The log is given every change that it lacks, in order.
   claim if query is :unlogged_changes {
     result is :changes(batch)
