@@ -1,5 +1,5 @@
 // Who holds which address, and the rules for changing that. Nothing here waits or uses a port.
-part proofs/entries
+part proofs/entries, proofs/views
 
 import bytes { Bytes }
 import sorted { Entry, SortedMap }

@@ -1,6 +1,6 @@
 // The saved state, and the commands that change it. The engine runs one command at a time, and
 // answers once it's on disk.
-part proofs/routes, proofs/snapshots
+part proofs/privacy, proofs/routes, proofs/snapshots
 
 import bytes { Bytes }
 import error
