@@ -6,9 +6,10 @@ import server/config
 import server/listener
 import server/state_machine
 import ./addresses { Address }
+import ./blackholes { Refusal }
 import ./customers { Name, Requester }
 import ./protocol { Order, max_line_size }
-import ./state { Command, Engine, Query }
+import ./state { Answer, Command, Engine, Query, QueryResult, State }
 
 const signed_in_idle_timeout = 10m
 const max_orders_at_once = 256
@@ -25,6 +26,15 @@ pub const options: listener.Options = listener.Options {
 }
 
 pub fn handle_connection(edit connection: listener.Connection, tokens: config.Tokens) {
+  // A client acts, and lists, only as the requester that it has signed in as.
+  claim before carry_out(_, actor) { last sign_in returned some(signed_in) and signed_in == actor }
+  claim before state.page(customer, _) {
+    last sign_in returned some(signed_in) and signed_in.customer == customer
+  }
+
+  claim before sign_in(_, given) { identical(given, tokens) }
+  claim never uses Engine except [carry_out, state.page]
+
   requester = sign_in(edit connection, tokens) else return
   connection.idle_timeout = signed_in_idle_timeout
   loop {
@@ -46,6 +56,13 @@ pub fn handle_connection(edit connection: listener.Connection, tokens: config.To
 
 // Reads the account line and answers it. Returns none if the client isn't let in.
 fn sign_in(edit connection: listener.Connection, tokens: config.Tokens) -> Requester? {
+  // A client is only let in as the customer that its token belongs to.
+  claim if succeeds and result is some(requester) {
+    any auth_throttle.verify_token_text(_, _, given) returned outcome {
+      identical(given, tokens) and outcome is :valid(owner) and owner == requester.customer
+    }
+  }
+
   connection.mark_idle()
   line = connection.read_line(max_line_size)
   account = protocol.parse_account_line(line) else {
@@ -79,8 +96,27 @@ fn read_waiting_orders(edit connection: listener.Connection, first: Order) -> Li
   orders
 }
 
+spec fn is_call_for(
+  call: state_machine.Call<Command, Query>,
+  order: Order,
+  requester: Requester,
+) -> Bool {
+  match order {
+    :request(address) => call is :execute(:request(by, at, _)) and by == requester and at == address
+    :release(address) => call is :execute(:release(by, at)) and by == requester and at == address
+  }
+}
+
 // Returns a line of reply for each order.
 fn carry_out(orders: [Order], requester: Requester) -> Text {
+  // The engine is given just these orders, in order, in this requester's name.
+  claim before state_machine.call_all<State, Command, Query, Answer, Refusal, QueryResult>(
+    _, sent,
+  ) {
+    sent.size == orders.size
+      and every i in 0..sent.size { is_call_for(sent[i], orders[i], requester) }
+  }
+
   now = Clock.now()
   calls: List<state_machine.Call<Command, Query>> = orders.map(order => match order {
     :request(address) => :execute(:request(requester, address, now))
