@@ -1,6 +1,6 @@
 // Plays one customer's lines to a server that another customer is using, and to one that it isn't.
-import server/scenarios { close, send_sigterm, start, write_file }
-import ./scenes { account_line, send, with_server }
+import server/scenarios { send_sigterm, start, write_file }
+import ./scenes { send_as, with_server }
 
 with scenarios
 
@@ -23,13 +23,6 @@ type System = ids | noc
 data Step { is_acme: Bool, system: System, verb: Verb, target: Target }
 type Steps = List<Step> where it.size <= 12
 
-fn ask(customer: Str, system: System, line: Str) -> Text {
-  reply = send("client", "{account_line(customer, system.name)}\n{line}")
-  close("client")
-  expect reply.starts_with("OK\n")
-  reply
-}
-
 // The second server runs at later times than the first.
 fn without_times(reply: Str) -> List<Text> {
   reply.lines().map(line => match line.words().list() {
@@ -44,7 +37,7 @@ fn probe() -> List<Text> {
     [Verb.release, :request, :release].map(verb => "{verb.word} {target.address}\nLIST")
   })
 
-  without_times(ask("bolt", :ids, lines.join("\n")))
+  without_times(send_as("bolt", "ids", lines.join("\n")))
 }
 
 // Returns all that bolt is told, before and after it's given acme's IPv4 block.
@@ -53,7 +46,7 @@ fn told_to_bolt(steps: [Step]) -> List<Text> {
   with_server(() => {
     for step in steps {
       customer = if step.is_acme { "acme" } else { "bolt" }
-      reply = ask(customer, step.system, "{step.verb.word} {step.target.address}\nLIST")
+      reply = send_as(customer, step.system.name, "{step.verb.word} {step.target.address}\nLIST")
       if not step.is_acme { told.append(without_times(reply)) }
     }
 

@@ -1,5 +1,5 @@
 // Helpers for the tests that run the real main on a simulated network, disk and clock.
-import server/scenarios { Checkpoint, write_bytes }
+import server/scenarios { Checkpoint, close, write_bytes }
 import ./main
 
 const blocks = `{"acme": ["192.0.2.0/24", "2001:db8:a::/48"], "bolt": ["198.51.100.0/24"]}`
@@ -30,6 +30,14 @@ pub fn account_line(customer: Str, system: Str) -> Text {
 // Opens a connection that's named after the system, and signs in on it.
 pub fn sign_in(customer: Str, system: Str) {
   expect send(system, account_line(customer, system)) == "OK"
+}
+
+// Signs in on a connection that's used just this once, and returns the reply to the lines.
+pub fn send_as(customer: Str, system: Str, lines: Str) -> Text {
+  reply = send("visitor", "{account_line(customer, system)}\n{lines}")
+  close("visitor")
+  expect reply.starts_with("OK\n")
+  reply.trim_prefix("OK\n")
 }
 
 // Returns the lines of a whole list, without their times.
