@@ -1,9 +1,11 @@
 // What a customer sees.
+import codec
+import sha256
 import server/scenarios {
   checkpoint, close, kill, move_clock, power_loss, run_command, send_sigterm, set_disk_fault, start,
   wait, write_bytes, write_file,
 }
-import ./scenes { account_line, listing, route_lines, send, sign_in, with_server }
+import ./scenes { account_line, listing, route_lines, send, send_as, sign_in, with_server }
 
 with scenarios
 
@@ -28,6 +30,7 @@ test "an address outside the customer's blocks is refused" {
     expect send("ids", "REQUEST 198.51.100.1") == "ERR outside-blocks"
     expect send("ids", "REQUEST 192.0.3.0") == "ERR outside-blocks"
     expect send("ids", "REQUEST 192.0.2.0/24") == "ERR bad-address"
+    expect send("ids", "RELEASE 192.0.2.0/24") == "ERR bad-address"
     expect send("edge", "REQUEST 198.51.100.1") == "OK 1"
   })
 }
@@ -101,6 +104,12 @@ test "a client without the customer's own token is turned away" {
       ("ACCOUNT acme ids bolt-token-0123456789", "ERR denied\n"),
       ("ACCOUNT acme a,b acme-token-0123456789", "ERR sign-in-first\n"),
       ("REQUEST 192.0.2.7", "ERR sign-in-first\n"),
+      ("LIST", "ERR sign-in-first\n"),
+      ("ACCOUNT acme ids", "ERR sign-in-first\n"),
+      (account_line("acme", "s".repeat(64)), "ERR sign-in-first\n"),
+      ("ACCOUNT ACME ids acme-token-0123456789", "ERR denied\n"),
+      ("ACCOUNT nobody ids acme-token-0123456789", "ERR denied\n"),
+      ("ACCOUNT acme ids acme-token-012345678", "ERR denied\n"),
     ] {
       reply = write_bytes(line, "{line}\nREQUEST 192.0.2.7\n", 1s)
       expect reply.bytes() == expected and reply.is_closed()
@@ -111,9 +120,44 @@ test "a client without the customer's own token is turned away" {
 test "a line that isn't a command closes the connection" {
   with_server(() => {
     sign_in("acme", "ids")
-    line = each<Text>("DROP 192.0.2.7", "REQUEST", account_line("bolt", "ids"), "x".repeat(2000))
+    line = each<Text>(
+      "DROP 192.0.2.7",
+      "REQUEST",
+      account_line("bolt", "ids"),
+      "x".repeat(2000),
+      "",
+      "list",
+      "RELEASE 192.0.2.7 192.0.2.8",
+    )
     reply = write_bytes("ids", "{line}\nREQUEST 192.0.2.7\n", 1s)
     expect reply.bytes() == "ERR bad-line\n" and reply.is_closed()
+  })
+}
+
+test "a line may have 1,024 bytes and no more, even in a burst" {
+  with_server(() => {
+    sign_in("acme", "ids")
+    ending = each("\n", "\r\n")
+    lines = [17, 1024, 1025].map(size => "REQUEST 192.0.2.7".pad_end(size) + ending)
+    reply = write_bytes("ids", lines.join(""), 1s)
+    expect reply.bytes() == "OK 1\nOK 1\nERR bad-line\n" and reply.is_closed()
+  })
+}
+
+test "a token that's replaced stops working, and the customer's requests stay" {
+  with_server(() => {
+    expect send_as("acme", "ids", "REQUEST 192.0.2.7") == "OK 1"
+    send_sigterm()
+    write_file("tokens", "bolt 0 bolt-token-0123456789\n")
+    start([])
+    expect send("old", account_line("acme", "ids")) == "ERR denied"
+
+    send_sigterm()
+    write_file("tokens", "acme 0 sha256:{codec.hex(sha256.sha256("new-token-0123456789"))}\n")
+    start([])
+    expect send("still old", account_line("acme", "ids")) == "ERR denied"
+    expect send("new", "ACCOUNT acme ids new-token-0123456789") == "OK"
+    expect listing("new") == ["192.0.2.7 ids"]
   })
 }
 
@@ -165,6 +209,48 @@ test "a customer's requests go with a block that's taken away, and the rest stay
     expect send("waf", "LIST") == "{kept}\nEND"
     expect send("waf", "REQUEST 192.0.2.200") == "ERR outside-blocks"
     expect send("edge", "LIST\nREQUEST 192.0.2.200") == "END\nOK 1"
+  })
+}
+
+test "the server won't serve under old blocks if it can't save the new ones" {
+  with_server(() => {
+    expect send_as("acme", "ids", "REQUEST 192.0.2.7") == "OK 1"
+    send_sigterm()
+    write_file("blocks.json", `{"bolt": ["192.0.2.0/24"]}`)
+    set_disk_fault(:full)
+    result = run_command(scenes.flags)
+    expect result.exit_code == 1 and not result.stdout.contains("listening")
+
+    set_disk_fault(:ok)
+    start([])
+    expect send_as("bolt", "edge", "LIST\nREQUEST 192.0.2.7") == "END\nOK 1"
+  })
+}
+
+test "a request that the disk hasn't confirmed isn't reported as done or as undone" {
+  with_server(() => {
+    sign_in("acme", "ids")
+    set_disk_fault(:error)
+    expect write_bytes("ids", "REQUEST 192.0.2.7\n", 2m).bytes() == "ERR unconfirmed\n"
+  })
+}
+
+test "a long list has each address that's held throughout once, while others come and go" {
+  with_server(() => {
+    sign_in("acme", "ids")
+    sign_in("acme", "noc")
+    addresses = List.filled_by(4000, i => "2001:db8:a::{(i + 1).hex(1)}")
+    _ = send("ids", addresses.map(address => "REQUEST {address}").join("\n"))
+
+    // The list is too long for the socket's buffer, so the server stops partway through it.
+    _ = write_bytes("ids", "LIST\n", 0s)
+    wait(100ms)
+    expect send_as("acme", "ids", "RELEASE {addresses[0]}\nRELEASE {addresses[3999]}")
+      == "OK 0\nOK 0"
+    expect send("noc", "REQUEST 192.0.2.7\nREQUEST 2001:db8:a:1::") == "OK 1\nOK 1"
+
+    listed = write_bytes("ids", "", 5s).bytes().utf8_lossy().lines().map(line => line.cut(' ').0)
+    expect listed.join(" ") == "{addresses[..3999].join(" ")} 2001:db8:a:1:: END"
   })
 }
 

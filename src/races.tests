@@ -1,8 +1,13 @@
 // Several clients at once, and failures at every step, checked against a model of the spec.
 import concurrency_check { Call, Timing }
 import tasks
-import server/scenarios { listen_at, power_loss, start, write_bytes, write_bytes_until }
-import ./scenes { account_line, announcer_port, listing, sign_in, with_server }
+import server/scenarios {
+  checkpoint, listen_at, power_loss, send_sigterm, start, wait, write_bytes, write_bytes_until,
+  write_file,
+}
+import ./scenes {
+  account_line, announcer_port, listing, route_lines, send_as, sign_in, with_server,
+}
 
 with scenarios
 
@@ -155,5 +160,30 @@ test "whatever fails, confirmed changes are kept, and the announcer ends up with
 
     listen_at("announcer", announcer_port)
     expect announced_routes() == listed_addresses()
+  })
+}
+
+test "whatever fails during a change of blocks, just the lost address is withdrawn" {
+  set_time_limit(120s)
+  with_server(() => {
+    expect send_as("acme", "ids", "REQUEST 192.0.2.1\nREQUEST 192.0.2.200") == "OK 1\nOK 1"
+    send_sigterm()
+    write_file("blocks.json", `{"acme": ["192.0.2.0/25"], "bolt": ["192.0.2.128/25"]}`)
+    since = checkpoint()
+    simulate(() => {
+      start([])
+      wait(1s)
+    })
+
+    wait(2s)
+    sign_in("acme", "auditor")
+    expect listing("auditor") == ["192.0.2.1 ids"]
+    expect send_as("bolt", "edge", "LIST") == "END"
+    listen_at("announcer", announcer_port)
+    expect announced_routes() == ["192.0.2.1"]
+
+    var lines = route_lines(since)
+    lines.dedup()  // A crash just after a line is written repeats it.
+    expect lines == [`info: withdraw address="192.0.2.200" requester="acme/ids" change=2`]
   })
 }
