@@ -415,14 +415,12 @@ pub fn Table.page(self, customer: Name, after: Address?, max_requests: Size) -> 
     proof is_in_block(self, entries, block, after)
     while entries.next() is some(entry) {
       invariant entries.is_valid() and not entries.is_reversed()
-      invariant is_unfinished(page, requests, listing, max_requests)
       invariant listing[page.entries.size..]
         == entries.remaining() + in_blocks(self, blocks[at + 1..], after)
 
       prove page.entries.size < listing.size and listing[page.entries.size] == entry
       page.entries.push((entry.key, entry.value))
       requests += entry.value.requesters.size
-      prove requests == requests_in(listing[..page.entries.size])
       if requests >= max_requests { return Page { ..page, resume_after: entry.key } }
     }
   }

@@ -120,6 +120,7 @@ fn merge(grants: [Grant]) -> List<Grant> fails Overlap {
 
   var merged = List<Grant>()
   for at, grant in grants {
+    // The blocks so far are apart and in order, so only the last of them can meet the next.
     invariant are_in_line(merged)
     invariant merged.size == 0
       or (at > 0 and merged[merged.size - 1].block.first <= grants[at - 1].block.first)

@@ -187,8 +187,10 @@ fn State.execute(edit self, command: Command) -> Answer fails Refusal {
 }
 
 fn State.look_up(self, query: Query) -> QueryResult {
+  // A customer is given the next part of its own list.
   claim if query is :page(customer, after) {
-    result is :page(page) and blackholes.is_page_of(page, @table.listing(customer, after), 500)
+    result is :page(page)
+      and blackholes.is_page_of(page, @table.listing(customer, after), requests_per_page)
   }
 
   // The log is given every change that it lacks, in order.

@@ -1,6 +1,7 @@
 // Lemmas about the order of a table's entries.
 part of blackholes
 
+// Tables that have the same blackhole at each address have them in the same order.
 pub proof fn same_entries(a: Table, b: Table) {
   require every address: Address { a.held.get(address) == b.held.get(address) }
   claim identical(a.held.entries(), b.held.entries())
@@ -52,8 +53,6 @@ proof fn same_members(a: [Entry<Address, Blackhole>], b: [Entry<Address, Blackho
   require is_in_order(a), is_in_order(b)
   require (every entry in a { b.has(entry) }), (every entry in b { a.has(entry) })
   claim a == b
-
-  same_members_sorted(a, b, (x, y) => x.key < y.key)
 }
 
 spec fn is_in_order(entries: [Entry<Address, Blackhole>]) -> Bool {
@@ -62,6 +61,7 @@ spec fn is_in_order(entries: [Entry<Address, Blackhole>]) -> Bool {
   }
 }
 
+// An iterator that has been narrowed to a block has just the entries in that block.
 proof fn is_in_block(
   table: Table,
   entries: sorted.Iter<Address, Blackhole>,
@@ -119,6 +119,7 @@ proof fn in_blocks_is_filter(table: Table, blocks: [Block], after: Address?) {
   }
 }
 
+// Reading a customer's blocks one after another gives its list, since they're apart and in order.
 proof fn listing_by_blocks(table: Table, customer: Name, blocks: [Block], after: Address?) {
   require table.assignments.blocks.get(customer) is some(own) and own == blocks
   claim table.listing(customer, after) == in_blocks(table, blocks, after)

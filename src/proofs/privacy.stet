@@ -31,6 +31,7 @@ pub fn others_make_no_difference(
   claim result
 
   for command in commands {
+    // Whatever else differs, the two go on agreeing on this customer's requests.
     invariant blackholes.agree_on(busy.table, quiet.table, customer)
 
     spec (busy_before, quiet_before) = (busy.table, quiet.table)
@@ -55,7 +56,6 @@ pub fn others_make_no_difference(
   proof blackholes.same_view(busy.table, quiet.table, customer, after)
   :page(busy_page) = busy.look_up(:page(customer, after)) else return false
   :page(quiet_page) = quiet.look_up(:page(customer, after)) else return false
-  proof blackholes.same_page(busy_page, quiet_page, busy.table.listing(customer, after), 500)
   busy_page == quiet_page
 }
 

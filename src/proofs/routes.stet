@@ -59,6 +59,7 @@ pub fn announcer_catches_up(edit state: State, commands: [Command]) -> ProofOnly
   proof_only(brings_up_to_date(earlier.table, update, state.table) and end == end_of(state))
 }
 
+// Each command adds just the changes that lead from the routes before it to those after it.
 proof fn keeps_following(earlier: State, before: State, after: State, command: Command) {
   require follows(earlier, before),
     is_carried_out(before.table, after.table, command),
@@ -77,7 +78,6 @@ proof fn keeps_following(earlier: State, before: State, after: State, command: C
 
     skipped = end_of(earlier) - before.journal.first
     if skipped >= 0 {
-      prove after.journal.changes[skipped..] == before.journal.changes[skipped..] + added
       prove every address: Address {
         replay(after.journal.changes[skipped..], address, earlier.table.held.has(address))
           == after.table.held.has(address)

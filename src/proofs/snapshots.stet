@@ -22,6 +22,7 @@ fn saved_rows(state: State) -> List<SavedRow> {
   rows
 }
 
+// A restart has the same blocks, requests, times, quotas and journal, and rejects none of the rows.
 pub fn snapshot_restores(state: State) -> ProofOnly<Bool> fails nothing {
   claim result
   claim blackholes.reject_saved_request never called

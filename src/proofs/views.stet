@@ -23,7 +23,6 @@ pub proof fn inherits_nothing(before: Table, after: Table, customer: Name, addre
     not after.held.has(address)
   }
 
-  only_owner_holds(before, customer, address)
   only_owner_holds(after, customer, address)
   if after.held.get(address) is some(blackhole) {
     prove before.requesters(address).has(blackhole.requesters[0])
@@ -36,9 +35,9 @@ pub proof fn same_view(a: Table, b: Table, customer: Name, after: Address?) {
   claim a.request_count(customer) == b.request_count(customer)
 
   same_listing(a, b, customer, after)
-  same_listing(a, b, customer, none)
+
+  // A customer's quota is counted from its whole list.
   counts_listing(a, customer)
-  counts_listing(b, customer)
 }
 
 proof fn same_listing(a: Table, b: Table, customer: Name, after: Address?) {
@@ -48,10 +47,6 @@ proof fn same_listing(a: Table, b: Table, customer: Name, after: Address?) {
   filter_keeps_order(
     a,
     entry => a.assignments.allows(customer, entry.key) and is_past(entry.key, after),
-  )
-  filter_keeps_order(
-    b,
-    entry => b.assignments.allows(customer, entry.key) and is_past(entry.key, after),
   )
   prove every entry in a.listing(customer, after) {
     a.held.get(entry.key) == entry.value and b.held.entries().has(entry)
@@ -73,11 +68,4 @@ proof fn counts_listing(table: Table, customer: Name) {
   } by {
     only_owner_holds(table, customer, entry.key)
   }
-}
-
-pub proof fn same_page(a: Page, b: Page, listing: [Entry<Address, Blackhole>], max_requests: Int) {
-  require is_page_of(a, listing, max_requests), is_page_of(b, listing, max_requests)
-  claim a == b
-
-  prove a.entries.size == b.entries.size
 }
