@@ -57,14 +57,30 @@ The server connects to `--announcer`, and sends batches of lines. Each ends with
 Every connection begins with a `FULL` batch, and an announcer that falls over 10,000 changes behind may get another. With no `OK` in 30 s the server reconnects, and the announcer should then drop the old connection. It should ignore a batch that has no `END`, and keep its routes while it's disconnected.
 
 ## What's proved, and what's tested
-These are proved of the table of requests (src/blackholes.stet) and the commands that change it (src/state.stet):
-- Nobody holds an address outside their customer's blocks. A request or release for one is refused.
-- An address is in the table exactly when a requester holds it, and no requester is counted twice.
-- A request inside the blocks succeeds unless it's over a quota, and a release succeeds exactly when the requester holds the address. Neither touches anyone else's request, or the time of an address that stays.
-- A repeated request, and anything that's refused, changes nothing.
-- A request or release adds an announcement or a withdrawal to the journal exactly when its address enters or leaves the table.
-- A page of a list has no address outside the customer's blocks.
+These are proved, for every call that returns. Of the blocks (src/customers.stet):
+- A customer may use exactly the addresses in the blocks that are listed for it, and no address is open to two customers. Reading the file, and turning a network into its first and last address, are only tested.
 
-The rest is only tested: signing in, parsing lines and blocks, counting a customer's quota, that a list is complete, which requests survive a change of blocks, and getting the journal to the log and the announcer. Simulations check that concurrent clients match one sequential order, and that confirmed changes survive crashes, power failures and a bad disk. test/run.stet runs the built server at its quotas. A snapshot's requests are checked against the blocks each time that it's loaded.
+Of the table of requests and the commands that change it (src/blackholes.stet, src/state.stet):
+- Nobody holds an address outside their customer's blocks. A request or release for one is refused as `outside-blocks`.
+- An address is in the table exactly when a requester holds it, and no requester is counted twice.
+- A request inside the blocks succeeds unless it's new and over a quota, and a customer's quota counts just the requests that it holds. A release inside the blocks succeeds if the requester holds the address, and is otherwise refused as `not-held`.
+- A request adds its requester last, and a release removes its own. Neither touches anyone else's request, and each is answered with the number of requesters that the address then has.
+- A new address gets the time in the request that announced it, and keeps that until it's withdrawn. Reading the clock is only tested.
+- A repeated request, and anything that's refused, changes nothing.
+- A change of blocks keeps exactly the requests that are still inside their customer's blocks, with their order and times. An address's new owner gets none of the old one's requests.
+- The journal gains one announcement or withdrawal, with its requester, each time that an address enters or leaves the table, and nothing else. It drops no change that hasn't been marked as logged.
+- A page of a list has the customer's next addresses in order, skips none, and names no other customer's system. It only ends the list if there are no more. Joining the pages is only tested.
+
+Of runs of commands (src/proofs/):
+- An announcer that applies its next update has exactly the table's routes, whatever commands have run since its last. No update announces a route twice, or withdraws one that's missing. Asking for each update from where the last one ended, and sending it, are only tested.
+- A snapshot's rows bring back the same blocks, requests, times, quotas and journal. Saving and reading the rows is only tested.
+- A customer gets the same counts, refusals and pages whatever other customers hold or do. That leaves out timing, and the `try-later` or `unconfirmed` that anyone may get when the server's disk, memory or connections run out.
+
+Of a connection (src/talk.stet):
+- A client is only let in as the customer that the token check names. Its requests, releases and lists are made as that customer, and its parsed orders reach the table as they are. The token check itself is only tested.
+
+The rest is only tested: parsing lines, writing replies, putting the blocks in force at startup, and writing the log. The whole server is compared with a model through changes of blocks and restarts, and with a second server that another customer isn't using. Simulations check that concurrent clients match one sequential order, and that confirmed changes survive crashes, power failures and a bad disk. test/run.stet runs the built server at its quotas.
+
+Two things are checked at run time, whenever saved data is loaded: that no two customers' blocks overlap, and that a snapshot's requests are inside its blocks.
 
 Measured once by hand, ten customers made a million requests in about 8 s, in 200 MB of memory, and a restart with them took about 1 s.
