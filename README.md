@@ -77,7 +77,7 @@ Of runs of commands (src/proofs/):
 - A customer gets the same counts, refusals and pages whatever other customers hold or do. That leaves out timing, and the `try-later` or `unconfirmed` that anyone may get when the server's disk, memory or connections run out.
 
 Of a connection (src/talk.stet):
-- A client is only let in as the customer that the token check names. Its requests, releases and lists are made as that customer, and its parsed orders reach the table as they are. The token check itself is only tested.
+- A client is only let in as the customer that the token check names. Its requests, releases and lists are made as that customer. The token check itself, and gathering the lines of a burst, are only tested.
 
 The rest is only tested: parsing lines, writing replies, putting the blocks in force at startup, and writing the log. The whole server is compared with a model through changes of blocks and restarts, and with a second server that another customer isn't using. Simulations check that concurrent clients match one sequential order, and that confirmed changes survive crashes, power failures and a bad disk. test/run.stet runs the built server at its quotas.
 
