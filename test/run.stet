@@ -1,64 +1,14 @@
 // Runs the built server at its limits, on real sockets and a real disk: a thousand systems share
 // one address, a customer fills its quota, and both are still there after a kill.
-import conns { Conns }
 import exec
 import io
 import net
 import settings
+import ./harness { account_line, address, exchange, start_server }
 
 const max_requests = 100_000
 const max_requesters = 1000
 const clients_at_once = 200
-
-fn start_server(port: net.Port) -> exec.Child {
-  program = Env.get("PROGRAM") else panic("PROGRAM isn't set")
-  command = exec.any_program(program, [
-    "--listen=127.0.0.1:{port}",
-    "--announcer=127.0.0.1:{port + 1}",
-    "--blocks=blocks.json",
-    "--tokens=tokens",
-    "--data=data",
-  ])
-  :started(server) =
-    exec.start(command, exec.Start { output: :pipe }) else panic("the server didn't start")
-  if Exec.stream(server, :output)?.next() is none { panic("the server didn't listen") }
-  server
-}
-
-// Sends each text on a connection of its own, all at once, and returns what each gets back.
-fn exchange(port: net.Port, texts: [Text]) -> List<Text> {
-  var clients = Conns<Int>.new(conns.Limits {
-    max_unsent_bytes: 16 << 20,
-    max_connections: texts.size,
-    idle_timeout: 60s,
-    write_timeout: 60s,
-  })
-
-  for i, text in texts {
-    if not clients.add(i, net.connect("127.0.0.1", port)) or clients.send(i, text) is not :queued {
-      panic("couldn't send")
-    }
-
-    clients.shutdown(i)
-  }
-
-  var replies = List.filled(texts.size, List<u8>())
-  while not clients.is_empty() {
-    clients.wait()
-    while clients.next() is some(event) {
-      if event is :data(i, bytes) { replies[i].extend(bytes) }
-    }
-  }
-
-  replies.map(reply => reply.utf8_lossy())
-}
-
-// Signs in under a name that's as long as a name may be.
-fn account_line(customer: Str, system: Int) -> Text {
-  "ACCOUNT {customer} {system.zero_pad(63)} {customer}-token-0123456789\n"
-}
-
-fn address(number: Int) -> Text { "10.{number >> 16}.{(number >> 8) & 255}.{number & 255}" }
 
 fn share_one_address(port: net.Port) {
   texts = List.filled_by(max_requesters + 1, i => account_line("bolt", i) + "REQUEST 192.0.2.7\n")

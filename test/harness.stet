@@ -1,0 +1,54 @@
+// What the scripts in this folder use to run the built server and to play its customers.
+import conns { Conns }
+import exec
+import net
+
+pub fn start_server(port: net.Port, log: exec.Stdio = :discard) -> exec.Child {
+  program = Env.get("PROGRAM") else panic("PROGRAM isn't set")
+  command = exec.any_program(program, [
+    "--listen=127.0.0.1:{port}",
+    "--announcer=127.0.0.1:{port + 1}",
+    "--blocks=blocks.json",
+    "--tokens=tokens",
+    "--data=data",
+  ])
+  :started(server) = exec.start(command, exec.Start { output: :pipe, error: log })
+    else panic("the server didn't start")
+  if Exec.stream(server, :output)?.next() is none { panic("the server didn't listen") }
+  server
+}
+
+// Sends each text on a connection of its own, all at once, and returns what each gets back.
+pub fn exchange(port: net.Port, texts: [Text]) -> List<Text> {
+  var clients = Conns<Int>.new(conns.Limits {
+    max_unsent_bytes: 16 << 20,
+    max_connections: texts.size,
+    idle_timeout: 60s,
+    write_timeout: 60s,
+  })
+
+  for i, text in texts {
+    if not clients.add(i, net.connect("127.0.0.1", port)) or clients.send(i, text) is not :queued {
+      panic("couldn't send")
+    }
+
+    clients.shutdown(i)
+  }
+
+  var replies = List.filled(texts.size, List<u8>())
+  while not clients.is_empty() {
+    clients.wait()
+    while clients.next() is some(event) {
+      if event is :data(i, bytes) { replies[i].extend(bytes) }
+    }
+  }
+
+  replies.map(reply => reply.utf8_lossy())
+}
+
+// Signs in under a name that's as long as a name may be.
+pub fn account_line(customer: Str, system: Int) -> Text {
+  "ACCOUNT {customer} {system.zero_pad(63)} {customer}-token-0123456789\n"
+}
+
+pub fn address(number: Int) -> Text { "10.{number >> 16}.{(number >> 8) & 255}.{number & 255}" }
