@@ -22,7 +22,8 @@
 - A release of an address that isn't held gets `ERR not-held`, so a script that repeats an unconfirmed release should take that as success.
 - A list of over 500 requests is read in pages. Each line was true when it was read, and an address that's held throughout is listed once.
 - A client has 10 s to begin signing in, and may then be silent for 10 minutes. When the server is full, an idle client may be dropped sooner.
-- A route change is logged when it's saved, whether or not the announcer is connected. A crash may repeat a line, with the same `change` number.
+- A route change is logged when it's saved, whether or not the announcer is connected. A crash may repeat a line, with the same `change` number, and so may a shutdown while the log's reader or the disk is stuck.
+- The log waits for a slow reader, and customers don't wait for the log. Lines are skipped, with one that says how many, once 200,000 more changes have piled up, or fewer with under 1.6 GB of memory. A line that can't be written at all, as on a full disk, is lost.
 - When memory is short, every customer's requests get `ERR try-later`, whoever used it up. Releases and lists go on.
 - A shutdown withdraws nothing. What the announcer missed is sent at the next start.
 - The server won't start if the blocks have changed and it can't save that.

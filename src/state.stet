@@ -75,12 +75,14 @@ pub type Query =
   | assignments
   | page(customer: Name, after: Address?)
   | unlogged_changes
+  | journal_end
   | route_update(next: Int?)
 
 pub type QueryResult =
   | assignments(Assignments)
   | page(Page)
   | changes(Batch)
+  | journal_end(Int)
   | route_update(RouteUpdate)
 
 pub shared port Engine = state_machine.Machine<State, Command, Query, Answer, Refusal, QueryResult>
@@ -204,6 +206,7 @@ fn State.look_up(self, query: Query) -> QueryResult {
     :assignments => :assignments(@table.assignments)
     :page(customer, after) => :page(@table.page(customer, after, requests_per_page))
     :unlogged_changes => :changes(@journal.unlogged())
+    :journal_end => :journal_end(@journal.end())
     :route_update(next) => :route_update(@route_update(next))
   }
 }
@@ -255,6 +258,11 @@ pub fn page(customer: Name, after: Address?) -> Page {
 pub fn unlogged_changes() -> Batch {
   :changes(batch) = state_machine.look_up(Engine, :unlogged_changes) else panic("not changes")
   batch
+}
+
+pub fn journal_end() -> Int {
+  :journal_end(end) = state_machine.look_up(Engine, :journal_end) else panic("not an end")
+  end
 }
 
 pub fn route_update(next: Int?) -> RouteUpdate {

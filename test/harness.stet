@@ -3,7 +3,11 @@ import conns { Conns }
 import exec
 import net
 
-pub fn start_server(port: net.Port, log: exec.Stdio = :discard) -> exec.Child {
+pub fn start_server(
+  port: net.Port,
+  log: exec.Stdio = :discard,
+  memory: Literal = "2G",
+) -> exec.Child {
   program = Env.get("PROGRAM") else panic("PROGRAM isn't set")
   command = exec.any_program(program, [
     "--listen=127.0.0.1:{port}",
@@ -12,7 +16,8 @@ pub fn start_server(port: net.Port, log: exec.Stdio = :discard) -> exec.Child {
     "--tokens=tokens",
     "--data=data",
   ])
-  :started(server) = exec.start(command, exec.Start { output: :pipe, error: log })
+  settings: List<exec.EnvVar> = [exec.EnvVar { name: "STET_MEMORY", value: "{memory}" }]
+  :started(server) = exec.start(command, exec.Start { output: :pipe, error: log, settings })
     else panic("the server didn't start")
   if Exec.stream(server, :output)?.next() is none { panic("the server didn't listen") }
   server

@@ -19,9 +19,12 @@ type Interruption = nothing | shutdown | kill
 // Reads until the log has that change, or has ended, or has been quiet for a long time.
 fn read_up_to(server: exec.Child, change: Int, pause: Duration = 0s) -> Text {
   pipe = Exec.stream(server, :error) else panic("the log isn't piped")
+  ending = "change={change}\n"
   var log = List<u8>()
-  while not log.last_items(1 << 17).contains("change={change}\n") {
-    log.extend((tasks.limit_waits(20s, () => pipe.next()) catch _ { none }) else break)
+  loop {
+    more = (tasks.limit_waits(20s, () => pipe.next()) catch _ { none }) else break
+    log.extend(more)
+    if log.last_items(more.size + ending.size).contains(ending) { break }
     _ = tasks.sleep(pause)
   }
 
@@ -87,10 +90,31 @@ fn check(port: net.Port, withdrawal: Withdrawal, interruption: Interruption) {
   }
 }
 
+// A log that nobody reads holds up no customer, and doesn't use up the server's memory.
+fn check_unread(port: net.Port) {
+  io.remove_tree("data")
+  io.save("blocks.json", `{"acme": ["10.0.0.0/8"]}`)
+  server = start_server(port, log: :pipe, memory: "48M")
+  rounds = 4
+  for _ in 0..rounds {
+    order_each(port, "REQUEST", "OK 1\n")
+    order_each(port, "RELEASE", "OK 0\n")
+  }
+
+  changes = 2 * rounds * requests
+  last = "change={changes - 1}\n"
+  log = read_up_to(server, changes - 1)
+  if not log.contains("lines weren't written") or not log.contains(last) {
+    panic("the log didn't skip ahead, and say so")
+  }
+}
+
 fn main() {
   port = settings.port("PORT") else panic("PORT isn't set")
   io.save("tokens", "acme 0 acme-token-0123456789\n")
   for withdrawal in Withdrawal.all {
     for interruption in Interruption.all { check(port, withdrawal, interruption) }
   }
+
+  check_unread(port)
 }
