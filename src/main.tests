@@ -314,3 +314,21 @@ test "a silent client is dropped, sooner if it hasn't signed in, and keeps its r
     expect listing("noc") == ["192.0.2.7 ids"]
   })
 }
+
+// Sends all of the lines before it reads anything, as a simple script does.
+fn send_and_then_read(lines: Str) -> Text {
+  socket = net.connect("127.0.0.1", scenarios.port)
+  expect Net.write(socket, "{account_line("acme", "ids")}\n{lines}") is :sent
+  Net.shutdown(socket)
+
+  var replies = List<u8>()
+  while socket.next() is some(more) { replies.extend(more) }
+  replies.utf8_lossy().trim_prefix("OK\n")
+}
+
+test "a script may send a long run of requests before it reads any reply" {
+  with_server(() => {
+    expect send_and_then_read("REQUEST 10.0.0.1\n".repeat(20_000))
+      == "ERR outside-blocks\n".repeat(20_000)
+  })
+}
