@@ -326,9 +326,18 @@ fn send_and_then_read(lines: Str) -> Text {
   replies.utf8_lossy().trim_prefix("OK\n")
 }
 
-test "a script may send a long run of requests before it reads any reply" {
+test "a script may send a long run of any lines before it reads any reply" {
+  set_time_limit(120s)
   with_server(() => {
-    expect send_and_then_read("REQUEST 10.0.0.1\n".repeat(20_000))
-      == "ERR outside-blocks\n".repeat(20_000)
+    (lines, replies) = each<(Text, Text)>(
+      ("REQUEST 192.0.2.7\nRELEASE 192.0.2.7\n", "OK 1\nOK 0\n"),
+      ("REQUEST 10.0.0.1\n", "ERR outside-blocks\n"),
+      ("REQUEST x\n", "ERR bad-address\n"),
+      ("LIST{" ".repeat(10)}\n", "END\n"),
+    )
+
+    // That's twice as much as a scene's socket holds.
+    times = (128 << 10) / replies.size
+    expect send_and_then_read(lines.repeat(times)) == replies.repeat(times)
   })
 }

@@ -35,6 +35,9 @@ pub fn handle_connection(edit connection: listener.Connection, tokens: config.To
   claim before sign_in(_, given) { identical(given, tokens) }
   claim never uses Engine except [carry_out, state.page]
 
+  // A plain `send` doesn't read while it waits, so it's stuck if the client is still sending.
+  claim listener.Connection.send never called
+
   requester = sign_in(edit connection, tokens) else return
   connection.idle_timeout = signed_in_idle_timeout
   loop {

@@ -39,6 +39,21 @@ fn first_batch(announcer: net.Conn) -> Text {
   batch.utf8_lossy()
 }
 
+// Sends a list and a release of the whole quota before it reads anything. Each release is as long
+// as one of the longest IPv6 address, with CR LF.
+fn release_without_reading(port: net.Port, list: Str) {
+  releases = List.filled_by(max_requests, i => "RELEASE {address(i).pad_end(45)}\r\n").join("")
+  socket = net.connect("127.0.0.1", port)
+  if Net.write(socket, "{account_line("acme", 0)}LIST\n{releases}") is not :sent {
+    panic("the server stopped reading")
+  }
+
+  Net.shutdown(socket)
+  var replies = List<u8>()
+  while socket.next() is some(more) { replies.extend(more) }
+  if replies.utf8_lossy() != list + "OK 0\n".repeat(max_requests) { panic("a reply is missing") }
+}
+
 fn main() {
   port = settings.port("PORT") else panic("PORT isn't set")
   io.save("blocks.json", `{"acme": ["10.0.0.0/8"], "bolt": ["192.0.2.0/24"]}`)
@@ -63,5 +78,6 @@ fn main() {
     panic("the announcer wasn't sent every route")
   }
 
+  release_without_reading(port, before[0])
   if exec.stop(second, :term, 10s) is not :exited(0) { panic("the server didn't stop cleanly") }
 }
