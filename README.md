@@ -31,7 +31,7 @@ That prints `OK`, `OK 1`, a line such as `192.0.2.7 2027-01-07T09:30:00.123456Z 
 | `REQUEST address`, `RELEASE address` | `OK n` once it's saved, where n is how many requesters now hold the address |
 | `LIST` | `address first-asked system,system,…` for each of the customer's addresses, in order, and then `END` |
 
-A script may send many lines without waiting, and gets the replies in order. A line that fails gets `ERR` and one of these words:
+A script may send many lines without waiting, and gets the replies in order. It may send 6 MB before it reads any, which is enough to request or release its whole quota. A line that fails gets `ERR` and one of these words:
 
 | Word | Meaning |
 |-|-|

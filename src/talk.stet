@@ -14,12 +14,15 @@ import ./state { Answer, Command, Engine, Query, QueryResult, State }
 const signed_in_idle_timeout = 10m
 const max_orders_at_once = 256
 
+// How much a client may send while it isn't reading. That fits a line for each request in a quota.
+const max_read_ahead = 6 << 20
+
 pub const options: listener.Options = listener.Options {
   idle_timeout: 10s,
   shutdown_timeout: 4s,
   files_per_connection: 0,
   memory_per_connection: 256 << 10,
-  limits: tasks.Limits { cpu: :per_slice(10s), memory: 4 << 20 },
+  limits: tasks.Limits { cpu: :per_slice(10s), memory: 3 * max_read_ahead + (4 << 20) },
 
   // Requests outlive their connection, so an idle client loses nothing by making room.
   evict_when_full: :any_idle,
@@ -35,8 +38,12 @@ pub fn handle_connection(edit connection: listener.Connection, tokens: config.To
   claim before sign_in(_, given) { identical(given, tokens) }
   claim never uses Engine except [carry_out, state.page]
 
-  // A plain `send` doesn't read while it waits, so it's stuck if the client is still sending.
-  claim listener.Connection.send never called
+  // Any other way to reply stops reading, so it would be stuck if the client were still sending.
+  claim never uses network except [
+    send,
+    listener.Connection.read_line,
+    auth_throttle.verify_token_text,
+  ]
 
   requester = sign_in(edit connection, tokens) else return
   connection.idle_timeout = signed_in_idle_timeout
@@ -45,14 +52,14 @@ pub fn handle_connection(edit connection: listener.Connection, tokens: config.To
 
     // An unknown line closes the connection, since the client may be speaking another protocol.
     line = protocol.parse_line(connection.read_line(max_line_size))
-      else return connection.send("ERR bad-line\n")
+      else return send(edit connection, "ERR bad-line\n")
     match line {
       :order(first) => {
         orders = read_waiting_orders(edit connection, first)
-        connection.send(carry_out(orders, requester))
+        send(edit connection, carry_out(orders, requester))
       }
       :list => send_list(edit connection, requester.customer)
-      :bad_address => connection.send("ERR bad-address\n")
+      :bad_address => send(edit connection, "ERR bad-address\n")
     }
   }
 }
@@ -69,17 +76,17 @@ fn sign_in(edit connection: listener.Connection, tokens: config.Tokens) -> Reque
   connection.mark_idle()
   line = connection.read_line(max_line_size)
   account = protocol.parse_account_line(line) else {
-    connection.send("ERR sign-in-first\n")
+    send(edit connection, "ERR sign-in-first\n")
     return none
   }
 
   match auth_throttle.verify_token_text(connection.socket, account.token, tokens) {
     :valid(owner) if owner == account.customer and Name.of(owner) is some(customer) => {
-      connection.send("OK\n")
+      send(edit connection, "OK\n")
       return Requester { customer, system: account.system }
     }
-    :valid(_) | :invalid => connection.send("ERR denied\n")
-    :try_later => connection.send("ERR try-later\n")
+    :valid(_) | :invalid => send(edit connection, "ERR denied\n")
+    :try_later => send(edit connection, "ERR try-later\n")
   }
 
   none
@@ -142,11 +149,16 @@ fn carry_out(orders: [Order], requester: Requester) -> Text {
 fn send_list(edit connection: listener.Connection, customer: Name) {
   var after: Address? = none
   loop {
-    page = state.page(customer, after) catch _ { return connection.send("ERR try-later\n") }
+    page = state.page(customer, after) catch _ { return send(edit connection, "ERR try-later\n") }
     lines = page.entries.map(((address, blackhole)) => protocol.list_line(address, blackhole))
-    connection.send(lines.join(""))
-    after = page.resume_after else return connection.send("END\n")
+    send(edit connection, lines.join(""))
+    after = page.resume_after else return send(edit connection, "END\n")
   }
+}
+
+// A simple script sends all of its lines before it reads a reply, so this reads on while it waits.
+fn send(edit connection: listener.Connection, reply: Str) {
+  connection.send_while_reading(reply, max_read_ahead)
 }
 
 // The listener calls this whenever a connection ends, unless handle_connection returned normally.
