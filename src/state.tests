@@ -1,3 +1,5 @@
+import tasks
+
 test "an announcer that's further behind than the journal goes gets every route again" {
   requester = Requester { customer: "acme", system: "ids" }
   address = addresses.parse("192.0.2.7") else panic("bad address")
@@ -45,4 +47,41 @@ test "a snapshot brings back the same state, with its quotas" (steps: List<(Bool
   expect restored.table.page("acme", none, 100) == state.table.page("acme", none, 100)
   expect restored.table.request_count("acme") == state.table.request_count("acme")
   expect restored.journal == state.journal
+}
+
+fn assignments_of(networks: [Text]) -> Assignments {
+  var listed = Map<Text, List<Text>>()
+  for i, network in networks { listed["c{i}"] = [network] }
+  customers.parse_assignments(listed)
+}
+
+const ten_networks: List<Text> = List.filled_by(10, i => "10.{i}.0.0/16")
+
+// Ten customers with 10,000 requests each. It takes about 14 MB.
+fn crowded_state() -> State {
+  var state = State {}
+  _ = state.execute(:assign(assignments_of(ten_networks)))
+  for i in 0..10 {
+    requester = Requester { customer: "c{i}", system: "ids" }
+    for host in 0..10_000 {
+      address = addresses.parse("10.{i}.{host >> 8}.{host & 255}") else panic("bad address")
+      _ = state.table.request(requester, address, Moment.epoch())
+    }
+  }
+
+  state
+}
+
+// The engine lets requests fill 70% of the memory.
+const crowded_limits: tasks.Limits = tasks.Limits { memory: 20 << 20 }
+
+test "a block can be added when requests have filled the memory" {
+  set_time_limit(120s)
+  held = tasks.isolated(limits: crowded_limits, () => {
+    var state = crowded_state()
+    _ = state.execute(:assign(assignments_of(ten_networks + ["192.0.2.0/24"])))
+    state.table.held.iter().count()
+  })
+
+  expect held == 100_000
 }
