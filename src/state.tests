@@ -75,13 +75,21 @@ fn crowded_state() -> State {
 // The engine lets requests fill 70% of the memory.
 const crowded_limits: tasks.Limits = tasks.Limits { memory: 20 << 20 }
 
-test "a block can be added when requests have filled the memory" {
+test "any customer's blocks can be changed when requests have filled the memory" {
   set_time_limit(120s)
-  held = tasks.isolated(limits: crowded_limits, () => {
+  (first_two, lost) = each<(List<Text>, Int)>(
+    (["10.0.0.0/16", "10.1.0.0/16"], 0),
+    (["10.0.0.0/20", "10.1.0.0/16"], 10_000 - 4096),
+    (["192.0.2.0/24", "10.1.0.0/16"], 10_000),
+    (["192.0.2.0/24", "10.0.0.0/15"], 10_000),
+    (["10.1.0.0/16", "10.0.0.0/16"], 20_000),
+  )
+
+  counts = tasks.isolated(limits: crowded_limits, () => {
     var state = crowded_state()
-    _ = state.execute(:assign(assignments_of(ten_networks + ["192.0.2.0/24"])))
-    state.table.held.iter().count()
+    _ = state.execute(:assign(assignments_of(first_two + ten_networks[2..] + ["2001:db8::/32"])))
+    (state.table.held.iter().count(), state.journal.unlogged().changes.size)
   })
 
-  expect held == 100_000
+  expect counts == (100_000 - lost, lost)
 }
