@@ -91,45 +91,89 @@ pub fn Table.assign(edit self, assignments: Assignments) -> List<Change> {
   claim withdraws_the_rest(old self, self, result)
   claim reject_saved_request never called
 
-  var kept = Table { assignments }, withdrawals = List<Change>()
-  spec all = @held.entries()
-  for at, (address, blackhole) in @held.pairs() {
-    invariant identical(kept.assignments, assignments)
-    invariant 0 <= at <= all.size
-      and identical(_rest.remaining(), all[at..].map(entry => (entry.key, entry.value)))
-    invariant every other: Address {
-      if 0 <= sorted.index_of(all, other) < at {
-        kept.requesters(other) == still_allowed(@requesters(other), other, assignments)
-          and keeps_time(self, kept, other)
-      } else {
-        not kept.held.has(other)
-      }
+  // This works in place, since the table may take up most of the memory.
+  withdrawals = @withdrawals_under(assignments)
+  for at, change in withdrawals {
+    invariant identical(@assignments, old @assignments)
+    invariant every address: Address {
+      @held.get(address)
+        == if withdrawals[..at].any(done => done.address == address) {
+          none
+        } else {
+          (old self).held.get(address)
+        }
     }
 
+    @release_all(change.address)
+  }
+
+  prove every address: Address {
+    @requesters(address) == still_allowed((old self).requesters(address), address, assignments)
+  } by {
+    all_or_none_allowed(old self, assignments, address)
+  }
+
+  @assignments = assignments
+  withdrawals
+}
+
+// Whether the address is held by a customer that the assignments don't give it to.
+spec fn Table.loses(self, address: Address, assignments: Assignments) -> Bool {
+  @requesters(address).last() is some(requester)
+    and not assignments.allows(requester.customer, address)
+}
+
+// Returns a withdrawal for each address that the assignments take from the customer who holds it.
+fn Table.withdrawals_under(self, assignments: Assignments) -> List<Change> {
+  claim every change in result {
+    change.action is :withdraw and @requesters(change.address).last() == change.requester
+  }
+
+  claim every address: Address {
+    result.count(change => change.address == address)
+      == if @loses(address, assignments) { 1 } else { 0 }
+  }
+
+  var withdrawals = List<Change>()
+  spec all = @held.entries()
+  for at, (address, blackhole) in @held.pairs() {
+    invariant 0 <= at <= all.size
+      and identical(_rest.remaining(), all[at..].map(entry => (entry.key, entry.value)))
     invariant every change in withdrawals {
       change.action is :withdraw and @requesters(change.address).last() == change.requester
     }
 
     invariant every other: Address {
       withdrawals.count(change => change.address == other)
-        == if 0 <= sorted.index_of(all, other) < at and not kept.held.has(other) { 1 } else { 0 }
+        == if 0 <= sorted.index_of(all, other) < at and @loses(other, assignments) { 1 } else { 0 }
     }
 
     prove all[at].key == address and all[at].value == blackhole
     prove sorted.index_of(all, address) == at
     prove @held.get(address) == blackhole
-    requesters =
-      blackhole.requesters.filter(requester => assignments.allows(requester.customer, address))
-    prove kept.can_restore(address, Blackhole { since: blackhole.since, requesters })
-    kept.restore(address, Blackhole { since: blackhole.since, requesters })
-    if requesters.is_empty() {
-      requester = blackhole.requesters.last() else panic("a blackhole has a requester")
+    requester = blackhole.requesters.last() else panic("a blackhole has a requester")
+    if not assignments.allows(requester.customer, address) {
       withdrawals.push(Change { action: :withdraw, address, requester })
     }
   }
 
-  self = kept
   withdrawals
+}
+
+fn Table.release_all(edit self, address: Address) {
+  claim identical(@assignments, old @assignments) and not @held.has(address)
+  claim every other: Address {
+    other == address or @held.get(other) == (old self).held.get(other)
+  }
+
+  while @held.get(address) is some(blackhole) {
+    invariant identical(@assignments, old @assignments)
+    invariant every other: Address {
+      other == address or @held.get(other) == (old self).held.get(other)
+    }
+
+    _ = @release(blackhole.requesters[0], address) catch _ { panic("a holder can always release") }
+  }
 }
 
 // Whether `after` is `before` with this blackhole, at an address that it didn't have.
@@ -154,7 +198,7 @@ pub spec fn Table.can_restore(self, address: Address, blackhole: Blackhole) -> B
   }
 }
 
-// Puts back the requests of an earlier table or a snapshot, once the assignments are in place.
+// Puts back the requests of a snapshot, once the assignments are in place.
 pub fn Table.restore(edit self, address: Address, blackhole: Blackhole) {
   claim if not (old self).held.has(address) { is_after_restore(old self, self, address, blackhole) }
   claim if (old self).can_restore(address, blackhole) { reject_saved_request never called }

@@ -15,6 +15,16 @@ pub proof fn only_owner_holds(table: Table, customer: Name, address: Address) {
   }
 }
 
+// An address's requesters are all one customer's, so new blocks keep all of them or none.
+proof fn all_or_none_allowed(table: Table, assignments: Assignments, address: Address) {
+  claim still_allowed(table.requesters(address), address, assignments)
+    == if table.loses(address, assignments) { [] } else { table.requesters(address) }
+
+  if table.requesters(address).last() is some(last) {
+    only_owner_holds(table, last.customer, address)
+  }
+}
+
 // A customer that's given an address gets none of its last owner's requests with it.
 pub proof fn inherits_nothing(before: Table, after: Table, customer: Name, address: Address) {
   require is_after_assign(before, after, after.assignments)
