@@ -1,5 +1,6 @@
 // Customers, their systems, and the blocks that the operator has assigned to them.
 import bytes { Bytes }
+import cost
 import error
 import settings
 import server/config
@@ -54,6 +55,9 @@ pub Assignments is StandIn {
 pub fn Assignments.empty() -> Assignments { Assignments {} }
 
 pub fn Assignments.allows(self, customer: Name, address: Address) -> Bool {
+  // This runs for each request, and again at each start, however many blocks the customer has.
+  claim cost.steps() <= 1000
+
   @blocks.get(customer) is some(blocks) and blocks.any(block => block.contains(address))
 }
 
