@@ -68,7 +68,7 @@ test "a customer's quota counts just the requests that it holds now" {
   expect table.request(acme, at("10.7.0.2"), Moment.epoch()) fails :too_many
 }
 
-// A search of every block for each request would take minutes, and a test is given 30 s.
+// A search of every block for each request would go over a test's limit on steps.
 test "a customer with very many blocks is served and restored quickly" {
   prefixes = List.filled_by(100_000, i => "{10 + (i >> 16)}.{(i >> 8) & 255}.{i & 255}")
   var table = table_with(Map.of_pairs([("acme", prefixes.map(prefix => "{prefix}.0/25"))]))

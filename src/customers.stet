@@ -55,10 +55,14 @@ pub Assignments is StandIn {
 pub fn Assignments.empty() -> Assignments { Assignments {} }
 
 pub fn Assignments.allows(self, customer: Name, address: Address) -> Bool {
+  claim result == (@blocks.get(customer) is some(own) and own.any(block => block.contains(address)))
+
   // This runs for each request, and again at each start, however many blocks the customer has.
   claim cost.steps() <= 1000
 
-  @blocks.get(customer) is some(blocks) and blocks.any(block => block.contains(address))
+  blocks = @blocks.get(customer) else return false
+  at = blocks.partition_point(block => block.last < address)
+  at < blocks.size and blocks[at].contains(address)
 }
 
 // No address is open to two customers, so none can cut off another.
