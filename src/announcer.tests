@@ -111,3 +111,15 @@ test "a shutdown answers a request that has begun, passes it on, and withdraws n
     expect route_lines(since).size == 1
   })
 }
+
+test "a second copy that can't listen doesn't connect to the announcer" {
+  with_server(() => {
+    listen_at("announcer", announcer_port + 1)
+    flags = scenes.flags
+      .replace("--data=data", "--data=empty")
+      .replace(":{announcer_port}", ":{announcer_port + 1}")
+    expect scenarios.run_command(flags).stderr.contains("couldn't listen")
+    sent = write_bytes("announcer", "", 1s)
+    expect sent.bytes() == "" and not sent.is_closed()
+  })
+}
