@@ -112,13 +112,24 @@ test "a shutdown answers a request that has begun, passes it on, and withdraws n
   })
 }
 
-test "a second copy that can't listen doesn't connect to the announcer" {
+// A stray copy's first batch would replace the real server's routes.
+test "a copy that fails to start doesn't connect to the announcer" {
   with_server(() => {
+    (flag, mistake, message) = each<(Str, Str, Str)>(
+      ("--data=empty", "--data=empty", "already in use"),
+      ("127.0.0.1:8090", "192.0.2.99:8091", "couldn't listen"),
+      ("--data=empty", "--data=data", "another process"),
+      ("blocks.json", "missing.json", "missing.json"),
+      ("--tokens=tokens", "--tokens=missing", "missing"),
+    )
+
     listen_at("announcer", announcer_port + 1)
     flags = scenes.flags
       .replace("--data=data", "--data=empty")
       .replace(":{announcer_port}", ":{announcer_port + 1}")
-    expect scenarios.run_command(flags).stderr.contains("couldn't listen")
+    result = scenarios.run_command(flags.replace(flag, mistake))
+    expect result.exit_code != 0 and result.stderr.contains(message)
+
     sent = write_bytes("announcer", "", 1s)
     expect sent.bytes() == "" and not sent.is_closed()
   })
