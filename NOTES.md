@@ -28,3 +28,4 @@
 - A shutdown withdraws nothing. What the announcer missed is sent at the next start.
 - The server won't start if the blocks have changed and it can't save that.
 - Each request that a change of blocks takes away needs memory until it's logged. Taking nearly all of them at once needs about 60% more than they used.
+- The announcer isn't connected to until the server is listening, so a start that fails tells it nothing.

@@ -26,16 +26,37 @@ data Options is cli.Cli {
   data: cli.File,            // the folder that the state is saved in
 }
 
+type Startup { is_listening: Bool = false }
+
+fn Startup.mark_listening(edit self) {
+  @is_listening = true
+  began_listening.wake_all()
+}
+
+fn Startup.has_listened(self) -> Bool { @is_listening }
+
+shared port Progress = Startup { mark_listening, has_listened }
+
+const began_listening: tasks.Notify = tasks.Notify.new()
+
 fn serve_customers(address: net.Address, tokens: config.Tokens) {
   has_listened = listener.serve(
     address.host,
     address.port,
     talk.options,
-    port => Console.line("listening on {address.line_with_port(port)}"),
+    port => {
+      Console.line("listening on {address.line_with_port(port)}")
+      Progress.mark_listening()
+    },
     connection => talk.handle_connection(edit connection, tokens),
     talk.send_goodbye,
   )
   if not has_listened { fail config.exit_error(1, "couldn't listen for customers") }
+}
+
+// A stray copy that can't listen mustn't replace the real server's routes with its own.
+fn update_announcer(peer: settings.Peer) {
+  if began_listening.wait_until(forever, () => Progress.has_listened()) { announcer.run(peer) }
 }
 
 fn main() {
@@ -43,7 +64,7 @@ fn main() {
   options = cli.read<Options>("blackhole")
   assignments = customers.read_assignments(options.blocks.path())
   tokens = config.tokens_from_file(options.tokens.path())
-  with Engine = state_machine.new() {
+  with Engine = state_machine.new(), Progress = Startup {} {
     state.run(options.data.path(), () => {
       state.assign(assignments)
       tasks.cancel_when(
@@ -51,7 +72,7 @@ fn main() {
           serve_customers(options.listen, tokens)
           _ = tasks.sleep(catch_up_time)
         },
-        () => _ = tasks.all(route_log.run, () => announcer.run(options.announcer)),
+        () => _ = tasks.all(route_log.run, () => update_announcer(options.announcer)),
       )
     })
   }
