@@ -1,5 +1,6 @@
 // What a customer sees.
 import codec
+import runtime
 import sha256
 import server/scenarios {
   checkpoint, close, kill, move_clock, power_loss, run_command, send_sigterm, set_disk_fault, start,
@@ -339,5 +340,19 @@ test "a script may send a long run of any lines before it reads any reply" {
     // That's twice as much as a scene's socket holds.
     times = (128 << 10) / replies.size
     expect send_and_then_read(lines.repeat(times)) == replies.repeat(times)
+  })
+}
+
+test "when memory is short, requests are put off, and releases and lists go on" {
+  with_server(() => {
+    sign_in("acme", "ids")
+    expect send("ids", "REQUEST 192.0.2.7\nREQUEST 192.0.2.8") == "OK 1\nOK 1"
+
+    runtime.simulate_memory_shortage(true)
+    expect send("ids", "REQUEST 192.0.2.9\nRELEASE 192.0.2.7") == "ERR try-later\nOK 0"
+    expect listing("ids") == ["192.0.2.8 ids"]
+
+    runtime.simulate_memory_shortage(false)
+    expect send("ids", "REQUEST 192.0.2.9") == "OK 1"
   })
 }
