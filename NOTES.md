@@ -5,6 +5,10 @@
 - **How is the announcer told?** The spec gives no protocol, so the server connects to it and sends lines. A customer's `OK` means that the change is saved, and doesn't wait for the announcer.
 - **What if a block is taken from a customer who has requests in it?** They're released when the server starts with the new blocks. Otherwise nobody could release them, and the next owner's traffic would be dropped. So a block that's left out by mistake loses its blackholes too.
 - **May two customers' blocks overlap?** No, and the server won't start if they do, since one customer could then cut off another.
+- **Should each customer have a quota of connections?** There's none. One that keeps every connection busy shuts the others out with `ERR try-later`. The listener holds a public address to half of them, but not a private one or a tunnel.
+- **Can the announcer always confirm a batch in 30 s?** The server assumes so, even for a `FULL` one. An announcer that always takes longer is sent `FULL` again and again.
+- **Should a missing data folder stop the server by default?** It only does with `DATA_THERE=1`. Without that, a mistyped `--data` withdraws every route.
+- **Which gives way when the log isn't being read, the log or the customers?** The log does, so it isn't a complete audit trail.
 
 ## Rules that must always hold
 1. Nobody can blackhole or release an address outside their own blocks. Trying is refused, and changes nothing.
@@ -20,6 +24,7 @@
 - A request never expires. Taking away a customer's token leaves its requests in place, and taking away its blocks releases them.
 - An address's time is that of the request that announced it, even after that requester has left. It starts again once the address has been withdrawn.
 - A release of an address that isn't held gets `ERR not-held`, so a script that repeats an unconfirmed release should take that as success.
+- A script has to stay connected until it has its replies. If it hangs up sooner, its later lines may never be carried out.
 - A list of over 500 requests is read in pages. Each line was true when it was read, and an address that's held throughout is listed once.
 - A client has 10 s to begin signing in, and may then be silent for 10 minutes. When the server is full, an idle client may be dropped sooner.
 - A route change is logged when it's saved, whether or not the announcer is connected. A crash may repeat a line, with the same `change` number, and so may a shutdown while the log's reader or the disk is stuck.

@@ -59,6 +59,7 @@ Every connection begins with a `FULL` batch, and an announcer that falls over 10
 ## What's proved, and what's tested
 These are proved, for every call that returns. Of the blocks (src/customers.stet):
 - A customer may use exactly the addresses in the blocks that are listed for it, and no address is open to two customers. Reading the file, and turning a network into its first and last address, are only tested.
+- Checking an address takes a limited number of steps, however many blocks its customer has.
 
 Of the table of requests and the commands that change it (src/blackholes.stet, src/state.stet):
 - Nobody holds an address outside their customer's blocks. A request or release for one is refused as `outside-blocks`.
@@ -79,7 +80,7 @@ Of runs of commands (src/proofs/):
 Of a connection (src/talk.stet):
 - A client is only let in as the customer that the token check names. Its requests, releases and lists are made as that customer. The token check itself, and gathering the lines of a burst, are only tested.
 
-The rest is only tested: parsing lines, writing replies, putting the blocks in force at startup, and writing the log. The whole server is compared with a model through changes of blocks and restarts, and with a second server that another customer isn't using. Simulations check that concurrent clients match one sequential order, and that confirmed changes survive crashes, power failures and a bad disk. test/run.stet runs the built server at its quotas.
+The rest is only tested: parsing lines, writing replies, putting the blocks in force at startup, and writing the log. The whole server is compared with a model through changes of blocks and restarts, and with a second server that another customer isn't using. Simulations check that concurrent clients match one sequential order, and that confirmed changes survive crashes, power failures and a bad disk. test/run.stet runs the built server at its quotas, and test/log.stet with a slow reader of its log.
 
 Two things are checked at run time, whenever saved data is loaded: that no two customers' blocks overlap, and that a snapshot's requests are inside its blocks.
 
