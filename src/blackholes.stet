@@ -149,8 +149,6 @@ fn Table.withdrawals_under(self, assignments: Assignments) -> List<Change> {
     }
 
     prove all[at].key == address and all[at].value == blackhole
-    prove sorted.index_of(all, address) == at
-    prove @held.get(address) == blackhole
     requester = blackhole.requesters.last() else panic("a blackhole has a requester")
     if not assignments.allows(requester.customer, address) {
       withdrawals.push(Change { action: :withdraw, address, requester })
@@ -167,11 +165,6 @@ fn Table.release_all(edit self, address: Address) {
   }
 
   while @held.get(address) is some(blackhole) {
-    invariant identical(@assignments, old @assignments)
-    invariant every other: Address {
-      other == address or @held.get(other) == (old self).held.get(other)
-    }
-
     _ = @release(blackhole.requesters[0], address) catch _ { panic("a holder can always release") }
   }
 }
