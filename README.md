@@ -59,7 +59,6 @@ Every connection begins with a `FULL` batch, and an announcer that falls over 10
 ## What's proved, and what's tested
 These are proved, for every call that returns. Of the blocks (src/customers.stet):
 - A customer may use exactly the addresses in the blocks that are listed for it, and no address is open to two customers. Reading the file, and turning a network into its first and last address, are only tested.
-- Checking an address takes a limited number of steps, however many blocks its customer has.
 
 Of the table of requests and the commands that change it (src/blackholes.stet, src/state.stet):
 - Nobody holds an address outside their customer's blocks. A request or release for one is refused as `outside-blocks`.
