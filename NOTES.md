@@ -1,14 +1,8 @@
 # Notes
 
 ## Open questions
-- **Who is a requester?** One of a customer's systems, by the name that it gives in its account line. A request outlives its connection. A customer's systems share its token, so one of them can sign in under another's name, which is also how to clean up after a system that has died.
-- **How is the announcer told?** The spec gives no protocol, so the server connects to it and sends lines. A customer's `OK` means that the change is saved, and doesn't wait for the announcer.
-- **What if a block is taken from a customer who has requests in it?** They're released when the server starts with the new blocks. Otherwise nobody could release them, and the next owner's traffic would be dropped. So a block that's left out by mistake loses its blackholes too.
-- **May two customers' blocks overlap?** No, and the server won't start if they do, since one customer could then cut off another.
 - **Should each customer have a quota of connections?** There's none. One that keeps every connection busy shuts the others out with `ERR try-later`. The listener holds a public address to half of them, but not a private one or a tunnel.
-- **Can the announcer always confirm a batch in 30 s?** The server assumes so, even for a `FULL` one. An announcer that always takes longer is sent `FULL` again and again.
 - **Should a missing data folder stop the server by default?** It only does with `DATA_THERE=1`. Without that, a mistyped `--data` withdraws every route.
-- **Which gives way when the log isn't being read, the log or the customers?** The log does, so it isn't a complete audit trail.
 
 ## Rules that must always hold
 1. Nobody can blackhole or release an address outside their own blocks. Trying is refused, and changes nothing.
@@ -19,16 +13,20 @@
 6. Nobody sees or changes a customer's requests without that customer's token.
 
 ## Other rules
+- A requester is one of a customer's systems, by the name that it gives in its account line. A customer's systems share its token, so one of them can sign in under another's name, which is also how to clean up after a system that has died.
+- The announcer is sent the lines that README.md gives, and has 30 s to confirm each batch. A customer's `OK` means that the change is saved, and doesn't wait for the announcer.
+- Taking a block away releases the requests in it, when the server starts with the new blocks. So a block that's left out by mistake loses its blackholes too.
+- Blocks that overlap between customers stop the start, since one customer could otherwise cut off another.
 - `::ffff:192.0.2.1` is the same address as `192.0.2.1`, and an IPv6 block such as `::/0` has no IPv4 address in it.
 - Names and commands are case-sensitive. Lines end in LF or CR LF and have at most 1,024 bytes, and a blank one isn't a command.
-- A request never expires. Taking away a customer's token leaves its requests in place, and taking away its blocks releases them.
+- A request never expires. Taking away a customer's token leaves its requests in place.
 - An address's time is that of the request that announced it, even after that requester has left. It starts again once the address has been withdrawn.
 - A release of an address that isn't held gets `ERR not-held`, so a script that repeats an unconfirmed release should take that as success.
 - A script has to stay connected until it has its replies. If it hangs up sooner, its later lines may never be carried out.
 - A list of over 500 requests is read in pages. Each line was true when it was read, and an address that's held throughout is listed once.
 - A client has 10 s to begin signing in, and may then be silent for 10 minutes. When the server is full, an idle client may be dropped sooner.
 - A route change is logged when it's saved, whether or not the announcer is connected. A crash may repeat a line, with the same `change` number, and so may a shutdown while the log's reader or the disk is stuck.
-- The log waits for a slow reader, and customers don't wait for the log. Lines are skipped, with one that says how many, once 200,000 more changes have piled up, or fewer with under 1.6 GB of memory. A line that can't be written at all, as on a full disk, is lost.
+- When the log isn't read, it gives way and customers go on, so it isn't a complete audit trail. It waits for a slow reader, but lines are skipped, with one that says how many, once 200,000 more changes have piled up, or fewer with under 1.6 GB of memory. A line that can't be written at all, as on a full disk, is lost.
 - When memory is short, every customer's requests get `ERR try-later`, whoever used it up. Releases and lists go on.
 - A shutdown withdraws nothing. What the announcer missed is sent at the next start.
 - The server won't start if the blocks have changed and it can't save that.

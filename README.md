@@ -54,7 +54,7 @@ The server connects to `--announcer`, and sends batches of lines. Each ends with
     END
     END                     An empty batch is a heartbeat, after 5 s of quiet.
 
-Every connection begins with a `FULL` batch, and an announcer that falls over 10,000 changes behind may get another. With no `OK` in 30 s the server reconnects, and the announcer should then drop the old connection. It should ignore a batch that has no `END`, and keep its routes while it's disconnected.
+Every connection begins with a `FULL` batch, and an announcer that falls over 10,000 changes behind may get another. With no `OK` in 30 s the server reconnects, and the announcer should then drop the old connection. An announcer that needs longer must keep the whole batch, reply `OK`, and then apply it, in order. It should ignore a batch that has no `END`, and keep its routes while it's disconnected.
 
 ## What's proved, and what's tested
 These are proved, for every call that returns. Of the blocks (src/customers.stet):
