@@ -7,6 +7,7 @@ pub fn start_server(
   port: net.Port,
   log: exec.Stdio = :discard,
   memory: Literal = "2G",
+  limits: [exec.ResourceLimit] = [],
 ) -> exec.Child {
   program = Env.get("PROGRAM") else panic("PROGRAM isn't set")
   command = exec.any_program(program, [
@@ -17,8 +18,8 @@ pub fn start_server(
     "--data=data",
   ])
   settings: List<exec.EnvVar> = [exec.EnvVar { name: "STET_MEMORY", value: "{memory}" }]
-  :started(server) = exec.start(command, exec.Start { output: :pipe, error: log, settings })
-    else panic("the server didn't start")
+  start = exec.Start { output: :pipe, error: log, settings, limits }
+  :started(server) = exec.start(command, start) else panic("the server didn't start")
   if Exec.stream(server, :output)?.next() is none { panic("the server didn't listen") }
   server
 }

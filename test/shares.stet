@@ -1,0 +1,108 @@
+// Runs the built server with a limit of 1,024 open files, under which it holds 704 connections, and
+// has acme try to take them all.
+import exec
+import io
+import net
+import settings
+import tasks
+import ./harness { account_line, start_server }
+
+const open_files = 1024
+const capacity = 704
+const share = 176
+
+// Returns the reply without its last line break, or "closed".
+fn ask(socket: net.Conn, line: Str) -> Text {
+  if Net.write(socket, line) is not :sent { return "closed" }
+  ending = if line == "LIST\n" { "END\n" } else { "\n" }
+  var reply = List<u8>()
+  while not reply.ends_with(ending) {
+    reply.extend((socket.next() catch _ { none }) else return "closed")
+  }
+
+  reply.utf8_lossy().trim_suffix("\n")
+}
+
+fn sign_in(port: net.Port, customer: Str, system: Int) -> net.Conn {
+  socket = net.connect("127.0.0.1", port)
+  reply = ask(socket, account_line(customer, system))
+  if reply != "OK" { panic("{customer}'s sign-in got {reply}") }
+  socket
+}
+
+fn check_turned_away(port: net.Port, line: Str, expected: Str) {
+  socket = net.connect("127.0.0.1", port)
+  reply = ask(socket, line)
+  if reply != expected { panic("a sign-in got {reply}, and not {expected}") }
+  if socket.next() is not none { panic("a client that was turned away wasn't closed") }
+}
+
+fn check_all_answer(sockets: [net.Conn]) {
+  for socket in sockets {
+    if ask(socket, "LIST\n") == "closed" { panic("a connection was closed") }
+  }
+}
+
+// acme signs in as often as it can, and keeps every connection busy.
+fn take_all(port: net.Port) -> List<net.Conn> {
+  var sockets = List<net.Conn>()
+  for i in 0..capacity {
+    socket = net.connect("127.0.0.1", port)
+    if ask(socket, account_line("acme", i % 5)) == "OK" { sockets.push(socket) }
+  }
+
+  check_all_answer(sockets)
+  if ask(sign_in(port, "bolt", 0), "REQUEST 198.51.100.1\n") != "OK 1" {
+    panic("bolt wasn't served")
+  }
+
+  if sockets.size != share { panic("acme got {sockets.size} connections") }
+  check_turned_away(port, account_line("acme", 0), "ERR try-later")
+  check_all_answer(sockets)
+  sockets
+}
+
+fn replace_closed(port: net.Port, edit sockets: List<net.Conn>) {
+  _ = sockets.pop()
+  _ = tasks.sleep(500ms)
+  sockets.push(sign_in(port, "acme", 7))
+  check_turned_away(port, account_line("acme", 0), "ERR try-later")
+}
+
+fn replace_silent(port: net.Port, edit sockets: List<net.Conn>) {
+  silent = sockets.pop() else panic("acme has no connection")
+  if ask(silent, "REQUEST 10.0.0.7\n") != "OK 1" { panic("acme wasn't served") }
+  for _ in 0..6 {
+    _ = tasks.sleep(1s)
+    check_all_answer(sockets)
+  }
+
+  sockets.push(sign_in(port, "acme", 0))
+  if tasks.limit_waits(5s, () => silent.next()) is not none { panic("the silent one is open") }
+  check_all_answer(sockets)
+
+  list = ask(sockets[0], "LIST\n")
+  if not list.starts_with("10.0.0.7 ") or not list.ends_with(" {7.zero_pad(63)}\nEND") {
+    panic("a request went with its connection")
+  }
+}
+
+fn try_wrong_token(port: net.Port, sockets: [net.Conn]) {
+  _ = tasks.sleep(6s)
+  check_turned_away(port, "ACCOUNT acme ids bolt-token-0123456789\n", "ERR denied")
+  check_all_answer(sockets)
+}
+
+fn main() {
+  port = settings.port("PORT") else panic("PORT isn't set")
+  io.save("blocks.json", `{"acme": ["10.0.0.0/8"], "bolt": ["198.51.100.0/24"]}`)
+  io.save("tokens", "acme 0 acme-token-0123456789\nbolt 0 bolt-token-0123456789\n")
+  limit = exec.ResourceLimit { resource: :files, soft: open_files, hard: open_files }
+  server = start_server(port, limits: [limit])
+
+  var sockets = take_all(port)
+  replace_closed(port, edit sockets)
+  replace_silent(port, edit sockets)
+  try_wrong_token(port, sockets)
+  if exec.stop(server, :term, 10s) is not :exited(0) { panic("the server didn't stop cleanly") }
+}
