@@ -39,11 +39,11 @@ shared port Progress = Startup { mark_listening, has_listened }
 
 const began_listening: tasks.Notify = tasks.Notify.new()
 
-fn serve_customers(address: net.Address, tokens: config.Tokens) {
+fn serve_customers(address: net.Address, listening: listener.Options, tokens: config.Tokens) {
   has_listened = listener.serve(
     address.host,
     address.port,
-    talk.options,
+    listening,
     port => {
       Console.line("listening on {address.line_with_port(port)}")
       Progress.mark_listening()
@@ -59,7 +59,10 @@ fn update_announcer(peer: settings.Peer) {
   if began_listening.wait_until(forever, () => Progress.has_listened()) { announcer.run(peer) }
 }
 
-fn main() {
+fn main() { run(talk.options) }
+
+// A test passes other options, for a server that's small enough to fill.
+pub fn run(listening: listener.Options) {
   system.private_file_modes()  // so that this machine's other users can't read what it saves
   options = cli.read<Options>("blackhole")
   assignments = customers.read_assignments(options.blocks.path())
@@ -69,7 +72,7 @@ fn main() {
       state.assign(assignments)
       tasks.cancel_when(
         () => {
-          serve_customers(options.listen, tokens)
+          serve_customers(options.listen, listening, tokens)
           _ = tasks.sleep(catch_up_time)
         },
         () => _ = tasks.all(route_log.run, () => update_announcer(options.announcer)),

@@ -1,6 +1,8 @@
 // Helpers for the tests that run the real main on a simulated network, disk and clock.
+import server/listener
 import server/scenarios { Checkpoint, close, write_bytes }
 import ./main
+import ./talk
 
 const blocks = `{"acme": ["192.0.2.0/24", "2001:db8:a::/48"], "bolt": ["198.51.100.0/24"]}`
 const tokens = "acme 0 acme-token-0123456789\nbolt 0 bolt-token-0123456789\n"
@@ -8,13 +10,24 @@ const tokens = "acme 0 acme-token-0123456789\nbolt 0 bolt-token-0123456789\n"
 pub const announcer_port = 9000
 pub const flags = "--listen=127.0.0.1:8090 --announcer=127.0.0.1:9000 --blocks=blocks.json --tokens=tokens --data=data"
 
-pub fn with_server(scene: fn()) {
+fn play(program: concurrent fn() -> u8, scene: fn()) {
   scenarios.run(
-    main.main,
+    program,
     settings: flags.words().list(),
     files: [("blocks.json", blocks), ("tokens", tokens)],
     scene,
   )
+}
+
+pub fn with_server(scene: fn()) { play(main.main, scene) }
+
+// The server holds just `capacity` connections.
+pub fn with_small_server(capacity: Int, scene: fn()) {
+  options = listener.Options { ..talk.options, max_connections: capacity }
+  play(() => {
+    main.run(options) catch _ { return 1 }
+    0
+  }, scene)
 }
 
 // Sends a line on the named connection, which stays open, and returns the reply without its last
