@@ -1,7 +1,6 @@
 # Notes
 
 ## Open questions
-- **Should each customer have a quota of connections?** There's none. One that keeps every connection busy shuts the others out with `ERR try-later`. The listener holds a public address to half of them, but not a private one or a tunnel.
 - **Should a missing data folder stop the server by default?** It only does with `DATA_THERE=1`. Without that, a mistyped `--data` withdraws every route.
 
 ## Rules that must always hold
@@ -11,6 +10,7 @@
 4. Asking twice counts once, so one release always undoes it.
 5. A request or release that was confirmed survives a restart, a crash or a power failure.
 6. Nobody sees or changes a customer's requests without that customer's token.
+7. No customer ever has more than its share of connections, so one customer alone can't keep another from signing in.
 
 ## Other rules
 - A requester is one of a customer's systems, by the name that it gives in its account line. A customer's systems share its token, so one of them can sign in under another's name, which is also how to clean up after a system that has died.
@@ -24,7 +24,8 @@
 - A release of an address that isn't held gets `ERR not-held`, so a script that repeats an unconfirmed release should take that as success.
 - A script has to stay connected until it has its replies. If it hangs up sooner, its later lines may never be carried out.
 - A list of over 500 requests is read in pages. Each line was true when it was read, and an address that's held throughout is listed once.
-- A client has 10 s to begin signing in, and may then be silent for 10 minutes. When the server is full, an idle client may be dropped sooner.
+- Of a customer's silent connections, a new one replaces the one that signed in first. Part of a line ends a silence, but one that's left unfinished for 5 s is silent, and is never carried out if the connection is replaced.
+- A client has 10 s to begin signing in, and may then be silent for 10 minutes. When the server is full, any customer's idle client may be dropped sooner, to make room for a new one that has yet to show its token.
 - A route change is logged when it's saved, whether or not the announcer is connected. A crash may repeat a line, with the same `change` number, and so may a shutdown while the log's reader or the disk is stuck.
 - When the log isn't read, it gives way and customers go on, so it isn't a complete audit trail. It waits for a slow reader, but lines are skipped, with one that says how many, once 200,000 more changes have piled up, or fewer with under 1.6 GB of memory. A line that can't be written at all, as on a full disk, is lost.
 - When memory is short, every customer's requests get `ERR try-later`, whoever used it up. Releases and lists go on.

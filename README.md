@@ -39,9 +39,16 @@ A script may send many lines without waiting, and gets the replies in order. It 
 | `not-held` | This requester has no request for the address |
 | `bad-address` | It isn't a single IPv4 or IPv6 address |
 | `too-many` | The customer has 100,000 requests, or the address has 1,000 requesters |
-| `try-later` | Nothing was done, as when the disk is full. In a list it takes the place of `END`. Before sign-in it closes the connection |
+| `try-later` | Nothing was done, as when the disk is full. In a list it takes the place of `END`. Before sign-in it means that there's no room, and closes the connection |
 | `unconfirmed` | It may or may not have been saved. Send it again, as you would after no reply |
 | `sign-in-first`, `denied`, `bad-line` | The first line isn't an account line, the token isn't that customer's, or the line isn't a command. The connection is closed |
+
+## Connections
+The server holds as many connections as its limits on open files and memory allow, such as 704 with 1,024 files. A customer's *share* is a quarter of them, rounded down, and at least one, so there it's 176. All of its systems' signed-in connections count.
+
+When a customer that's at its share signs in again, one of its own silent connections is closed to make room. A connection is silent once nothing has passed either way for 5 s and no reply is owed. If none is, the sign-in gets `ERR try-later`. Closing a connection never releases a request.
+
+Several customers together may still fill the server. If four keep their whole shares busy, a fifth gets `ERR try-later`.
 
 ## What the announcer is sent
 The server connects to `--announcer`, and sends batches of lines. Each ends with `END`, and the announcer replies `OK` once it has applied the batch.

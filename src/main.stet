@@ -11,6 +11,7 @@ import server/state_machine
 import ./announcer
 import ./customers
 import ./route_log
+import ./shares { Seating, Shares }
 import ./state { Engine }
 import ./talk
 
@@ -67,7 +68,8 @@ pub fn run(listening: listener.Options) {
   options = cli.read<Options>("blackhole")
   assignments = customers.read_assignments(options.blocks.path())
   tokens = config.tokens_from_file(options.tokens.path())
-  with Engine = state_machine.new(), Progress = Startup {} {
+  seating = Seating.new(listening.effective_max_connections())
+  with Engine = state_machine.new(), Progress = Startup {}, Shares = take seating {
     state.run(options.data.path(), () => {
       state.assign(assignments)
       tasks.cancel_when(

@@ -9,6 +9,7 @@ import ./addresses { Address }
 import ./blackholes { Refusal }
 import ./customers { Name, Requester }
 import ./protocol { Order, max_line_size }
+import ./shares { Seat }
 import ./state { Answer, Command, Engine, Query, QueryResult, State }
 
 const signed_in_idle_timeout = 10m
@@ -42,16 +43,21 @@ pub fn handle_connection(edit connection: listener.Connection, tokens: config.To
   claim never uses network except [
     send,
     listener.Connection.read_line,
+    listener.Connection.fill_buffer,
+    shares.take_seat,
     auth_throttle.verify_token_text,
   ]
 
   requester = sign_in(edit connection, tokens) else return
+  seat = shares.take_seat(requester.customer, connection.socket)
+    else return send(edit connection, "ERR try-later\n")
+  send(edit connection, "OK\n")
   connection.idle_timeout = signed_in_idle_timeout
   loop {
     connection.mark_idle()
 
     // An unknown line closes the connection, since the client may be speaking another protocol.
-    line = protocol.parse_line(connection.read_line(max_line_size))
+    line = protocol.parse_line(next_line(edit connection, seat))
       else return send(edit connection, "ERR bad-line\n")
     match line {
       :order(first) => {
@@ -64,7 +70,7 @@ pub fn handle_connection(edit connection: listener.Connection, tokens: config.To
   }
 }
 
-// Reads the account line and answers it. Returns none if the client isn't let in.
+// Reads the account line and checks its token. Returns none if it has turned the client away.
 fn sign_in(edit connection: listener.Connection, tokens: config.Tokens) -> Requester? {
   // A client is only let in as the customer that its token belongs to.
   claim if succeeds and result is some(requester) {
@@ -82,7 +88,6 @@ fn sign_in(edit connection: listener.Connection, tokens: config.Tokens) -> Reque
 
   match auth_throttle.verify_token_text(connection.socket, account.token, tokens) {
     :valid(owner) if owner == account.customer and Name.of(owner) is some(customer) => {
-      send(edit connection, "OK\n")
       return Requester { customer, system: account.system }
     }
     :valid(_) | :invalid => send(edit connection, "ERR denied\n")
@@ -90,6 +95,20 @@ fn sign_in(edit connection: listener.Connection, tokens: config.Tokens) -> Reque
   }
 
   none
+}
+
+// Waits for each piece of a line separately, since a client that's sending one isn't silent.
+fn next_line(edit connection: listener.Connection, seat: Seat) -> List<u8> {
+  while is_unfinished_line(connection.buffered()) {
+    if not seat.keep_through(() => connection.fill_buffer()) { fail listener.EndReason.closed }
+  }
+
+  connection.read_line(max_line_size)
+}
+
+// Whether `read_line` would wait for more. It allows an extra byte, which may be a CR.
+fn is_unfinished_line(input: [u8]) -> Bool {
+  input.size <= max_line_size + 1 and not input.has('\n')
 }
 
 // Returns `first`, and the orders that have already arrived right behind it. They share one wait

@@ -1,0 +1,79 @@
+// Holds each customer to its share of the connections. A signed-in connection has a *seat*.
+import net
+import ./customers { Name }
+
+const silence = 5s
+
+// A connection is `waiting` while the server has nothing to do for it until more input comes.
+type Activity = busy | waiting(since: MonotonicTime)
+
+data Occupant { socket: net.ConnId, activity: Activity = :busy }
+
+fn Occupant.is_silent(self, now: MonotonicTime) -> Bool {
+  @activity is :waiting(since) and now - since >= silence
+}
+
+// `seats` has each customer's connections, by the numbers of their seats.
+pub type Seating { share: Int, seats: Map<Name, Map<Int, Occupant>> = Map(), next_number: Int = 0 }
+  claim @share >= 1
+
+  // No customer has more than its share.
+  claim every _, own in @seats { own.size <= @share }
+
+// `capacity` is how many connections the server can hold.
+pub fn Seating.new(capacity: Int) -> Seating { Seating { share: max(capacity / 4, 1) } }
+
+data Admission { number: Int, displaced: net.ConnId? }
+
+fn Seating.admit(edit self, customer: Name, socket: net.ConnId, now: MonotonicTime) -> Admission? {
+  edit own = @seats.get_or_insert(customer, Map())
+  var displaced: net.ConnId? = none
+  if own.size >= @share {
+    displaced = (try own.swap_remove(try oldest_silent(own, now))).socket
+  }
+
+  number = @next_number
+  @next_number += 1
+  own[number] = Occupant { socket }
+  Admission { number, displaced }
+}
+
+// The one that signed in first is the likeliest to be dead.
+fn oldest_silent(own: Map<Int, Occupant>, now: MonotonicTime) -> Int? {
+  own
+    .filter_map((number, occupant) => if occupant.is_silent(now) { some(number) } else { none })
+    .min()
+}
+
+// Returns false if the seat has been given to another connection.
+fn Seating.set_activity(edit self, customer: Name, number: Int, activity: Activity) -> Bool {
+  edit own = @seats.get(customer) else return false
+  edit occupant = own.get(number) else return false
+  occupant.activity = activity
+  true
+}
+
+fn Seating.leave(edit self, customer: Name, number: Int) {
+  if edit @seats.get(customer) is some(own) { own.swap_remove(number) }
+}
+
+pub shared port Shares = Seating { admit, set_activity, leave }
+
+// However its connection ends, even in a panic, a seat is given back.
+pub unique type Seat { customer: Name, number: Int } cleanup Shares.leave(customer, number)
+
+// If the customer is at its share, this closes one of its silent connections, or else returns none.
+pub fn take_seat(customer: Name, socket: net.ConnId) -> Seat? {
+  admission = try Shares.admit(customer, socket, Clock.monotonic())
+  seat = Seat { customer, number: admission.number }
+  if admission.displaced is some(silent) { Net.close(silent) }
+  seat
+}
+
+// Runs `wait`, which waits for input when no reply is owed. Only then can the seat be given to
+// another connection, and this returns false if it was.
+pub fn Seat.keep_through<E>(self, wait: fn() fails E) -> Bool fails E {
+  _ = Shares.set_activity(@customer, @number, :waiting(Clock.monotonic()))
+  wait()
+  Shares.set_activity(@customer, @number, :busy)
+}
