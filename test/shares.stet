@@ -93,6 +93,22 @@ fn try_wrong_token(port: net.Port, sockets: [net.Conn]) {
   check_all_answer(sockets)
 }
 
+// acme's script ignores its refusals, and goes on sending.
+fn ignore_refusals(port: net.Port, sockets: [net.Conn]) {
+  var refused = List<net.Conn>()
+  for i in 0..capacity {
+    refused.push(net.connect("127.0.0.1", port))
+    _ = ask(refused[i], account_line("acme", 0))
+    if i % 20 == 0 {
+      for socket in refused { _ = Net.write(socket, "LIST\n") }
+      check_all_answer(sockets)
+    }
+  }
+
+  for socket in refused { _ = Net.write(socket, "LIST\n") }
+  _ = sign_in(port, "bolt", 0)
+}
+
 fn main() {
   port = settings.port("PORT") else panic("PORT isn't set")
   io.save("blocks.json", `{"acme": ["10.0.0.0/8"], "bolt": ["198.51.100.0/24"]}`)
@@ -104,5 +120,6 @@ fn main() {
   replace_closed(port, edit sockets)
   replace_silent(port, edit sockets)
   try_wrong_token(port, sockets)
+  ignore_refusals(port, sockets)
   if exec.stop(server, :term, 10s) is not :exited(0) { panic("the server didn't stop cleanly") }
 }
