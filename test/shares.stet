@@ -93,15 +93,25 @@ fn try_wrong_token(port: net.Port, sockets: [net.Conn]) {
   check_all_answer(sockets)
 }
 
-// acme's script ignores its refusals, and goes on sending.
-fn ignore_refusals(port: net.Port, sockets: [net.Conn]) {
+// Each way to be turned away: whether the client has signed in, what it sends and what it's told.
+const refusals: List<(Bool, Text, Text)> = [
+  (false, "ACCOUNT acme ids wrong-token-0123456789\n", "ERR denied"),
+  (false, "LIST\n", "ERR sign-in-first"),
+  (false, "x".repeat(2000), "ERR bad-line"),
+  (true, "DROP\n", "ERR bad-line"),
+  (true, "x".repeat(2000), "ERR bad-line"),
+]
+
+// acme's script is turned away again and again, and goes on sending on each of those connections.
+fn ignore_refusals(port: net.Port, busy: [net.Conn], signs_in: Bool, line: Str, expected: Str) {
   var refused = List<net.Conn>()
   for i in 0..capacity {
-    refused.push(net.connect("127.0.0.1", port))
-    _ = ask(refused[i], account_line("acme", 0))
+    refused.push(if signs_in { sign_in(port, "acme", 0) } else { net.connect("127.0.0.1", port) })
+    reply = ask(refused[i], line)
+    if reply != expected { panic("a client got {reply}, and not {expected}") }
     if i % 20 == 0 {
       for socket in refused { _ = Net.write(socket, "LIST\n") }
-      check_all_answer(sockets)
+      check_all_answer(busy)
     }
   }
 
@@ -120,6 +130,9 @@ fn main() {
   replace_closed(port, edit sockets)
   replace_silent(port, edit sockets)
   try_wrong_token(port, sockets)
-  ignore_refusals(port, sockets)
+  ignore_refusals(port, sockets, false, account_line("acme", 0), "ERR try-later")
+
+  sockets.truncate(share / 2)
+  for (signs_in, line, reply) in refusals { ignore_refusals(port, sockets, signs_in, line, reply) }
   if exec.stop(server, :term, 10s) is not :exited(0) { panic("the server didn't stop cleanly") }
 }
