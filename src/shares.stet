@@ -13,12 +13,17 @@ fn Occupant.is_silent(self, now: MonotonicTime) -> Bool {
   @activity is :waiting(since) and now - since >= silence
 }
 
-// `seats` has each customer's connections, by the numbers of their seats.
-pub type Seating { share: Int, seats: Map<Name, Map<Int, Occupant>> = Map(), next_number: Int = 0 }
+pub type Seating {
+  share: Int,
+  seats: Map<Name, Map<Int, Occupant>> = Map(),  // each customer's connections, by seat number
+  next_number: Int = 0,
+  lingering: Deque<MonotonicTime> = Deque(),  // when each lingering connection will be gone
+}
   claim @share >= 1
 
   // No customer has more than its share.
   claim every _, own in @seats { own.size <= @share }
+  claim @lingering.size <= @share
 
 // `capacity` is how many connections the server can hold.
 pub fn Seating.new(capacity: Int) -> Seating { Seating { share: max(capacity / 4, 1) } }
@@ -57,7 +62,14 @@ fn Seating.leave(edit self, customer: Name, number: Int) {
   if edit @seats.get(customer) is some(own) { own.swap_remove(number) }
 }
 
-pub shared port Shares = Seating { admit, set_activity, leave }
+fn Seating.may_linger(edit self, now: MonotonicTime, longest: Duration) -> Bool {
+  while @lingering.first() is some(end) and end < now { _ = @lingering.pop_front() }
+  if @lingering.size >= @share { return false }
+  @lingering.push_back(now + longest)
+  true
+}
+
+pub shared port Shares = Seating { admit, set_activity, leave, may_linger }
 
 // However its connection ends, even in a panic, a seat is given back.
 pub unique type Seat { customer: Name, number: Int } cleanup Shares.leave(customer, number)
@@ -76,4 +88,13 @@ pub fn Seat.keep_through<E>(self, wait: fn() fails E) -> Bool fails E {
   _ = Shares.set_activity(@customer, @number, :waiting(Clock.monotonic()))
   wait()
   Shares.set_activity(@customer, @number, :busy)
+}
+
+// After its last reply, the listener lets a connection *linger* while the client is still sending,
+// for up to `longest`, so that a reset doesn't lose that reply. Such connections have no seat, and
+// could fill the server. So they get one share between them, and this closes any more at once.
+pub fn limit_lingering(socket: net.ConnId, longest: Duration) {
+  if Shares.may_linger(Clock.monotonic(), longest) { return }
+  Net.shutdown(socket)  // so that the client sees a clean end ahead of any reset
+  Net.close(socket)
 }

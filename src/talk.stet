@@ -29,6 +29,9 @@ pub const options: listener.Options = listener.Options {
   evict_when_full: :any_idle,
 }
 
+// The longest that the listener keeps a connection after its last reply.
+const max_linger = options.close_wait * 4
+
 pub fn handle_connection(edit connection: listener.Connection, tokens: config.Tokens) {
   // A client acts, and lists, only as the requester that it has signed in as.
   claim before carry_out(_, actor) { last sign_in returned some(signed_in) and signed_in == actor }
@@ -45,12 +48,13 @@ pub fn handle_connection(edit connection: listener.Connection, tokens: config.To
     listener.Connection.read_line,
     listener.Connection.fill_buffer,
     shares.take_seat,
+    shares.limit_lingering,
     auth_throttle.verify_token_text,
   ]
 
   requester = sign_in(edit connection, tokens) else return
   seat = shares.take_seat(requester.customer, connection.socket)
-    else return send(edit connection, "ERR try-later\n")
+    else return turn_away(edit connection, "ERR try-later\n")
   send(edit connection, "OK\n")
   connection.idle_timeout = signed_in_idle_timeout
   loop {
@@ -58,7 +62,7 @@ pub fn handle_connection(edit connection: listener.Connection, tokens: config.To
 
     // An unknown line closes the connection, since the client may be speaking another protocol.
     line = protocol.parse_line(next_line(edit connection, seat))
-      else return send(edit connection, "ERR bad-line\n")
+      else return turn_away(edit connection, "ERR bad-line\n")
     match line {
       :order(first) => {
         orders = read_waiting_orders(edit connection, first)
@@ -82,7 +86,7 @@ fn sign_in(edit connection: listener.Connection, tokens: config.Tokens) -> Reque
   connection.mark_idle()
   line = connection.read_line(max_line_size)
   account = protocol.parse_account_line(line) else {
-    send(edit connection, "ERR sign-in-first\n")
+    turn_away(edit connection, "ERR sign-in-first\n")
     return none
   }
 
@@ -90,8 +94,8 @@ fn sign_in(edit connection: listener.Connection, tokens: config.Tokens) -> Reque
     :valid(owner) if owner == account.customer and Name.of(owner) is some(customer) => {
       return Requester { customer, system: account.system }
     }
-    :valid(_) | :invalid => send(edit connection, "ERR denied\n")
-    :try_later => send(edit connection, "ERR try-later\n")
+    :valid(_) | :invalid => turn_away(edit connection, "ERR denied\n")
+    :try_later => turn_away(edit connection, "ERR try-later\n")
   }
 
   none
@@ -180,11 +184,20 @@ fn send(edit connection: listener.Connection, reply: Str) {
   connection.send_while_reading(reply, max_read_ahead)
 }
 
+// Sends a connection's last reply.
+fn turn_away(edit connection: listener.Connection, reply: Str) {
+  send(edit connection, reply)
+  shares.limit_lingering(connection.socket, max_linger)
+}
+
 // The listener calls this whenever a connection ends, unless handle_connection returned normally.
 pub fn send_goodbye(socket: net.Conn, reason: listener.EndReason) {
   match reason {
     :full => _ = Net.write(socket, "ERR try-later\n")
-    :too_long => _ = Net.write(socket, "ERR bad-line\n")
+    :too_long => {
+      _ = Net.write(socket, "ERR bad-line\n")
+      shares.limit_lingering(socket.id(), max_linger)
+    }
     :draining | :idle | :stopped(_) | :closed | :aborted => {}
   }
 }

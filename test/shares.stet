@@ -96,7 +96,7 @@ fn try_wrong_token(port: net.Port, sockets: [net.Conn]) {
 // Each way to be turned away: whether the client has signed in, what it sends and what it's told.
 const refusals: List<(Bool, Text, Text)> = [
   (false, "ACCOUNT acme ids wrong-token-0123456789\n", "ERR denied"),
-  (false, "LIST\n", "ERR sign-in-first"),
+  (false, "REQUEST 10.0.0.7\n", "ERR sign-in-first"),
   (false, "x".repeat(2000), "ERR bad-line"),
   (true, "DROP\n", "ERR bad-line"),
   (true, "x".repeat(2000), "ERR bad-line"),
