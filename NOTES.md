@@ -25,6 +25,7 @@
 - A script has to stay connected until it has its replies. If it hangs up sooner, its later lines may never be carried out.
 - A list of over 500 requests is read in pages. Each line was true when it was read, and an address that's held throughout is listed once.
 - Of a customer's silent connections, a new one replaces the one that signed in first. Part of a line ends a silence, but one that's left unfinished for 5 s is silent, and is never carried out if the connection is replaced.
+- A reply is owed until the client's machine has acknowledged it, or has taken none of it for 60 s. So a connection that dies with a reply on its way can be replaced after 60 s, and any other dead one after 5 s.
 - A client that's turned away has up to 8 s to finish sending. If more than a share's worth are turned away in 8 s, the rest are closed right after their reply, and one that's still sending may miss it.
 - A client has 10 s to begin signing in, and may then be silent for 10 minutes. When the server is full, any customer's idle client may be dropped sooner, to make room for a new one that has yet to show its token.
 - A route change is logged when it's saved, whether or not the announcer is connected. A crash may repeat a line, with the same `change` number, and so may a shutdown while the log's reader or the disk is stuck.

@@ -1,4 +1,5 @@
 // Who gets a connection, and who keeps one, on a server that's small enough to fill.
+import net
 import tasks
 import server/scenarios { checkpoint, close, send_sigterm, set_disk_fault, wait, write_bytes }
 import ./scenes { account_line, listing, route_lines, send, sign_in, with_small_server }
@@ -172,5 +173,38 @@ test "a shutdown doesn't wait for a silent customer" {
     since = checkpoint()
     send_sigterm()
     expect checkpoint().at - since.at < 2000
+  })
+}
+
+test "a reply that the client doesn't take is owed for a minute" {
+  with_small_server(4, () => {
+    sign_in("acme", "ids")
+    _ = send("ids", List.filled_by(1000, i => "REQUEST 2001:db8:a::{i.hex(1)}").join("\n"))
+    _ = write_bytes("ids", "LIST\n", 0s)
+    wait(59s)
+    expect try_sign_in("acme", "noc") == "ERR try-later"
+    wait(2s)
+    sign_in("acme", "noc")
+  })
+}
+
+test "a client that's slowly taking a reply isn't silent until 5 s after it has all of it" {
+  with_small_server(4, () => {
+    socket = net.connect("127.0.0.1", scenarios.port)
+    requests = List.filled_by(1000, i => "REQUEST 2001:db8:a::{i.hex(1)}\n").join("")
+    expect Net.write(socket, "{account_line("acme", "ids")}\n{requests}LIST\n") is :sent
+
+    var replies = List<u8>()
+    for _ in 0..10 {
+      wait(10s)
+      expect try_sign_in("acme", "noc") == "ERR try-later"
+      expect Net.read(socket, edit replies, 1000) is :ok(_)
+    }
+
+    while not replies.ends_with("END\n") { replies.extend(socket.next() else panic("closed")) }
+    wait(4s)
+    expect try_sign_in("acme", "noc") == "ERR try-later"
+    wait(2s)
+    sign_in("acme", "noc")
   })
 }

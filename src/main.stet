@@ -51,6 +51,7 @@ fn serve_customers(address: net.Address, listening: listener.Options, tokens: co
     },
     connection => talk.handle_connection(edit connection, tokens),
     talk.send_goodbye,
+    background: shares.watch_deliveries,
   )
   if not has_listened { fail config.exit_error(1, "couldn't listen for customers") }
 }

@@ -1,16 +1,32 @@
 // Holds each customer to its share of the connections. A signed-in connection has a *seat*.
 import net
+import tasks
+import server/listener
 import ./customers { Name }
 
 const silence = 5s
+const delivery_check_interval = 250ms
 
-// A connection is `waiting` while the server has nothing to do for it until more input comes.
-type Activity = busy | waiting(since: MonotonicTime)
+// A reply that a client has stopped taking is owed for as long as the listener waits on a write.
+const stuck_reply_timeout = listener.Options {}.write_timeout
+
+// A connection is `waiting` while the server has nothing to do for it until more input comes. The
+// system may still hold `undelivered` bytes of its replies, which is none until that's checked.
+type Activity = busy | waiting(since: MonotonicTime, undelivered: Int?)
 
 data Occupant { socket: net.ConnId, activity: Activity = :busy }
 
 fn Occupant.is_silent(self, now: MonotonicTime) -> Bool {
-  @activity is :waiting(since) and now - since >= silence
+  :waiting(since, undelivered) = @activity else return false
+  now - since >= if undelivered == 0 { silence } else { stuck_reply_timeout }
+}
+
+fn Occupant.check_delivery(edit self, now: MonotonicTime) {
+  :waiting(since, before) = @activity else return
+  if before == 0 { return }
+  undelivered = Net.unacked_bytes(@socket)
+  has_moved = before is not none and before != undelivered
+  @activity = :waiting(if has_moved { now } else { since }, undelivered)
 }
 
 pub type Seating {
@@ -62,6 +78,12 @@ fn Seating.leave(edit self, customer: Name, number: Int) {
   if edit @seats.get(customer) is some(own) { own.swap_remove(number) }
 }
 
+fn Seating.check_deliveries(edit self, now: MonotonicTime) {
+  for _, edit own in @seats {
+    for _, edit occupant in own { occupant.check_delivery(now) }
+  }
+}
+
 fn Seating.may_linger(edit self, now: MonotonicTime, longest: Duration) -> Bool {
   while @lingering.first() is some(end) and end < now { _ = @lingering.pop_front() }
   if @lingering.size >= @share { return false }
@@ -69,7 +91,7 @@ fn Seating.may_linger(edit self, now: MonotonicTime, longest: Duration) -> Bool 
   true
 }
 
-pub shared port Shares = Seating { admit, set_activity, leave, may_linger }
+pub shared port Shares = Seating { admit, set_activity, leave, check_deliveries, may_linger }
 
 // However its connection ends, even in a panic, a seat is given back.
 pub unique type Seat { customer: Name, number: Int } cleanup Shares.leave(customer, number)
@@ -82,12 +104,18 @@ pub fn take_seat(customer: Name, socket: net.ConnId) -> Seat? {
   seat
 }
 
-// Runs `wait`, which waits for input when no reply is owed. Only then can the seat be given to
-// another connection, and this returns false if it was.
+// Runs `wait`, which waits for input once every reply is written. Only then can the seat be given
+// to another connection, and this returns false if it was.
 pub fn Seat.keep_through<E>(self, wait: fn() fails E) -> Bool fails E {
-  _ = Shares.set_activity(@customer, @number, :waiting(Clock.monotonic()))
+  _ = Shares.set_activity(@customer, @number, :waiting(Clock.monotonic(), none))
   wait()
   Shares.set_activity(@customer, @number, :busy)
+}
+
+// Runs until it's canceled. The system takes megabytes of a reply at once, and a slow client may
+// still be receiving them long afterward.
+pub fn watch_deliveries() {
+  while tasks.sleep(delivery_check_interval) is :woke { Shares.check_deliveries(Clock.monotonic()) }
 }
 
 // After its last reply, the listener lets a connection *linger* while the client is still sending,
