@@ -83,10 +83,16 @@ Of runs of commands (src/proofs/):
 - A snapshot's rows bring back the same blocks, requests, times, quotas and journal. Saving and reading the rows is only tested.
 - A customer gets the same counts, refusals and pages whatever other customers hold or do. That leaves out timing, and the `try-later` or `unconfirmed` that anyone may get when the server's disk, memory or connections run out.
 
+Of the shares (src/shares.stet):
+- The share is a quarter of the number that the listener says it can hold, rounded down, and at least one. No customer has more connections counted than that.
+- The count refuses a sign-in exactly when that customer is at its share and has no silent connection. A connection is only picked for closing at the share, and is one of that customer's own that has waited for input for 5 s. A sign-in takes no other connection off the count.
+- Noting when a connection is waiting and what it's owed, closing the one that's picked, taking one that has ended off the count, and leaving room when clients are turned away are only tested.
+
 Of a connection (src/talk.stet):
 - A client is only let in as the customer that the token check names. Its requests, releases and lists are made as that customer. The token check itself, and gathering the lines of a burst, are only tested.
+- A client only uses the share of the customer that it has signed in as, and can't request, release or list until it's been counted.
 
-The rest is only tested: parsing lines, writing replies, putting the blocks in force at startup, and writing the log. The whole server is compared with a model through changes of blocks and restarts, and with a second server that another customer isn't using. Simulations check that concurrent clients match one sequential order, and that confirmed changes survive crashes, power failures and a bad disk. test/run.stet runs the built server at its quotas, and test/log.stet with a slow reader of its log.
+The rest is only tested: parsing lines, writing replies, putting the blocks in force at startup, and writing the log. The whole server is compared with a model through changes of blocks and restarts, and with a second server that another customer isn't using. Simulations check that concurrent clients match one sequential order, and that confirmed changes survive crashes, power failures and a bad disk. test/run.stet runs the built server at its quotas, test/log.stet with a slow reader of its log, and test/shares.stet with a customer that tries to take every connection.
 
 Two things are checked at run time, whenever saved data is loaded: that no two customers' blocks overlap, and that a snapshot's requests are inside its blocks.
 

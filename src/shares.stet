@@ -17,6 +17,9 @@ type Activity = busy | waiting(since: MonotonicTime, undelivered: Int?)
 data Occupant { socket: net.ConnId, activity: Activity = :busy }
 
 fn Occupant.is_silent(self, now: MonotonicTime) -> Bool {
+  claim if result { @activity is :waiting(since, _) and now - since >= 5s }
+  claim if @activity is :waiting(since, some(0)) and now - since >= 5s { result }
+
   :waiting(since, undelivered) = @activity else return false
   now - since >= if undelivered == 0 { silence } else { stuck_reply_timeout }
 }
@@ -41,12 +44,61 @@ pub type Seating {
   claim every _, own in @seats { own.size <= @share }
   claim @lingering.size <= @share
 
+  // No seat's number is used twice.
+  claim every _, own in @seats {
+    every number, _ in own { number < @next_number }
+  }
+
+  claim every method { @share == old @share }
+
 // `capacity` is how many connections the server can hold.
-pub fn Seating.new(capacity: Int) -> Seating { Seating { share: max(capacity / 4, 1) } }
+pub fn Seating.new(capacity: Int) -> Seating {
+  claim if capacity < 4 { result.share == 1 } else { 0 <= capacity - 4 * result.share < 4 }
+
+  Seating { share: max(capacity / 4, 1) }
+}
+
+spec fn Seating.count(self, customer: Name) -> Int {
+  if @seats.get(customer) is some(own) { own.size } else { 0 }
+}
+
+spec fn Seating.has(self, customer: Name, number: Int) -> Bool {
+  @seats.get(customer) is some(own) and own.has(number)
+}
+
+spec fn Seating.has_silent(self, customer: Name, now: MonotonicTime) -> Bool {
+  @seats.get(customer) is some(own) and any _, occupant in own { occupant.is_silent(now) }
+}
 
 data Admission { number: Int, displaced: net.ConnId? }
 
 fn Seating.admit(edit self, customer: Name, socket: net.ConnId, now: MonotonicTime) -> Admission? {
+  // Only a customer's own connections can keep it out, and only if none of them is silent.
+  claim (result is none)
+    == ((old self).count(customer) == @share and not (old self).has_silent(customer, now))
+
+  // The newcomer is counted.
+  claim if result is some(admission) {
+    @has(customer, admission.number) and not (old self).has(customer, admission.number)
+  }
+
+  // A connection is only closed at the share, and it's one of the customer's own silent ones.
+  claim if result is some(admission) and admission.displaced is some(closed) {
+    (old self).count(customer) == @share
+      and (old @seats).get(customer) is some(own)
+      and any _, occupant in own {
+        identical(occupant.socket, closed) and occupant.is_silent(now)
+      }
+  }
+
+  // No connection stops counting unless it's the one that's closed.
+  claim every owner, own in old @seats {
+    every number, occupant in own {
+      @has(owner, number)
+        or (result is some(admission) and identical(admission.displaced, some(occupant.socket)))
+    }
+  }
+
   edit own = @seats.get_or_insert(customer, Map())
   var displaced: net.ConnId? = none
   if own.size >= @share {

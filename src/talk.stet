@@ -39,6 +39,14 @@ pub fn handle_connection(edit connection: listener.Connection, tokens: config.To
     last sign_in returned some(signed_in) and signed_in.customer == customer
   }
 
+  // Only a customer's own token uses its share, and no client is served outside a share.
+  claim before shares.take_seat(customer, _) {
+    last sign_in returned some(signed_in) and signed_in.customer == customer
+  }
+
+  claim before carry_out(_, _) { shares.take_seat returned some(_) }
+  claim before state.page(_, _) { shares.take_seat returned some(_) }
+
   claim before sign_in(_, given) { identical(given, tokens) }
   claim never uses Engine except [carry_out, state.page]
 
