@@ -1,7 +1,7 @@
 # Notes
 
 ## Open questions
-- **Should a missing data folder stop the server by default?** It only does with `DATA_THERE=1`. Without that, a mistyped `--data` withdraws every route.
+None.
 
 ## Rules that must always hold
 1. Nobody can blackhole or release an address outside their own blocks. Trying is refused, and changes nothing.
@@ -11,6 +11,7 @@
 5. A request or release that was confirmed survives a restart, a crash or a power failure.
 6. Nobody sees or changes a customer's requests without that customer's token.
 7. No customer ever has more than its share of connections, so one customer alone can't keep another from signing in.
+8. The server never starts empty unless it's given `--new`, and a start that it refuses tells the announcer nothing.
 
 ## Other rules
 - A requester is one of a customer's systems, by the name that it gives in its account line. A customer's systems share its token, so one of them can sign in under another's name, which is also how to clean up after a system that has died.
@@ -32,6 +33,8 @@
 - When the log isn't read, it gives way and customers go on, so it isn't a complete audit trail. It waits for a slow reader, but lines are skipped, with one that says how many, once 200,000 more changes have piled up, or fewer with under 1.6 GB of memory. A line that can't be written at all, as on a full disk, is lost.
 - When memory is short, every customer's requests get `ERR try-later`, whoever used it up. Releases and lists go on.
 - A shutdown withdraws nothing. What the announcer missed is sent at the next start.
+- Other files in the data folder, such as `lost+found`, aren't saved state, and nor are the server's own if they've been emptied. Damaged ones stop the start, with or without `--new`.
+- A start with `--new` saves its empty state before it listens. If it then fails, as when the port is taken, the next start has to be without `--new`.
 - The server won't start if the blocks have changed and it can't save that.
 - Each request that a change of blocks takes away needs memory until it's logged. Taking nearly all of them at once needs about 60% more than they used.
 - The announcer isn't connected to until the server is listening, so a start that fails tells it nothing.

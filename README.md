@@ -1,6 +1,6 @@
 # Blackhole request server
 
-A network's customers connect over TCP, and ask for single addresses in their own blocks to be dropped at the edge. The server counts each address's requesters, and tells a route announcer to announce it at the first request and to withdraw it after the last release. Its state survives a restart. NOTES.md has the rules and the open questions.
+A network's customers connect over TCP, and ask for single addresses in their own blocks to be dropped at the edge. The server counts each address's requesters, and tells a route announcer to announce it at the first request and to withdraw it after the last release. Its state survives a restart. NOTES.md has the rules.
 
 ## Running it
 Build it with `stet build`, which writes tmp/main. Then, in bash:
@@ -9,7 +9,7 @@ Build it with `stet build`, which writes tmp/main. Then, in bash:
     echo '{"acme": ["192.0.2.0/24", "2001:db8:a::/48"]}' > run/blocks.json
     echo 'acme 0 example-token-0123456789' > run/tokens
     tmp/main --listen 127.0.0.1:7000 --announcer 127.0.0.1:7001 \
-      --blocks run/blocks.json --tokens run/tokens --data run/data
+      --blocks run/blocks.json --tokens run/tokens --data run/data --new
 
 And as a customer, in another shell:
 
@@ -21,7 +21,7 @@ That prints `OK`, `OK 1`, a line such as `192.0.2.7 2027-01-07T09:30:00.123456Z 
 
 - Each line of the tokens file has a customer, a `0` and a token. Make each token from 16 random bytes. It may be written as `sha256:` and its hash in hex. Both files are read at startup.
 - Nothing is encrypted, so keep customers and the announcer on a network that you trust, or behind a TLS tunnel.
-- After the first start, set `DATA_THERE=1`. A missing data folder then stops the server, where otherwise it would start empty and withdraw every route.
+- `--new` is for the very first start, so leave it out after that. Without it, a folder that's missing or has no saved state stops the start, since an empty server would withdraw every route. With it, a folder that has saved state does. Both exit with 2 and change nothing. The first start's log suggests `DATA_THERE=1`, which you don't need.
 - Stop it with SIGTERM before you upgrade, since another build refuses the data that a crash leaves.
 
 ## What customers send
@@ -87,6 +87,9 @@ Of the shares (src/shares.stet):
 - The share is a quarter of the number that the listener says it can hold, rounded down, and at least one. No customer has more connections counted than that.
 - The count refuses a sign-in exactly when that customer is at its share and has no silent connection. A connection is only picked for closing at the share, and is one of that customer's own that has waited for input for 5 s. A sign-in takes no other connection off the count.
 - Noting when a connection is waiting and what it's owed, closing the one that's picked, taking one that has ended off the count, and leaving room when clients are turned away are only tested.
+
+Of a start (src/data_folder.stet):
+- The check of the data folder only passes if it found saved state and there's no `--new`, or found none and there is. Looking for that state, and making the check before anything else touches the folder, are only tested.
 
 Of a connection (src/talk.stet):
 - A client is only let in as the customer that the token check names. Its requests, releases and lists are made as that customer. The token check itself, and gathering the lines of a burst, are only tested.

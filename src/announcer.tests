@@ -118,14 +118,14 @@ test "a copy that fails to start doesn't connect to the announcer" {
     (flag, mistake, message) = each<(Str, Str, Str)>(
       ("--data=empty", "--data=empty", "already in use"),
       ("127.0.0.1:8090", "192.0.2.99:8091", "couldn't listen"),
-      ("--data=empty", "--data=data", "another process"),
+      ("--data=empty --new", "--data=data", "another process"),
       ("blocks.json", "missing.json", "missing.json"),
       ("--tokens=tokens", "--tokens=missing", "missing"),
     )
 
     listen_at("announcer", announcer_port + 1)
     flags = scenes.flags
-      .replace("--data=data", "--data=empty")
+      .replace("--data=data", "--data=empty --new")
       .replace(":{announcer_port}", ":{announcer_port + 1}")
     result = scenarios.run_command(flags.replace(flag, mistake))
     expect result.exit_code != 0 and result.stderr.contains(message)

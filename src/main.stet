@@ -25,6 +25,7 @@ data Options is cli.Cli {
   blocks: cli.File,          // the JSON file of each customer's blocks
   tokens: cli.File,          // the file of customers' tokens
   data: cli.File,            // the folder that the state is saved in
+  new: Bool,                 // start with no saved state, which is only for the very first start
 }
 
 type Startup { is_listening: Bool = false }
@@ -71,7 +72,7 @@ pub fn run(listening: listener.Options) {
   tokens = config.tokens_from_file(options.tokens.path())
   seating = Seating.new(listening.effective_max_connections())
   with Engine = state_machine.new(), Progress = Startup {}, Shares = take seating {
-    state.run(options.data.path(), () => {
+    state.run(options.data.path(), options.new, () => {
       state.assign(assignments)
       tasks.cancel_when(
         () => {

@@ -10,12 +10,16 @@ const tokens = "acme 0 acme-token-0123456789\nbolt 0 bolt-token-0123456789\n"
 pub const announcer_port = 9000
 pub const flags = "--listen=127.0.0.1:8090 --announcer=127.0.0.1:9000 --blocks=blocks.json --tokens=tokens --data=data"
 
+// The scene begins after a restart, so that its own starts don't have --new.
 fn play(program: concurrent fn() -> u8, scene: fn()) {
   scenarios.run(
     program,
-    settings: flags.words().list(),
+    settings: "{flags} --new".words().list(),
     files: [("blocks.json", blocks), ("tokens", tokens)],
-    scene,
+    () => {
+      scenarios.start(flags.words().map(word => "{word}"))
+      scene()
+    },
   )
 }
 

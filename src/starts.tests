@@ -1,7 +1,8 @@
 // Which starts are refused, and what they leave behind.
 import io
 import server/scenarios {
-  listen_at, main_host, send_sigterm, start_command, write_bytes, write_file,
+  close, kill, listen_at, main_host, power_loss, send_sigterm, start, start_command, wait,
+  write_bytes, write_file,
 }
 import ./scenes { announcer_port, send_as, with_server }
 
@@ -59,5 +60,73 @@ test "no folder without saved state is started on, or changed" {
     send_sigterm()
     listen_at("announcer", announcer_port)
     check_refused(make_blank(each(Blank.all)))
+  })
+}
+
+fn start_in(folder: Str, more_flags: Str = "") {
+  start(scenes.flags.replace("--data=data", "--data={folder} {more_flags}").words().map(w => "{w}"))
+}
+
+// Starts without --new, and returns the first batch that the announcer is sent.
+fn first_batch(folder: Str) -> Text {
+  close("announcer")
+  listen_at("announcer", announcer_port)
+  start_in(folder)
+  write_bytes("announcer", "", 1s).bytes().utf8_lossy()
+}
+
+test "--new starts a folder once, however soon and in whatever way that server stops" {
+  with_server(() => {
+    send_sigterm()
+    has_blocks = each(true, false)
+    if not has_blocks { write_file("blocks.json", `{}`) }
+    folder = make_blank(each(Blank.all))
+    start_in(folder, "--new")
+
+    has_request = has_blocks and each(true, false)
+    if has_request { expect send_as("acme", "ids", "REQUEST 192.0.2.7") == "OK 1" }
+    match each(0..3) {
+      0 => send_sigterm()
+      1 => kill()
+      else => power_loss()
+    }
+
+    listen_at("announcer", announcer_port)
+    check_refused(folder, "--new")
+    expect first_batch(folder)
+      == "FULL\n{if has_request { "ANNOUNCE 192.0.2.7\n" } else { "" }}END\n"
+  })
+}
+
+test "whatever fails in a first start, just one of the two kinds of start works afterward" {
+  with_server(() => {
+    send_sigterm()
+    command = scenes.flags.replace("--data=data", "--data=first")
+    simulate(() => {
+      _ = start_command("{command} --new")
+      wait(1s)
+    })
+
+    power_loss()
+    plain = start_command(command)
+    wait(1s)
+    if plain.exit_code() is not none { start_in("first", "--new") }
+    power_loss()
+    listen_at("announcer", announcer_port)
+    check_refused("first", "--new")
+    expect first_batch("first") == "FULL\nEND\n"
+  })
+}
+
+// Written by a server from before --new, which had no blocks and no requests.
+const old_files: [(Str, [u8])] = embed "old_data/"
+
+test "data from before there was a --new opens without it" {
+  with_server(() => {
+    send_sigterm()
+    for (name, contents) in old_files { write_file("old/{name}", contents) }
+    listen_at("announcer", announcer_port)
+    check_refused("old", "--new")
+    expect first_batch("old") == "FULL\nEND\n"
   })
 }

@@ -11,6 +11,7 @@ import ./blackholes {
   Blackhole, Page, Refusal, Table, is_after_assign, is_after_release, is_after_request,
 }
 import ./customers { Assignments, Name, Requester }
+import ./data_folder
 import ./journal { Batch, Change, Journal, replay }
 
 // A long list is read a page at a time, so that it doesn't hold up other customers.
@@ -220,8 +221,10 @@ fn State.route_update(self, next: Int?) -> RouteUpdate {
 // When memory is short, only these are put off, so customers can still release addresses.
 fn may_grow(command: Command) -> Bool { command is :request(_, _, _) }
 
-// Loads what was saved in `folder`, and runs the engine for as long as `serve` runs.
-pub fn run(folder: Path, serve: concurrent fn() fails error.Error) {
+// Loads what was saved in `folder`, and runs the engine for as long as `serve` runs. With
+// `is_new`, it starts empty instead.
+pub fn run(folder: Path, is_new: Bool, serve: concurrent fn() fails error.Error) {
+  data_folder.check(folder, is_new)
   state_machine.run(
     Engine,
     folder,

@@ -1,6 +1,7 @@
 // What the scripts in this folder use to run the built server and to play its customers.
 import conns { Conns }
 import exec
+import io
 import net
 
 pub fn start_server(
@@ -10,13 +11,15 @@ pub fn start_server(
   limits: [exec.ResourceLimit] = [],
 ) -> exec.Child {
   program = Env.get("PROGRAM") else panic("PROGRAM isn't set")
-  command = exec.any_program(program, [
+  var arguments: List<Text> = [
     "--listen=127.0.0.1:{port}",
     "--announcer=127.0.0.1:{port + 1}",
     "--blocks=blocks.json",
     "--tokens=tokens",
     "--data=data",
-  ])
+  ]
+  if not io.exists("data") { arguments.push("--new") }
+  command = exec.any_program(program, arguments)
   settings: List<exec.EnvVar> = [exec.EnvVar { name: "STET_MEMORY", value: "{memory}" }]
   start = exec.Start { output: :pipe, error: log, settings, limits }
   :started(server) = exec.start(command, start) else panic("the server didn't start")

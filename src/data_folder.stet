@@ -1,0 +1,43 @@
+// A server that starts empty withdraws every route, so only the operator may decide that it does.
+import server/config
+import server/wal
+
+// The engine makes a new log wherever it finds none, and gives it this name.
+const log_name = "state_machine"
+
+// Fails unless `is_new` is right about the folder. It changes nothing.
+pub fn check(folder: Path, is_new: Bool) {
+  claim if succeeds {
+    last has_saved_state(folder) returned found and found != is_new
+  }
+
+  is_saved = has_saved_state(folder)
+  if is_saved and is_new {
+    fail config.exit_error(2, "{folder} already has saved state, so start without --new")
+  }
+
+  if not is_saved and not is_new {
+    fail config.exit_error(
+      2,
+      "{folder} has no saved state. Check --data and the disk, or give --new for the very first start",
+    )
+  }
+}
+
+// This looks for a record, since the engine would also start empty on files that have none. Even a
+// state with no requests has some.
+fn has_saved_state(folder: Path) -> Bool {
+  var has_record = false
+  wal.read(folder, log_name, _ => {
+    has_record = true
+    true
+  }) catch e {
+    match e.cause {
+      :missing => return false
+      :busy => return true  // A running server is writing to it.
+      else => fail e
+    }
+  }
+
+  has_record
+}
