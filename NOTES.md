@@ -33,7 +33,7 @@ None.
 - When the log isn't read, it gives way and customers go on, so it isn't a complete audit trail. It waits for a slow reader, but lines are skipped, with one that says how many, once 200,000 more changes have piled up, or fewer with under 1.6 GB of memory. A line that can't be written at all, as on a full disk, is lost.
 - When memory is short, every customer's requests get `ERR try-later`, whoever used it up. Releases and lists go on.
 - A shutdown withdraws nothing. What the announcer missed is sent at the next start.
-- Other files in the data folder, such as `lost+found`, aren't saved state, and nor are the server's own if they've been emptied. Damaged ones stop the start, with or without `--new`.
+- Other files in the data folder, such as `lost+found`, aren't saved state, and nor are the server's own two if they've been emptied or one has been removed. Damage that the engine detects stops the start, with or without `--new`.
 - A start with `--new` saves its empty state before it listens. If it then fails, as when the port is taken, the next start has to be without `--new`.
 - The server won't start if the blocks have changed and it can't save that.
 - Each request that a change of blocks takes away needs memory until it's logged. Taking nearly all of them at once needs about 60% more than they used.

@@ -1,4 +1,6 @@
 // A server that starts empty withdraws every route, so only the operator may decide that it does.
+import error
+import system
 import server/config
 import server/wal
 
@@ -32,11 +34,11 @@ fn has_saved_state(folder: Path) -> Bool {
     has_record = true
     true
   }) catch e {
-    match e.cause {
-      :missing => return false
-      :busy => return true  // A running server is writing to it.
-      else => fail e
-    }
+    if system.fs_error_of(e) is some(:missing | :not_folder) { return false }
+
+    // There is a log, and the engine has its own answer to each of these.
+    if e.cause is :damaged | :busy { return true }
+    fail error.with_subject(e, "{folder}")
   }
 
   has_record

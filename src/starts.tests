@@ -130,3 +130,32 @@ test "data from before there was a --new opens without it" {
     expect first_batch("old") == "FULL\nEND\n"
   })
 }
+
+test "a data folder that's really a file stops the start" {
+  with_server(() => {
+    send_sigterm()
+    listen_at("announcer", announcer_port)
+    check_refused("blocks.json")
+  })
+}
+
+test "saved state that's cut short anywhere is never started on as empty" {
+  set_time_limit(120s)
+  with_server(() => {
+    expect send_as("acme", "ids", "REQUEST 192.0.2.7") == "OK 1"
+    send_sigterm()
+    listen_at("announcer", announcer_port)
+    saved = disk_contents().0.filter((path, _) => path.starts_with("data/"))
+    (path, whole) = saved.entry_list()
+        .map(file => (file.key, file.value))
+        .max_by(file => file.1.size)
+      else panic("nothing was saved")
+    for size in 0..whole.size {
+      write_file(path, whole[..size])
+      server = start_command(scenes.flags)
+      sent = write_bytes("announcer", "", 1s)
+      expect sent.bytes() == "" and not sent.is_closed()
+      expect server.exit_code() is some(code) and code != 0 and server.stderr().contains("data")
+    }
+  })
+}
