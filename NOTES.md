@@ -8,10 +8,13 @@ None.
 2. An address is dropped exactly when at least one requester holds it, so it's withdrawn only after the last one releases it.
 3. A release from a requester that doesn't hold the address changes nothing.
 4. Asking twice counts once, so one release always undoes it.
-5. A request or release that was confirmed survives a restart, a crash or a power failure.
+5. A request, renewal or release that was confirmed survives a restart, a crash or a power failure.
 6. Nobody sees or changes a customer's requests without that customer's token.
 7. No customer ever has more than its share of connections, so one customer alone can't keep another from signing in.
 8. The server never starts empty unless it's given `--new`, and a start that it refuses tells the announcer nothing.
+9. A request never ends by itself before the end that it was last given, and one with no end never does. That holds through a crash, and for a renewal that's confirmed at the last moment.
+10. One request's ending takes away no other, so an address stays dropped while anyone else holds it.
+11. While the server runs and can save, every timed request that isn't renewed does end.
 
 ## Other rules
 - A requester is one of a customer's systems, by the name that it gives in its account line. A customer's systems share its token, so one of them can sign in under another's name, which is also how to clean up after a system that has died.
@@ -20,7 +23,11 @@ None.
 - Blocks that overlap between customers stop the start, since one customer could otherwise cut off another.
 - `::ffff:192.0.2.1` is the same address as `192.0.2.1`, and an IPv6 block such as `::/0` has no IPv4 address in it.
 - Names and commands are case-sensitive. Lines end in LF or CR LF and have at most 1,024 bytes, and a blank one isn't a command.
-- A request never expires. Taking away a customer's token leaves its requests in place.
+- Taking away a customer's token leaves its requests in place, though it can't then renew the timed ones.
+- A request ends within 2 s of its end, or within 10 s where many thousands, up to a whole quota, end together. Until that's saved it's still held, and can be renewed or released, so on a full disk it stays.
+- `bad-address` is checked before `bad-duration`, and the other refusals after. A line that isn't UTF-8 is `bad-line`, wherever the bad bytes are.
+- The grace is elapsed time, so setting the clock doesn't shorten or lengthen it. It doesn't delay a `RELEASE`, or the releases when a block is taken away.
+- If an address's last requests end together, the log names the requester whose request was released last.
 - An address's time is that of the request that announced it, even after that requester has left. It starts again once the address has been withdrawn.
 - A release of an address that isn't held gets `ERR not-held`, so a script that repeats an unconfirmed release should take that as success.
 - A script has to stay connected until it has its replies. If it hangs up sooner, its later lines may never be carried out.
@@ -31,8 +38,8 @@ None.
 - A client has 10 s to begin signing in, and may then be silent for 10 minutes. When the server is full, any customer's idle client may be dropped sooner, to make room for a new one that has yet to show its token.
 - A route change is logged when it's saved, whether or not the announcer is connected. A crash may repeat a line, with the same `change` number, and so may a shutdown while the log's reader or the disk is stuck.
 - When the log isn't read, it gives way and customers go on, so it isn't a complete audit trail. It waits for a slow reader, but lines are skipped, with one that says how many, once 200,000 more changes have piled up, or fewer with under 1.6 GB of memory. A line that can't be written at all, as on a full disk, is lost.
-- When memory is short, every customer's requests get `ERR try-later`, whoever used it up. Releases and lists go on.
-- A shutdown withdraws nothing. What the announcer missed is sent at the next start.
+- When memory is short, every customer's requests get `ERR try-later`, whoever used it up, unless they're renewals. Releases, lists and endings go on.
+- A shutdown withdraws nothing, and requests stop ending once it has begun, since nobody can connect to renew them. What the announcer missed is sent at the next start.
 - Other files in the data folder, such as `lost+found`, aren't saved state, and nor are the server's own two if they've been emptied or one has been removed. Damage that the engine detects stops the start, with or without `--new`.
 - A start with `--new` saves its empty state before it listens. If it then fails, as when the port is taken, the next start has to be without `--new`.
 - The server won't start if the blocks have changed and it can't save that.
