@@ -131,6 +131,20 @@ test "data from before there was a --new opens without it" {
   })
 }
 
+// Written at a clean stop, by a server from before requests had ends.
+const files_without_ends: [(Str, [u8])] = embed "data_without_ends/"
+
+test "data from before requests had ends opens, with its requests and their time" {
+  with_server(() => {
+    send_sigterm()
+    for (name, contents) in files_without_ends { write_file("old/{name}", contents) }
+    listen_at("announcer", announcer_port)
+    check_refused("old", "--new")
+    expect first_batch("old") == "FULL\nANNOUNCE 192.0.2.7\nEND\n"
+    expect send_as("acme", "ids", "LIST") == "192.0.2.7 2027-01-07T15:29:32.556960Z ids,noc\nEND"
+  })
+}
+
 test "a data folder that's really a file stops the start" {
   with_server(() => {
     send_sigterm()
