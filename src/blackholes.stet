@@ -5,6 +5,7 @@ import bytes { Bytes }
 import sorted { Entry, SortedMap }
 import ./addresses { Address, Block }
 import ./customers { Assignments, Name, Requester }
+import ./ends { End }
 import ./journal { Change }
 
 // These keep one customer from using up the memory that all of them share.
@@ -13,8 +14,26 @@ const max_requesters_per_address = 1000
 
 pub type Refusal = outside_blocks | not_held | too_many
 
-// An address that's being dropped. Its requesters are in the order in which they asked.
-pub data Blackhole is Bytes { since: Moment, requesters: List<Requester> }
+// One requester's hold on an address. With no end, it lasts until it's released.
+pub data Request is Bytes { requester: Requester, end: End? = none }
+
+// An address that's being dropped. Its requests are in the order in which they were first made.
+pub data Blackhole { since: Moment, requests: List<Request> }
+
+pub Blackhole is Bytes {
+  version = 2
+  fn upgrade(take old: BlackholeV1) -> Blackhole {
+    Blackhole { since: old.since, requests: old.requesters.map(requester => Request { requester }) }
+  }
+}
+
+// A blackhole as it was saved before requests had ends.
+data BlackholeV1 { since: Moment, requesters: List<Requester> }
+pub BlackholeV1 is Bytes
+
+fn Blackhole.find(self, requester: Requester) -> Size? {
+  @requests.find_where(request => request.requester == requester)
+}
 
 pub type Table {
   pub readonly assignments: Assignments = Assignments.empty(),
@@ -24,17 +43,19 @@ pub type Table {
   claim @held.is_valid()
 
   // No address is dropped without a requester.
-  claim every entry in @held.entries() { entry.value.requesters.size > 0 }
+  claim every entry in @held.entries() { entry.value.requests.size > 0 }
 
   // Nobody holds an address outside their own blocks.
   claim every entry in @held.entries() {
-    every requester in entry.value.requesters { @assignments.allows(requester.customer, entry.key) }
+    every request in entry.value.requests {
+      @assignments.allows(request.requester.customer, entry.key)
+    }
   }
 
   // Nobody is counted twice.
   claim every entry in @held.entries() {
-    every requester in entry.value.requesters {
-      entry.value.requesters.count(other => other == requester) == 1
+    every request in entry.value.requests {
+      entry.value.requests.count(other => other.requester == request.requester) == 1
     }
   }
 
@@ -44,24 +65,25 @@ pub type Table {
   }
 
 spec fn requests_of(held: SortedMap<Address, Blackhole>, customer: Name) -> Int {
-  held.entries().sum(entry => entry.value.requesters.count(holder => holder.customer == customer))
+  held.entries()
+    .sum(entry => entry.value.requests.count(request => request.requester.customer == customer))
 }
 
 pub fn Table.new() -> Table { Table {} }
 
-// The requesters that may go on holding an address under these assignments.
+// The requests for an address that may stay under these assignments.
 spec fn still_allowed(
-  requesters: [Requester],
+  requests: [Request],
   address: Address,
   assignments: Assignments,
-) -> List<Requester> {
-  requesters.filter(requester => assignments.allows(requester.customer, address))
+) -> List<Request> {
+  requests.filter(request => assignments.allows(request.requester.customer, address))
 }
 
 // Whether `after` has just the requests of `before` that the assignments allow, with their times.
 pub spec fn is_after_assign(before: Table, after: Table, assignments: Assignments) -> Bool {
   identical(after.assignments, assignments) and every address: Address {
-    after.requesters(address) == still_allowed(before.requesters(address), address, assignments)
+    after.requests(address) == still_allowed(before.requests(address), address, assignments)
       and keeps_time(before, after, address)
   }
 }
@@ -76,7 +98,8 @@ spec fn keeps_time(before: Table, after: Table, address: Address) -> Bool {
 // and do nothing else.
 pub spec fn withdraws_the_rest(before: Table, after: Table, changes: [Change]) -> Bool {
   (every change in changes {
-    change.action is :withdraw and before.requesters(change.address).last() == change.requester
+    change.action is :withdraw
+      and before.requests(change.address).last()?.requester == change.requester
   })
     and every address: Address {
       changes.count(change => change.address == address)
@@ -108,7 +131,7 @@ pub fn Table.assign(edit self, assignments: Assignments) -> List<Change> {
   }
 
   prove every address: Address {
-    @requesters(address) == still_allowed((old self).requesters(address), address, assignments)
+    @requests(address) == still_allowed((old self).requests(address), address, assignments)
   } by {
     all_or_none_allowed(old self, assignments, address)
   }
@@ -119,14 +142,14 @@ pub fn Table.assign(edit self, assignments: Assignments) -> List<Change> {
 
 // Whether the address is held by a customer that the assignments don't give it to.
 spec fn Table.loses(self, address: Address, assignments: Assignments) -> Bool {
-  @requesters(address).last() is some(requester)
-    and not assignments.allows(requester.customer, address)
+  @requests(address).last() is some(request)
+    and not assignments.allows(request.requester.customer, address)
 }
 
 // Returns a withdrawal for each address that the assignments take from the customer who holds it.
 fn Table.withdrawals_under(self, assignments: Assignments) -> List<Change> {
   claim every change in result {
-    change.action is :withdraw and @requesters(change.address).last() == change.requester
+    change.action is :withdraw and @requests(change.address).last()?.requester == change.requester
   }
 
   claim every address: Address {
@@ -140,7 +163,7 @@ fn Table.withdrawals_under(self, assignments: Assignments) -> List<Change> {
     invariant 0 <= at <= all.size
       and identical(_rest.remaining(), all[at..].map(entry => (entry.key, entry.value)))
     invariant every change in withdrawals {
-      change.action is :withdraw and @requesters(change.address).last() == change.requester
+      change.action is :withdraw and @requests(change.address).last()?.requester == change.requester
     }
 
     invariant every other: Address {
@@ -149,7 +172,7 @@ fn Table.withdrawals_under(self, assignments: Assignments) -> List<Change> {
     }
 
     prove all[at].key == address and all[at].value == blackhole
-    requester = blackhole.requesters.last() else panic("a blackhole has a requester")
+    requester = blackhole.requests.last()?.requester else panic("a blackhole has a requester")
     if not assignments.allows(requester.customer, address) {
       withdrawals.push(Change { action: :withdraw, address, requester })
     }
@@ -165,7 +188,9 @@ fn Table.release_all(edit self, address: Address) {
   }
 
   while @held.get(address) is some(blackhole) {
-    _ = @release(blackhole.requesters[0], address) catch _ { panic("a holder can always release") }
+    _ = @release(blackhole.requests[0].requester, address) catch _ {
+      panic("a holder can always release")
+    }
   }
 }
 
@@ -180,14 +205,14 @@ pub spec fn is_after_restore(
     and (every other: Address {
       other == address or after.held.get(other) == before.held.get(other)
     })
-    and after.requesters(address) == blackhole.requesters
+    and after.requests(address) == blackhole.requests
     and (if after.held.get(address) is some(restored) { restored.since == blackhole.since })
 }
 
 pub spec fn Table.can_restore(self, address: Address, blackhole: Blackhole) -> Bool {
-  not @held.has(address) and every requester in blackhole.requesters {
-    @assignments.allows(requester.customer, address)
-      and blackhole.requesters.count(other => other == requester) == 1
+  not @held.has(address) and every request in blackhole.requests {
+    @assignments.allows(request.requester.customer, address)
+      and blackhole.requests.count(other => other.requester == request.requester) == 1
   }
 }
 
@@ -196,14 +221,15 @@ pub fn Table.restore(edit self, address: Address, blackhole: Blackhole) {
   claim if not (old self).held.has(address) { is_after_restore(old self, self, address, blackhole) }
   claim if (old self).can_restore(address, blackhole) { reject_saved_request never called }
 
-  for at, requester in blackhole.requesters {
+  for at, request in blackhole.requests {
     invariant if not (old self).held.has(address) {
       is_after_restore(old self, self, address, Blackhole {
         ..blackhole,
-        requesters: blackhole.requesters[..at],
+        requests: blackhole.requests[..at],
       })
     }
 
+    requester = request.requester
     prove if (old self).can_restore(address, blackhole) {
       @assignments.allows(requester.customer, address) and not @holds(requester, address)
     }
@@ -212,7 +238,7 @@ pub fn Table.restore(edit self, address: Address, blackhole: Blackhole) {
       reject_saved_request()
     }
 
-    @add(requester, address, blackhole.since)
+    @add(request, address, blackhole.since)
   }
 }
 
@@ -223,11 +249,11 @@ pub fn reject_saved_request() -> never {
 
 // How many requesters hold the address.
 pub fn Table.count(self, address: Address) -> Size {
-  if @held.get(address) is some(blackhole) { blackhole.requesters.size } else { 0 }
+  if @held.get(address) is some(blackhole) { blackhole.requests.size } else { 0 }
 }
 
 pub fn Table.holds(self, requester: Requester, address: Address) -> Bool {
-  @held.get(address) is some(blackhole) and blackhole.requesters.has(requester)
+  @held.get(address) is some(blackhole) and blackhole.find(requester) is not none
 }
 
 pub fn Table.request_count(self, customer: Name) -> Int { @request_counts.get(customer) else 0 }
@@ -242,26 +268,31 @@ pub proof fn dropped_only_while_held(table: Table, address: Address) {
   claim table.held.has(address) == any requester: Requester { table.holds(requester, address) }
 
   prove if table.held.get(address) is some(blackhole) {
-    table.holds(blackhole.requesters[0], address)
+    table.holds(blackhole.requests[0].requester, address)
   }
 }
 
-// Who holds the address, in the order in which they asked.
-pub spec fn Table.requesters(self, address: Address) -> List<Requester> {
-  if @held.get(address) is some(blackhole) { blackhole.requesters } else { [] }
+// The address's requests, in the order in which they were first made.
+pub spec fn Table.requests(self, address: Address) -> List<Request> {
+  if @held.get(address) is some(blackhole) { blackhole.requests } else { [] }
+}
+
+// Where the requester's own request is among them.
+pub spec fn Table.position(self, requester: Requester, address: Address) -> Int? {
+  @requests(address).find_where(request => request.requester == requester)
 }
 
 // Why a request has to be refused, or none if it has to succeed.
 pub spec fn Table.request_refusal(self, requester: Requester, address: Address) -> Refusal? {
   if not @assignments.allows(requester.customer, address) { return :outside_blocks }
-  fits = @request_count(requester.customer) < 100_000 and @requesters(address).size < 1000
-  if fits or @requesters(address).has(requester) { none } else { :too_many }
+  fits = @request_count(requester.customer) < 100_000 and @requests(address).size < 1000
+  if fits or @position(requester, address) is not none { none } else { :too_many }
 }
 
 // Why a release has to be refused, or none if it has to succeed.
 pub spec fn Table.release_refusal(self, requester: Requester, address: Address) -> Refusal? {
   if not @assignments.allows(requester.customer, address) { return :outside_blocks }
-  if @requesters(address).has(requester) { none } else { :not_held }
+  if @position(requester, address) is not none { none } else { :not_held }
 }
 
 // Whether `after` is what a request that succeeds at `now` makes of `before`. A new requester goes
@@ -269,15 +300,31 @@ pub spec fn Table.release_refusal(self, requester: Requester, address: Address) 
 pub spec fn is_after_request(
   before: Table,
   after: Table,
-  requester: Requester,
+  request: Request,
   address: Address,
   now: Moment,
 ) -> Bool {
-  if before.requesters(address).has(requester) { return identical(after, before) }
-  only_changes(before, after, requester, address)
+  if before.position(request.requester, address) is not none {
+    return is_after_renewal(before, after, request, address)
+  }
+
+  only_changes(before, after, request.requester, address)
     and after.held.get(address) is some(blackhole)
-    and blackhole.requesters == before.requesters(address) + [requester]
+    and blackhole.requests == before.requests(address) + [request]
     and (before.held.has(address) or blackhole.since == now)
+}
+
+// Whether the request has taken the place of its requester's earlier one, so just its end is new.
+pub spec fn is_after_renewal(
+  before: Table,
+  after: Table,
+  request: Request,
+  address: Address,
+) -> Bool {
+  earlier = before.requests(address)
+  only_changes(before, after, request.requester, address)
+    and before.position(request.requester, address) is some(index)
+    and after.requests(address) == earlier[..index] + [request] + earlier[index + 1..]
 }
 
 // Whether `after` is what a release that succeeds makes of `before`. The others keep their order.
@@ -288,8 +335,8 @@ pub spec fn is_after_release(
   address: Address,
 ) -> Bool {
   only_changes(before, after, requester, address)
-    and before.requesters(address).find(requester) is some(index)
-    and after.requesters(address) == before.requesters(address).without(index)
+    and before.position(requester, address) is some(index)
+    and after.requests(address) == before.requests(address).without(index)
 }
 
 // Whether the tables differ in nothing but this requester's hold on this address.
@@ -305,47 +352,68 @@ spec fn only_changes(before: Table, after: Table, requester: Requester, address:
 }
 
 // Returns the announcement, if this is the address's first requester.
-pub fn Table.request(edit self, requester: Requester, address: Address, now: Moment) -> Change? {
-  spec is_repeat = (old self).holds(requester, address)
+pub fn Table.request(edit self, request: Request, address: Address, now: Moment) -> Change? {
+  spec asker = request.requester
 
-  claim if (old self).request_refusal(requester, address) is some(expected) {
+  claim if (old self).request_refusal(asker, address) is some(expected) {
     fails refusal and refusal == expected
   } else {
-    succeeds and is_after_request(old self, self, requester, address, now)
+    succeeds and is_after_request(old self, self, request, address, now)
   }
 
-  claim if fails or is_repeat { identical(self, old self) }
-  claim if succeeds { @holds(requester, address) }
-  claim if succeeds and not is_repeat { @count(address) == (old self).count(address) + 1 }
-  claim only_changes(old self, self, requester, address)
+  claim if fails { identical(self, old self) }
+  claim if succeeds { @holds(asker, address) }
+  claim if succeeds {
+    @count(address)
+      == (old self).count(address) + if (old self).holds(asker, address) { 0 } else { 1 }
+  }
+
+  claim only_changes(old self, self, asker, address)
   claim if succeeds {
     result
       == if (old self).held.has(address) {
         none
       } else {
-        some(Change { action: :announce, address, requester })
+        some(Change { action: :announce, address, requester: asker })
       }
   }
 
+  requester = request.requester
   if not @assignments.allows(requester.customer, address) { fail Refusal.outside_blocks }
-  if @holds(requester, address) { return none }
+  if @renew(request, address) { return none }
   if not @has_room(requester.customer, address) { fail Refusal.too_many }
 
-  @add(requester, address, now)
+  @add(request, address, now)
   if @count(address) == 1 { Change { action: :announce, address, requester } } else { none }
 }
 
-fn Table.add(edit self, requester: Requester, address: Address, since: Moment) {
-  proved require @assignments.allows(requester.customer, address) and not @holds(requester, address)
-  claim is_after_request(old self, self, requester, address, since)
-
-  if edit @held.get(address) is some(blackhole) {
-    blackhole.requesters.push(requester)
+// Gives the requester's earlier request this one's end. Returns false if it has none.
+fn Table.renew(edit self, request: Request, address: Address) -> Bool {
+  claim result == (old self).holds(request.requester, address)
+  claim if result {
+    is_after_renewal(old self, self, request, address)
   } else {
-    _ = @held.put(address, Blackhole { since, requesters: [requester] })
+    identical(self, old self)
   }
 
-  @request_counts.get_or_insert(requester.customer, 0) += 1
+  edit blackhole = @held.get(address) else return false
+  index = blackhole.find(request.requester) else return false
+  blackhole.requests[index].end = request.end
+  true
+}
+
+fn Table.add(edit self, request: Request, address: Address, since: Moment) {
+  proved require @assignments.allows(request.requester.customer, address)
+    and not @holds(request.requester, address)
+  claim is_after_request(old self, self, request, address, since)
+
+  if edit @held.get(address) is some(blackhole) {
+    blackhole.requests.push(request)
+  } else {
+    _ = @held.put(address, Blackhole { since, requests: [request] })
+  }
+
+  @request_counts.get_or_insert(request.requester.customer, 0) += 1
 }
 
 // Returns the withdrawal, if this was the address's last requester.
@@ -373,14 +441,14 @@ pub fn Table.release(edit self, requester: Requester, address: Address) -> Chang
 
   if not @assignments.allows(requester.customer, address) { fail Refusal.outside_blocks }
   edit blackhole = @held.get(address) else fail Refusal.not_held
-  index = blackhole.requesters.find(requester) else fail Refusal.not_held
-  _ = blackhole.requesters.remove(index)
+  index = blackhole.find(requester) else fail Refusal.not_held
+  _ = blackhole.requests.remove(index)
   @request_counts.get_or_insert(requester.customer, 0) -= 1
   prove every customer: Name {
     (@request_counts.get(customer) else 0) == requests_of(@held, customer)
   }
 
-  if not blackhole.requesters.is_empty() { return none }
+  if not blackhole.requests.is_empty() { return none }
 
   spec emptied = @held
   _ = @held.remove(address)
@@ -409,7 +477,7 @@ spec fn is_past(address: Address, after: Address?) -> Bool {
 }
 
 spec fn requests_in(entries: [Entry<Address, Blackhole>]) -> Int {
-  entries.sum(entry => entry.value.requesters.size)
+  entries.sum(entry => entry.value.requests.size)
 }
 
 // Whether the page is the start of the listing, up to the address that fills it. It only says that
@@ -457,7 +525,7 @@ pub fn Table.page(self, customer: Name, after: Address?, max_requests: Size) -> 
 
       prove page.entries.size < listing.size and listing[page.entries.size] == entry
       page.entries.push((entry.key, entry.value))
-      requests += entry.value.requesters.size
+      requests += entry.value.requests.size
       if requests >= max_requests { return Page { ..page, resume_after: entry.key } }
     }
   }

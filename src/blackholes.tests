@@ -2,6 +2,8 @@ const acme: Requester = Requester { customer: "acme", system: "ids" }
 
 fn at(text: Str) -> Address { addresses.parse(text) else panic("bad address") }
 
+fn plain(requester: Requester) -> Request { Request { requester } }
+
 fn table_with(networks: Map<Text, List<Text>>) -> Table {
   var table = Table.new()
   _ = table.assign(customers.parse_assignments(networks))
@@ -14,9 +16,9 @@ test "pages of any size add up to the customer's whole list" {
     ("bolt", ["192.0.2.4/30"]),
   ]))
   held = ["192.0.2.0", "192.0.2.3", "192.0.2.8", "192.0.2.11", "2001:db8::"].map(text => at(text))
-  for address in held.reversed() { _ = table.request(acme, address, Moment.epoch()) }
-  _ = table.request(Requester { ..acme, system: "noc" }, held[1], Moment.epoch())
-  _ = table.request(Requester { ..acme, customer: "bolt" }, at("192.0.2.4"), Moment.epoch())
+  for address in held.reversed() { _ = table.request(plain(acme), address, Moment.epoch()) }
+  _ = table.request(plain(Requester { ..acme, system: "noc" }), held[1], Moment.epoch())
+  _ = table.request(plain(Requester { ..acme, customer: "bolt" }), at("192.0.2.4"), Moment.epoch())
 
   page_size = each(1..8)
   var listed = List<Address>(), after: Address? = none
@@ -34,16 +36,16 @@ test "pages of any size add up to the customer's whole list" {
 test "an address that has all the requesters it may takes no more until one leaves" {
   var table = table_with(Map.of_pairs([("acme", ["192.0.2.0/24"])]))
   address = at("192.0.2.7")
-  _ = table.request(acme, address, Moment.epoch())
+  _ = table.request(plain(acme), address, Moment.epoch())
   for i in 1..1000 {
-    _ = table.request(Requester { ..acme, system: "system-{i}" }, address, Moment.epoch())
+    _ = table.request(plain(Requester { ..acme, system: "system-{i}" }), address, Moment.epoch())
   }
 
   late = Requester { ..acme, system: "late" }
-  expect table.request(late, address, Moment.epoch()) fails :too_many
-  expect table.request(acme, address, Moment.epoch()) is none
+  expect table.request(plain(late), address, Moment.epoch()) fails :too_many
+  expect table.request(plain(acme), address, Moment.epoch()) is none
   expect table.release(acme, address) is none
-  expect table.request(late, address, Moment.epoch()) is none
+  expect table.request(plain(late), address, Moment.epoch()) is none
   expect table.count(address) == 1000
 }
 
@@ -51,21 +53,21 @@ test "a customer's quota counts just the requests that it holds now" {
   set_time_limit(120s)
   var table = table_with(Map.of_pairs([("acme", ["10.0.0.0/8"]), ("bolt", ["192.0.2.0/24"])]))
   for i in 0..100_000 {
-    _ = table.request(acme, at("10.{i >> 16}.{(i >> 8) & 255}.{i & 255}"), Moment.epoch())
+    _ = table.request(plain(acme), at("10.{i >> 16}.{(i >> 8) & 255}.{i & 255}"), Moment.epoch())
   }
 
-  expect table.request(acme, at("10.9.0.1"), Moment.epoch()) fails :too_many
-  expect table.request(acme, at("10.0.0.1"), Moment.epoch()) is none
+  expect table.request(plain(acme), at("10.9.0.1"), Moment.epoch()) fails :too_many
+  expect table.request(plain(acme), at("10.0.0.1"), Moment.epoch()) is none
   bolt = Requester { ..acme, customer: "bolt" }
-  expect table.request(bolt, at("192.0.2.7"), Moment.epoch()) is not none
+  expect table.request(plain(bolt), at("192.0.2.7"), Moment.epoch()) is not none
 
   // A release makes room for one more, and so does losing a block with one request in it.
   expect table.release(acme, at("10.0.0.1")) is not none
-  expect table.request(acme, at("10.9.0.1"), Moment.epoch()) is not none
+  expect table.request(plain(acme), at("10.9.0.1"), Moment.epoch()) is not none
   expect table.assign(customers.parse_assignments(Map.of_pairs([("acme", ["10.0.0.0/13"])]))).size
     == 2
-  expect table.request(acme, at("10.7.0.1"), Moment.epoch()) is not none
-  expect table.request(acme, at("10.7.0.2"), Moment.epoch()) fails :too_many
+  expect table.request(plain(acme), at("10.7.0.1"), Moment.epoch()) is not none
+  expect table.request(plain(acme), at("10.7.0.2"), Moment.epoch()) fails :too_many
 }
 
 // A search of every block for each request would go over a test's limit on steps.
@@ -75,10 +77,29 @@ test "a customer with very many blocks is served and restored quickly" {
   var restored = Table.new()
   _ = restored.assign(table.assignments)
   for prefix in prefixes {
-    expect table.request(acme, at("{prefix}.127"), Moment.epoch()) is not none
-    expect table.request(acme, at("{prefix}.128"), Moment.epoch()) fails :outside_blocks
+    expect table.request(plain(acme), at("{prefix}.127"), Moment.epoch()) is not none
+    expect table.request(plain(acme), at("{prefix}.128"), Moment.epoch()) fails :outside_blocks
   }
 
   for (address, blackhole) in table.held.pairs() { restored.restore(address, blackhole) }
   expect restored.request_count("acme") == prefixes.size
+}
+
+test "a renewal replaces its requester's end and nothing else, even on an address that's full" {
+  var table = table_with(Map.of_pairs([("acme", ["192.0.2.0/24"])]))
+  address = at("192.0.2.7")
+  var requests = List.filled_by(1000, i => Request {
+    requester: Requester { ..acme, system: "system-{i}" },
+    end: End { time: Moment.from_ms(5) },
+  })
+
+  for request in requests { _ = table.request(request, address, Moment.epoch()) }
+
+  index = each(0, 500, 999)
+  for time in [some(Moment.from_ms(9)), some(Moment.from_ms(2)), none, some(Moment.from_ms(5))] {
+    requests[index].end = time.map(moment => End { time: moment })
+    expect table.request(requests[index], address, Moment.from_ms(1)) is none
+    expect table.held.get(address) == Blackhole { since: Moment.epoch(), requests }
+    expect table.request_count("acme") == 1000
+  }
 }

@@ -28,7 +28,7 @@ pub fn parse_line(line: [u8]) -> Line? {
 }
 
 pub fn list_line(address: Address, blackhole: Blackhole) -> Text {
-  systems = blackhole.requesters.map(requester => requester.system[..]).join(",")
+  systems = blackhole.requests.map(request => request.requester.system[..]).join(",")
   "{address} {blackhole.since} {systems}\n"
 }
 

@@ -8,10 +8,11 @@ import sorted
 import server/state_machine
 import ./addresses { Address }
 import ./blackholes {
-  Blackhole, Page, Refusal, Table, is_after_assign, is_after_release, is_after_request,
+  Blackhole, Page, Refusal, Request, Table, is_after_assign, is_after_release, is_after_request,
 }
 import ./customers { Assignments, Name, Requester }
 import ./data_folder
+import ./ends { End }
 import ./journal { Batch, Change, Journal, replay }
 
 // A long list is read a page at a time, so that it doesn't hold up other customers.
@@ -29,7 +30,7 @@ pub type SavedRow =
   | journal(journal.Position)
   | change(Change)
 
-pub SavedRow is Bytes
+pub SavedRow is Bytes { is_saved = true }
 
 pub State is state_machine.InRows {
   fn each_row(self, save: fn(take SavedRow)) {
@@ -52,6 +53,7 @@ pub State is state_machine.InRows {
 pub type Command =
   | assign(Assignments)
   | request(Requester, Address, now: Moment)
+  | timed_request(Requester, Address, now: Moment, End)
   | release(Requester, Address)
   | mark_logged(end: Int)
 
@@ -91,7 +93,9 @@ pub shared port Engine = state_machine.Machine<State, Command, Query, Answer, Re
 // Whether the journal has changed just as the command and the change to the table call for.
 spec fn is_journaled(before: State, after: State, command: Command) -> Bool {
   match command {
-    :request(requester, address, _) | :release(requester, address) => {
+    :request(requester, address, _)
+        | :timed_request(requester, address, _, _)
+        | :release(requester, address) => {
       was_dropped = before.table.held.has(address)
       is_dropped = after.table.held.has(address)
       change = Change { action: if is_dropped { :announce } else { :withdraw }, address, requester }
@@ -132,7 +136,8 @@ spec fn is_trimmed(before: Journal, after: Journal) -> Bool {
 // Why a command has to be refused, or none if it has to succeed.
 spec fn refusal_of(table: Table, command: Command) -> Refusal? {
   match command {
-    :request(requester, address, _) => table.request_refusal(requester, address)
+    :request(requester, address, _) | :timed_request(requester, address, _, _) =>
+      table.request_refusal(requester, address)
     :release(requester, address) => table.release_refusal(requester, address)
     :assign(_) | :mark_logged(_) => none
   }
@@ -141,7 +146,10 @@ spec fn refusal_of(table: Table, command: Command) -> Refusal? {
 // Whether the table has changed just as a command that succeeds should change it.
 spec fn is_carried_out(before: Table, after: Table, command: Command) -> Bool {
   match command {
-    :request(requester, address, now) => is_after_request(before, after, requester, address, now)
+    :request(requester, address, now) =>
+      is_after_request(before, after, Request { requester }, address, now)
+    :timed_request(requester, address, now, end) =>
+      is_after_request(before, after, Request { requester, end }, address, now)
     :release(requester, address) => is_after_release(before, after, requester, address)
     :assign(assignments) => is_after_assign(before, after, assignments)
     :mark_logged(_) => identical(after, before)
@@ -158,8 +166,8 @@ fn State.execute(edit self, command: Command) -> Answer fails Refusal {
   // A customer is told how many requesters hold the address now.
   claim if succeeds {
     match command {
-      :request(_, address, _) | :release(_, address) => {
-        result is :count(count) and count == @table.requesters(address).size
+      :request(_, address, _) | :timed_request(_, address, _, _) | :release(_, address) => {
+        result is :count(count) and count == @table.requests(address).size
       }
       :assign(_) | :mark_logged(_) => result is :done
     }
@@ -174,10 +182,9 @@ fn State.execute(edit self, command: Command) -> Answer fails Refusal {
       for change in @table.assign(assignments) { @journal.add(change) }
       :done
     }
-    :request(requester, address, now) => {
-      if @table.request(requester, address, now) is some(change) { @journal.add(change) }
-      :count(@table.count(address))
-    }
+    :request(requester, address, now) => @request(Request { requester }, address, now)
+    :timed_request(requester, address, now, end) =>
+      @request(Request { requester, end }, address, now)
     :release(requester, address) => {
       if @table.release(requester, address) is some(change) { @journal.add(change) }
       :count(@table.count(address))
@@ -187,6 +194,11 @@ fn State.execute(edit self, command: Command) -> Answer fails Refusal {
       :done
     }
   }
+}
+
+fn State.request(edit self, request: Request, address: Address, now: Moment) -> Answer {
+  if @table.request(request, address, now) is some(change) { @journal.add(change) }
+  :count(@table.count(address))
 }
 
 fn State.look_up(self, query: Query) -> QueryResult {
@@ -219,7 +231,7 @@ fn State.route_update(self, next: Int?) -> RouteUpdate {
 }
 
 // When memory is short, only these are put off, so customers can still release addresses.
-fn may_grow(command: Command) -> Bool { command is :request(_, _, _) }
+fn may_grow(command: Command) -> Bool { command is :request(_, _, _) | :timed_request(_, _, _, _) }
 
 // Loads what was saved in `folder`, and runs the engine for as long as `serve` runs. With
 // `is_new`, it starts empty instead.

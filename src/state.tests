@@ -29,7 +29,12 @@ test "a snapshot brings back the same state, with its quotas" (steps: List<(Bool
     address = addresses.parse("192.0.2.{host % 4}") else panic("bad address")
     _ = state.execute(
       if is_request or not state.table.holds(requester, address) {
-        :request(requester, address, Moment.from_ms(i))
+        now = Moment.from_ms(i)
+        if host < 128 {
+          :timed_request(requester, address, now, End { time: now + 1s })
+        } else {
+          :request(requester, address, now)
+        }
       } else {
         :release(requester, address)
       }
@@ -65,7 +70,7 @@ fn crowded_state() -> State {
     requester = Requester { customer: "c{i}", system: "ids" }
     for host in 0..10_000 {
       address = addresses.parse("10.{i}.{host >> 8}.{host & 255}") else panic("bad address")
-      _ = state.table.request(requester, address, Moment.epoch())
+      _ = state.table.request(Request { requester }, address, Moment.epoch())
     }
   }
 

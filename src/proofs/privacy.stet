@@ -11,7 +11,8 @@ fn outcome_of(edit state: State, command: Command) -> Outcome {
 // Whether the command is the customer's own, or the operator's change of blocks.
 fn concerns(command: Command, customer: Name) -> Bool {
   match command {
-    :request(requester, _, _) | :release(requester, _) => requester.customer == customer
+    :request(requester, _, _) | :timed_request(requester, _, _, _) | :release(requester, _) =>
+      requester.customer == customer
     :assign(_) => true
     :mark_logged(_) => false
   }
@@ -66,7 +67,9 @@ proof fn others_step(before: Table, after: Table, command: Command, customer: Na
     is_carried_out(before, after, command)
   claim blackholes.agree_on(before, after, customer)
 
-  if command is :request(requester, address, _) | :release(requester, address) {
+  if command is :request(requester, address, _)
+      | :timed_request(requester, address, _, _)
+      | :release(requester, address) {
     before.assignments.has_one_owner(customer, requester.customer, address)
   }
 }

@@ -10,18 +10,18 @@ pub spec fn agree_on(a: Table, b: Table, customer: Name) -> Bool {
 
 // Only its owner's systems hold an address, so a customer's list never names another's.
 pub proof fn only_owner_holds(table: Table, customer: Name, address: Address) {
-  claim every requester in table.requesters(address) {
-    (requester.customer == customer) == table.assignments.allows(customer, address)
+  claim every request in table.requests(address) {
+    (request.requester.customer == customer) == table.assignments.allows(customer, address)
   }
 }
 
 // An address's requesters are all one customer's, so new blocks keep all of them or none.
 proof fn all_or_none_allowed(table: Table, assignments: Assignments, address: Address) {
-  claim still_allowed(table.requesters(address), address, assignments)
-    == if table.loses(address, assignments) { [] } else { table.requesters(address) }
+  claim still_allowed(table.requests(address), address, assignments)
+    == if table.loses(address, assignments) { [] } else { table.requests(address) }
 
-  if table.requesters(address).last() is some(last) {
-    only_owner_holds(table, last.customer, address)
+  if table.requests(address).last() is some(last) {
+    only_owner_holds(table, last.requester.customer, address)
   }
 }
 
@@ -35,7 +35,7 @@ pub proof fn inherits_nothing(before: Table, after: Table, customer: Name, addre
 
   only_owner_holds(after, customer, address)
   if after.held.get(address) is some(blackhole) {
-    prove before.requesters(address).has(blackhole.requesters[0])
+    prove before.requests(address).has(blackhole.requests[0])
   }
 }
 
@@ -73,8 +73,8 @@ proof fn counts_listing(table: Table, customer: Name) {
   claim table.request_count(customer) == requests_in(table.listing(customer, none))
 
   prove every entry in table.held.entries() {
-    entry.value.requesters.count(holder => holder.customer == customer)
-      == if table.assignments.allows(customer, entry.key) { entry.value.requesters.size } else { 0 }
+    entry.value.requests.count(request => request.requester.customer == customer)
+      == if table.assignments.allows(customer, entry.key) { entry.value.requests.size } else { 0 }
   } by {
     only_owner_holds(table, customer, entry.key)
   }
