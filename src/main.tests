@@ -129,6 +129,12 @@ test "a line that isn't a command closes the connection" {
       "",
       "list",
       "RELEASE 192.0.2.7 192.0.2.8",
+      "REQUEST 192.0.2.7 FOR",
+      "REQUEST 192.0.2.7 for 5",
+      "REQUEST 192.0.2.7 FOR 5 5",
+      "RELEASE 192.0.2.7 FOR 5",
+      "LIST ends",
+      "LIST ENDS ENDS",
     )
     reply = write_bytes("ids", "{line}\nREQUEST 192.0.2.7\n", 1s)
     expect reply.bytes() == "ERR bad-line\n" and reply.is_closed()

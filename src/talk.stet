@@ -8,6 +8,7 @@ import server/state_machine
 import ./addresses { Address }
 import ./blackholes { Refusal }
 import ./customers { Name, Requester }
+import ./ends { End }
 import ./protocol { Order, max_line_size }
 import ./shares { Seat }
 import ./state { Answer, Command, Engine, Query, QueryResult, State }
@@ -15,8 +16,9 @@ import ./state { Answer, Command, Engine, Query, QueryResult, State }
 const signed_in_idle_timeout = 10m
 const max_orders_at_once = 256
 
-// How much a client may send while it isn't reading. That fits a line for each request in a quota.
-const max_read_ahead = 6 << 20
+// How much a client may send while it isn't reading. That fits a line for each request in a quota,
+// with the longest address and duration.
+const max_read_ahead = 7 << 20
 
 pub const options: listener.Options = listener.Options {
   idle_timeout: 10s,
@@ -76,8 +78,9 @@ pub fn handle_connection(edit connection: listener.Connection, tokens: config.To
         orders = read_waiting_orders(edit connection, first)
         send(edit connection, carry_out(orders, requester))
       }
-      :list => send_list(edit connection, requester.customer)
+      :list(with_ends) => send_list(edit connection, requester.customer, with_ends)
       :bad_address => send(edit connection, "ERR bad-address\n")
+      :bad_duration => send(edit connection, "ERR bad-duration\n")
     }
   }
 }
@@ -143,7 +146,14 @@ spec fn is_call_for(
   requester: Requester,
 ) -> Bool {
   match order {
-    :request(address) => call is :execute(:request(by, at, _)) and by == requester and at == address
+    :request(address, none) =>
+      call is :execute(:request(by, at, _)) and by == requester and at == address
+    :request(address, some(duration)) => {
+      call is :execute(:timed_request(by, at, now, end))
+        and by == requester
+        and at == address
+        and end.time == now + duration
+    }
     :release(address) => call is :execute(:release(by, at)) and by == requester and at == address
   }
 }
@@ -160,7 +170,9 @@ fn carry_out(orders: [Order], requester: Requester) -> Text {
 
   now = Clock.now()
   calls: List<state_machine.Call<Command, Query>> = orders.map(order => match order {
-    :request(address) => :execute(:request(requester, address, now))
+    :request(address, none) => :execute(:request(requester, address, now))
+    :request(address, some(duration)) =>
+      :execute(:timed_request(requester, address, now, End { time: now + duration }))
     :release(address) => :execute(:release(requester, address))
   })
 
@@ -177,11 +189,12 @@ fn carry_out(orders: [Order], requester: Requester) -> Text {
   lines
 }
 
-fn send_list(edit connection: listener.Connection, customer: Name) {
+fn send_list(edit connection: listener.Connection, customer: Name, with_ends: Bool) {
   var after: Address? = none
   loop {
     page = state.page(customer, after) catch _ { return send(edit connection, "ERR try-later\n") }
-    lines = page.entries.map(((address, blackhole)) => protocol.list_line(address, blackhole))
+    lines =
+      page.entries.map(((address, blackhole)) => protocol.list_line(address, blackhole, with_ends))
     send(edit connection, lines.join(""))
     after = page.resume_after else return send(edit connection, "END\n")
   }

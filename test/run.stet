@@ -39,19 +39,19 @@ fn first_batch(announcer: net.Conn) -> Text {
   batch.utf8_lossy()
 }
 
-// Sends a list and a release of the whole quota before it reads anything. Each release is as long
-// as one of the longest IPv6 address, with CR LF.
-fn release_without_reading(port: net.Port, list: Str) {
-  releases = List.filled_by(max_requests, i => "RELEASE {address(i).pad_end(45)}\r\n").join("")
+// Sends a list, and then an order for each address in the quota, before it reads anything. Each
+// line is as long as one with the longest IPv6 address, and CR LF.
+fn order_without_reading(port: net.Port, list: Str, verb: Str, ending: Str, reply: Str) {
+  orders = List.filled_by(max_requests, i => "{verb} {address(i).pad_end(45)}{ending}\r\n").join("")
   socket = net.connect("127.0.0.1", port)
-  if Net.write(socket, "{account_line("acme", 0)}LIST\n{releases}") is not :sent {
+  if Net.write(socket, "{account_line("acme", 0)}LIST\n{orders}") is not :sent {
     panic("the server stopped reading")
   }
 
   Net.shutdown(socket)
   var replies = List<u8>()
   while socket.next() is some(more) { replies.extend(more) }
-  if replies.utf8_lossy() != list + "OK 0\n".repeat(max_requests) { panic("a reply is missing") }
+  if replies.utf8_lossy() != list + reply.repeat(max_requests) { panic("a reply is missing") }
 }
 
 fn main() {
@@ -78,6 +78,7 @@ fn main() {
     panic("the announcer wasn't sent every route")
   }
 
-  release_without_reading(port, before[0])
+  order_without_reading(port, before[0], "REQUEST", " FOR 2592000", "OK 1\n")
+  order_without_reading(port, before[0], "RELEASE", "", "OK 0\n")
   if exec.stop(second, :term, 10s) is not :exited(0) { panic("the server didn't stop cleanly") }
 }
