@@ -17,6 +17,8 @@ pub type Refusal = outside_blocks | not_held | too_many
 // One requester's hold on an address. With no end, it lasts until it's released.
 pub data Request is Bytes { requester: Requester, end: End? = none }
 
+fn Request.is_due(self, now: Moment) -> Bool { @end is some(end) and end.has_come(now) }
+
 // An address that's being dropped. Its requests are in the order in which they were first made.
 pub data Blackhole { since: Moment, requests: List<Request> }
 
@@ -99,6 +101,7 @@ spec fn keeps_time(before: Table, after: Table, address: Address) -> Bool {
 pub spec fn withdraws_the_rest(before: Table, after: Table, changes: [Change]) -> Bool {
   (every change in changes {
     change.action is :withdraw
+      and not change.is_expiry
       and before.requests(change.address).last()?.requester == change.requester
   })
     and every address: Address {
@@ -149,7 +152,9 @@ spec fn Table.loses(self, address: Address, assignments: Assignments) -> Bool {
 // Returns a withdrawal for each address that the assignments take from the customer who holds it.
 fn Table.withdrawals_under(self, assignments: Assignments) -> List<Change> {
   claim every change in result {
-    change.action is :withdraw and @requests(change.address).last()?.requester == change.requester
+    change.action is :withdraw
+      and not change.is_expiry
+      and @requests(change.address).last()?.requester == change.requester
   }
 
   claim every address: Address {
@@ -163,7 +168,9 @@ fn Table.withdrawals_under(self, assignments: Assignments) -> List<Change> {
     invariant 0 <= at <= all.size
       and identical(_rest.remaining(), all[at..].map(entry => (entry.key, entry.value)))
     invariant every change in withdrawals {
-      change.action is :withdraw and @requests(change.address).last()?.requester == change.requester
+      change.action is :withdraw
+        and not change.is_expiry
+        and @requests(change.address).last()?.requester == change.requester
     }
 
     invariant every other: Address {
@@ -457,6 +464,81 @@ pub fn Table.release(edit self, requester: Requester, address: Address) -> Chang
   }
 
   Change { action: :withdraw, address, requester }
+}
+
+// Whether the requester has a request for the address, whose latest end has come.
+pub spec fn Table.is_due(self, requester: Requester, address: Address, now: Moment) -> Bool {
+  any request in @requests(address) { request.requester == requester and request.is_due(now) }
+}
+
+// Whether `after` is `before` without this request if it's due, and is otherwise the same.
+pub spec fn is_after_expiry(
+  before: Table,
+  after: Table,
+  requester: Requester,
+  address: Address,
+  now: Moment,
+) -> Bool {
+  if before.is_due(requester, address, now) {
+    is_after_release(before, after, requester, address)
+  } else {
+    identical(after, before)
+  }
+}
+
+// Releases the request if it's due, which it may no longer be since a search found it. Returns the
+// withdrawal, if it was the address's last.
+pub fn Table.expire(edit self, requester: Requester, address: Address, now: Moment) -> Change?
+    fails nothing {
+  claim is_after_expiry(old self, self, requester, address, now)
+  claim result
+    == if (old self).held.has(address) and not @held.has(address) {
+      some(Change { action: :withdraw, address, requester, is_expiry: true })
+    } else {
+      none
+    }
+
+  blackhole = try @held.get(address)
+  if not blackhole.requests[try blackhole.find(requester)].is_due(now) { return none }
+  withdrawal = @release(requester, address) catch _ { panic("a holder can always release") }
+  Change { ..try withdrawal, is_expiry: true }
+}
+
+// What a search found in part of the table. `soonest` is the earliest end there, whether or not it
+// has come. If there may be more, `resume_after` is the last address that was searched.
+pub data Findings {
+  due: List<(Requester, Address)> = [],
+  soonest: Moment? = none,
+  resume_after: Address? = none,
+}
+
+// Searches the addresses that come after one, until it has seen `max_seen` requests or found
+// `max_due`, but never stops partway through an address.
+//
+// An index of the ends would save searching. But it would grow when a request is first given an
+// end, and a renewal has to succeed when there's no memory to spare.
+pub fn Table.find_due(
+  self,
+  now: Moment,
+  after: Address?,
+  max_seen: Size,
+  max_due: Size,
+) -> Findings {
+  var entries = @held.iter(), found = Findings {}, seen = 0
+  if after is some(address) { entries = entries.greater_than(address) }
+  while entries.next() is some(entry) {
+    for request in entry.value.requests {
+      if request.is_due(now) { found.due.push((request.requester, entry.key)) }
+      found.soonest = ends.earlier(found.soonest, request.end?.time)
+    }
+
+    seen += entry.value.requests.size
+    if seen >= max_seen or found.due.size >= max_due {
+      return Findings { ..found, resume_after: entry.key }
+    }
+  }
+
+  found
 }
 
 // Part of a customer's list. If there may be more, `resume_after` is the last address in it.

@@ -103,3 +103,44 @@ test "a renewal replaces its requester's end and nothing else, even on an addres
     expect table.request_count("acme") == 1000
   }
 }
+
+test "searches in steps of any size find each request that's due, and no other" {
+  var table = table_with(Map.of_pairs([("acme", ["192.0.2.0/24", "2001:db8::/32"])]))
+  noc = Requester { ..acme, system: "noc" }
+  requests: List<(Requester, Text, Int?)> = [
+    (acme, "192.0.2.1", none),
+    (noc, "192.0.2.1", some(4)),
+    (acme, "192.0.2.2", some(6)),
+    (acme, "192.0.2.3", some(3)),
+    (noc, "192.0.2.3", some(5)),
+    (noc, "2001:db8::", some(5)),
+  ]
+  for (requester, address, end) in requests {
+    request = Request { requester, end: end.map(ms => End { time: Moment.from_ms(ms) }) }
+    _ = table.request(request, at(address), Moment.epoch())
+  }
+
+  (max_seen, max_due) = (each(1..8), each(1..6))
+  var all = Findings {}
+  loop {
+    found = table.find_due(Moment.from_ms(5), all.resume_after, max_seen, max_due)
+    all.due.extend(found.due)
+    all.soonest = ends.earlier(all.soonest, found.soonest)
+    all.resume_after = found.resume_after else break
+  }
+
+  expect all.soonest == Moment.from_ms(3)
+  expect all.due.map(((requester, address)) => "{address} {requester.system}")
+    == ["192.0.2.1 noc", "192.0.2.3 ids", "192.0.2.3 noc", "2001:db8:: noc"]
+}
+
+test "a request that's renewed after a search has found it doesn't end" {
+  var table = table_with(Map.of_pairs([("acme", ["192.0.2.0/24"])]))
+  (address, now) = (at("192.0.2.7"), Moment.from_ms(5))
+  _ = table.request(Request { requester: acme, end: End { time: now } }, address, Moment.epoch())
+  expect table.find_due(now, none, 9, 9).due == [(acme, address)]
+
+  end = each<End?>(End { time: now + 1us }, none)
+  _ = table.request(Request { requester: acme, end }, address, now)
+  expect table.expire(acme, address, now) is none and table.holds(acme, address)
+}

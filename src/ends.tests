@@ -1,19 +1,38 @@
 // What a customer sees of timed requests.
+import tasks
 import time
-import server/scenarios { kill, move_clock, power_loss, send_sigterm, start, write_file }
-import ./scenes { send, send_as, sign_in }
+import server/scenarios {
+  checkpoint, close, kill, listen_at, move_clock, power_loss, send_sigterm, set_disk_fault, start,
+  wait, write_bytes, write_file,
+}
+import ./scenes { announcer_port, listing, route_lines, send, send_as, sign_in }
 
 with scenarios
 
 // acme has a larger block here than in other scenes, and two systems that have signed in.
 fn with_server(scene: fn()) {
   scenes.with_server(() => {
+    send_sigterm()
     write_file("blocks.json", `{"acme": ["10.0.0.0/8"], "bolt": ["198.51.100.0/24"]}`)
+    listen_at("announcer", announcer_port)
     start([])
+    expect announced() == "FULL\n"
     sign_in("acme", "ids")
     sign_in("acme", "noc")
     scene()
   })
+}
+
+// Plays the announcer until it has confirmed all that it's been sent, and returns that without
+// ENDs.
+fn announced() -> Text {
+  var sent = "", reply = ""
+  loop {
+    batch = write_bytes("announcer", reply, 100ms).bytes().utf8_lossy()
+    if batch.is_empty() { return sent.replace("END\n", "") }
+    sent.add(batch)
+    reply = "OK\n"
+  }
 }
 
 fn list_ends() -> Text { send_as("acme", "auditor", "LIST ENDS") }
@@ -74,5 +93,108 @@ test "a renewal's end counts from the renewal, and survives any kind of stop" {
 
     start([])
     expect list_ends().lines()[1] == "10.0.0.7 {asked} ids={renewed + 600s},noc=never"
+  })
+}
+
+test "a request ends by itself while nobody is connected, and the log says why" {
+  with_server(() => {
+    since = checkpoint()
+    expect send("ids", "REQUEST 10.0.0.7 FOR 2") == "OK 1"
+    for system in ["ids", "noc"] { close(system) }
+    wait(1s)
+    expect announced() == "ANNOUNCE 10.0.0.7\n"
+
+    wait(2s)
+    expect announced() == "WITHDRAW 10.0.0.7\n"
+    expect route_lines(since) == [
+      `info: announce address="10.0.0.7" requester="acme/ids" change=0`,
+      `info: withdraw address="10.0.0.7" requester="acme/ids" change=1 reason="expired"`,
+    ]
+    expect send_as("acme", "ids", "LIST\nRELEASE 10.0.0.7") == "END\nERR not-held"
+  })
+}
+
+test "one request's ending leaves the others, and the address's time" {
+  with_server(() => {
+    expect send("ids", "REQUEST 10.0.0.7 FOR 2") == "OK 1"
+    expect send("noc", each("REQUEST 10.0.0.7", "REQUEST 10.0.0.7 FOR 6")) == "OK 2"
+    asked = first_asked(list_ends())
+    since = checkpoint()
+    wait(5s)
+    expect send("ids", "LIST") == "10.0.0.7 {asked} noc\nEND"
+    expect announced() == "ANNOUNCE 10.0.0.7\n"
+
+    expect send("noc", "RELEASE 10.0.0.7") == "OK 0"
+    expect route_lines(since) == [`info: withdraw address="10.0.0.7" requester="acme/noc" change=1`]
+  })
+}
+
+test "a request that keeps being renewed stays, and counts once" {
+  with_server(() => {
+    var times = Set<Int>()
+    for _ in 0..8 {
+      expect send("ids", "REQUEST 10.0.0.7 FOR 3") == "OK 1"
+      times.add(first_asked(list_ends()).micros())
+      wait(1s)
+    }
+
+    expect times.size == 1 and announced() == "ANNOUNCE 10.0.0.7\n"
+    expect send("ids", "RELEASE 10.0.0.7") == "OK 0"
+  })
+}
+
+test "the last end that was given counts, whether it's later, sooner or none" {
+  with_server(() => {
+    lines = [
+      "REQUEST 10.0.0.1 FOR 2\nREQUEST 10.0.0.1",
+      "REQUEST 10.0.0.2\nREQUEST 10.0.0.2 FOR 2",
+      "REQUEST 10.0.0.3 FOR 600\nREQUEST 10.0.0.3 FOR 2",
+      "REQUEST 10.0.0.4 FOR 2\nRELEASE 10.0.0.4\nREQUEST 10.0.0.4",
+    ]
+    expect send("ids", lines.join("\n")) == "{"OK 1\n".repeat(7)}OK 0\nOK 1"
+    asked = first_asked(list_ends())
+    wait(5s)
+    expect list_ends() == "10.0.0.1 {asked} ids=never\n10.0.0.4 {asked} ids=never\nEND"
+  })
+}
+
+test "ends follow the clock when it's set" {
+  with_server(() => {
+    expect send("ids", "REQUEST 10.0.0.7 FOR 2\nREQUEST 10.0.0.8") == "OK 1\nOK 1"
+    move_clock(-1h)
+    wait(10s)
+    expect listing("ids") == ["10.0.0.7 ids", "10.0.0.8 ids"]
+
+    move_clock(1h)
+    wait(1s)
+    expect listing("ids") == ["10.0.0.8 ids"]
+  })
+}
+
+test "on a full disk a request stays past its end, and it ends once there's room" {
+  with_server(() => {
+    expect send("ids", "REQUEST 10.0.0.7 FOR 2") == "OK 1"
+    expect announced() == "ANNOUNCE 10.0.0.7\n"
+    set_disk_fault(:full)
+    since = checkpoint()
+    wait(20s)
+    expect listing("ids") == ["10.0.0.7 ids"] and announced() == "" and route_lines(since) == []
+
+    set_disk_fault(:ok)
+    wait(2s)
+    expect listing("ids") == [] and announced() == "WITHDRAW 10.0.0.7\n"
+  })
+}
+
+test "no request ends while a shutdown waits for a client" {
+  with_server(() => {
+    expect send("ids", "REQUEST 10.0.0.7 FOR 2") == "OK 1"
+
+    // Its replies go unread, so the shutdown takes as long as it may.
+    _ = write_bytes("noc", "LIST\n".repeat(2000), 0s)
+    wait(100ms)
+    since = checkpoint()
+    send_sigterm()
+    expect checkpoint().at - since.at > 3000 and route_lines(since) == []
   })
 }

@@ -6,8 +6,14 @@ import ./customers { Requester }
 
 pub type Action = announce | withdraw
 
-// `requester` is the one that asked for the address first, or that held it last.
-pub data Change is Bytes { action: Action, address: Address, requester: Requester }
+// `requester` is the one that asked for the address first, or that held it last. `is_expiry`
+// marks a withdrawal whose last request ended by itself.
+pub data Change is Bytes {
+  action: Action,
+  address: Address,
+  requester: Requester,
+  is_expiry: Bool = false,
+}
 
 // Whether an address is dropped once an announcer has applied the changes. It's none if they
 // announce the address while it's dropped, or withdraw it while it isn't.

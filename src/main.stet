@@ -10,6 +10,7 @@ import server/listener
 import server/state_machine
 import ./announcer
 import ./customers
+import ./expiry
 import ./route_log
 import ./shares { Seating, Shares }
 import ./state { Engine }
@@ -52,7 +53,7 @@ fn serve_customers(address: net.Address, listening: listener.Options, tokens: co
     },
     connection => talk.handle_connection(edit connection, tokens),
     talk.send_goodbye,
-    background: shares.watch_deliveries,
+    background: () => _ = tasks.all(shares.watch_deliveries, expiry.run),
   )
   if not has_listened { fail config.exit_error(1, "couldn't listen for customers") }
 }

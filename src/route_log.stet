@@ -82,5 +82,12 @@ fn log_change(number: Int, change: Change) {
 
   requester = "{change.requester.customer}/{change.requester.system}"
   fields: [(LogLine, LogLine); 2] = [("address", "{change.address}"), ("requester", "{requester}")]
-  logging.log(:info, message, fields: fields, numbers: [("change", number)])
+  numbers: [(LogLine, Int); 1] = [("change", number)]
+  if not change.is_expiry { return logging.log(:info, message, fields, numbers) }
+
+  // The reason has to come last, and a line's own fields go before its numbers.
+  reason = "expired"
+  with Log = logging.ExtraFields { fields: [("reason", "{reason}")] } {
+    logging.log(:info, message, fields, numbers)
+  }
 }

@@ -8,7 +8,8 @@ import sorted
 import server/state_machine
 import ./addresses { Address }
 import ./blackholes {
-  Blackhole, Page, Refusal, Request, Table, is_after_assign, is_after_release, is_after_request,
+  Blackhole, Findings, Page, Refusal, Request, Table, is_after_assign, is_after_expiry,
+  is_after_release, is_after_request,
 }
 import ./customers { Assignments, Name, Requester }
 import ./data_folder
@@ -17,6 +18,10 @@ import ./journal { Batch, Change, Journal, replay }
 
 // A long list is read a page at a time, so that it doesn't hold up other customers.
 const requests_per_page = 500
+
+// So is the search for requests that are due. Those that one step finds share a wait for the disk.
+const requests_per_search = 100_000
+const expiries_at_once = 2000
 
 // An announcer that falls further behind than this may be sent every route again.
 const changes_kept = 10_000
@@ -55,6 +60,7 @@ pub type Command =
   | request(Requester, Address, now: Moment)
   | timed_request(Requester, Address, now: Moment, End)
   | release(Requester, Address)
+  | expire(Requester, Address, now: Moment)
   | mark_logged(end: Int)
 
 pub Command is Bytes
@@ -77,6 +83,7 @@ pub fn RouteUpdate.is_empty(self) -> Bool { self is :changes(batch) and batch.ch
 pub type Query =
   | assignments
   | page(customer: Name, after: Address?)
+  | find_due(now: Moment, after: Address?)
   | unlogged_changes
   | journal_end
   | route_update(next: Int?)
@@ -84,6 +91,7 @@ pub type Query =
 pub type QueryResult =
   | assignments(Assignments)
   | page(Page)
+  | findings(Findings)
   | changes(Batch)
   | journal_end(Int)
   | route_update(RouteUpdate)
@@ -95,10 +103,17 @@ spec fn is_journaled(before: State, after: State, command: Command) -> Bool {
   match command {
     :request(requester, address, _)
         | :timed_request(requester, address, _, _)
-        | :release(requester, address) => {
+        | :release(requester, address)
+        | :expire(requester, address, _) => {
       was_dropped = before.table.held.has(address)
       is_dropped = after.table.held.has(address)
-      change = Change { action: if is_dropped { :announce } else { :withdraw }, address, requester }
+      change = Change {
+        action: if is_dropped { :announce } else { :withdraw },
+        address,
+        requester,
+        is_expiry: command is :expire(_, _, _),
+      }
+
       has_gained(
         before.journal,
         after.journal,
@@ -139,7 +154,7 @@ spec fn refusal_of(table: Table, command: Command) -> Refusal? {
     :request(requester, address, _) | :timed_request(requester, address, _, _) =>
       table.request_refusal(requester, address)
     :release(requester, address) => table.release_refusal(requester, address)
-    :assign(_) | :mark_logged(_) => none
+    :assign(_) | :expire(_, _, _) | :mark_logged(_) => none
   }
 }
 
@@ -151,6 +166,7 @@ spec fn is_carried_out(before: Table, after: Table, command: Command) -> Bool {
     :timed_request(requester, address, now, end) =>
       is_after_request(before, after, Request { requester, end }, address, now)
     :release(requester, address) => is_after_release(before, after, requester, address)
+    :expire(requester, address, now) => is_after_expiry(before, after, requester, address, now)
     :assign(assignments) => is_after_assign(before, after, assignments)
     :mark_logged(_) => identical(after, before)
   }
@@ -169,7 +185,7 @@ fn State.execute(edit self, command: Command) -> Answer fails Refusal {
       :request(_, address, _) | :timed_request(_, address, _, _) | :release(_, address) => {
         result is :count(count) and count == @table.requests(address).size
       }
-      :assign(_) | :mark_logged(_) => result is :done
+      :assign(_) | :expire(_, _, _) | :mark_logged(_) => result is :done
     }
   }
 
@@ -188,6 +204,10 @@ fn State.execute(edit self, command: Command) -> Answer fails Refusal {
     :release(requester, address) => {
       if @table.release(requester, address) is some(change) { @journal.add(change) }
       :count(@table.count(address))
+    }
+    :expire(requester, address, now) => {
+      if @table.expire(requester, address, now) is some(change) { @journal.add(change) }
+      :done
     }
     :mark_logged(end) => {
       @journal.mark_logged(end, changes_kept)
@@ -218,6 +238,8 @@ fn State.look_up(self, query: Query) -> QueryResult {
   match query {
     :assignments => :assignments(@table.assignments)
     :page(customer, after) => :page(@table.page(customer, after, requests_per_page))
+    :find_due(now, after) =>
+      :findings(@table.find_due(now, after, requests_per_search, expiries_at_once))
     :unlogged_changes => :changes(@journal.unlogged())
     :journal_end => :journal_end(@journal.end())
     :route_update(next) => :route_update(@route_update(next))
@@ -268,6 +290,20 @@ fn execute_own(take command: Command) {
 pub fn page(customer: Name, after: Address?) -> Page {
   :page(found) = state_machine.look_up(Engine, :page(customer, after)) else panic("not a page")
   found
+}
+
+pub fn find_due(now: Moment, after: Address?) -> Findings {
+  :findings(found) = state_machine.look_up(Engine, :find_due(now, after)) else panic("not findings")
+  found
+}
+
+// Ends those of the requests that are still due. If it fails, some may have ended.
+pub fn expire(due: [(Requester, Address)], now: Moment) {
+  calls: List<state_machine.Call<Command, Query>> =
+    due.map(((requester, address)) => :execute(:expire(requester, address, now)))
+  for reply in take state_machine.call_all(Engine, calls) {
+    if reply is :failed(failure) { fail failure }
+  }
 }
 
 pub fn unlogged_changes() -> Batch {

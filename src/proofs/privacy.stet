@@ -11,8 +11,10 @@ fn outcome_of(edit state: State, command: Command) -> Outcome {
 // Whether the command is the customer's own, or the operator's change of blocks.
 fn concerns(command: Command, customer: Name) -> Bool {
   match command {
-    :request(requester, _, _) | :timed_request(requester, _, _, _) | :release(requester, _) =>
-      requester.customer == customer
+    :request(requester, _, _)
+      | :timed_request(requester, _, _, _)
+      | :release(requester, _)
+      | :expire(requester, _, _) => requester.customer == customer
     :assign(_) => true
     :mark_logged(_) => false
   }
@@ -69,7 +71,8 @@ proof fn others_step(before: Table, after: Table, command: Command, customer: Na
 
   if command is :request(requester, address, _)
       | :timed_request(requester, address, _, _)
-      | :release(requester, address) {
+      | :release(requester, address)
+      | :expire(requester, address, _) {
     before.assignments.has_one_owner(customer, requester.customer, address)
   }
 }
