@@ -5,7 +5,7 @@ import bytes { Bytes }
 import sorted { Entry, SortedMap }
 import ./addresses { Address, Block }
 import ./customers { Assignments, Name, Requester }
-import ./ends { End }
+import ./ends { Cutoff, End }
 import ./journal { Change }
 
 // These keep one customer from using up the memory that all of them share.
@@ -17,7 +17,7 @@ pub type Refusal = outside_blocks | not_held | too_many
 // One requester's hold on an address. With no end, it lasts until it's released.
 pub data Request is Bytes { requester: Requester, end: End? = none }
 
-fn Request.is_due(self, now: Moment) -> Bool { @end is some(end) and end.has_come(now) }
+fn Request.is_due(self, cutoff: Cutoff) -> Bool { @end is some(end) and end.has_come(cutoff) }
 
 // An address that's being dropped. Its requests are in the order in which they were first made.
 pub data Blackhole { since: Moment, requests: List<Request> }
@@ -467,8 +467,8 @@ pub fn Table.release(edit self, requester: Requester, address: Address) -> Chang
 }
 
 // Whether the requester has a request for the address, whose latest end has come.
-pub spec fn Table.is_due(self, requester: Requester, address: Address, now: Moment) -> Bool {
-  any request in @requests(address) { request.requester == requester and request.is_due(now) }
+pub spec fn Table.is_due(self, requester: Requester, address: Address, cutoff: Cutoff) -> Bool {
+  any request in @requests(address) { request.requester == requester and request.is_due(cutoff) }
 }
 
 // Whether `after` is `before` without this request if it's due, and is otherwise the same.
@@ -477,9 +477,9 @@ pub spec fn is_after_expiry(
   after: Table,
   requester: Requester,
   address: Address,
-  now: Moment,
+  cutoff: Cutoff,
 ) -> Bool {
-  if before.is_due(requester, address, now) {
+  if before.is_due(requester, address, cutoff) {
     is_after_release(before, after, requester, address)
   } else {
     identical(after, before)
@@ -488,9 +488,9 @@ pub spec fn is_after_expiry(
 
 // Releases the request if it's due, which it may no longer be since a search found it. Returns the
 // withdrawal, if it was the address's last.
-pub fn Table.expire(edit self, requester: Requester, address: Address, now: Moment) -> Change?
+pub fn Table.expire(edit self, requester: Requester, address: Address, cutoff: Cutoff) -> Change?
     fails nothing {
-  claim is_after_expiry(old self, self, requester, address, now)
+  claim is_after_expiry(old self, self, requester, address, cutoff)
   claim result
     == if (old self).held.has(address) and not @held.has(address) {
       some(Change { action: :withdraw, address, requester, is_expiry: true })
@@ -499,7 +499,7 @@ pub fn Table.expire(edit self, requester: Requester, address: Address, now: Mome
     }
 
   blackhole = try @held.get(address)
-  if not blackhole.requests[try blackhole.find(requester)].is_due(now) { return none }
+  if not blackhole.requests[try blackhole.find(requester)].is_due(cutoff) { return none }
   withdrawal = @release(requester, address) catch _ { panic("a holder can always release") }
   Change { ..try withdrawal, is_expiry: true }
 }
@@ -519,7 +519,7 @@ pub data Findings {
 // end, and a renewal has to succeed when there's no memory to spare.
 pub fn Table.find_due(
   self,
-  now: Moment,
+  cutoff: Cutoff,
   after: Address?,
   max_seen: Size,
   max_due: Size,
@@ -528,7 +528,7 @@ pub fn Table.find_due(
   if after is some(address) { entries = entries.greater_than(address) }
   while entries.next() is some(entry) {
     for request in entry.value.requests {
-      if request.is_due(now) { found.due.push((request.requester, entry.key)) }
+      if request.is_due(cutoff) { found.due.push((request.requester, entry.key)) }
       found.soonest = ends.earlier(found.soonest, request.end?.time)
     }
 

@@ -90,14 +90,14 @@ test "a renewal replaces its requester's end and nothing else, even on an addres
   address = at("192.0.2.7")
   var requests = List.filled_by(1000, i => Request {
     requester: Requester { ..acme, system: "system-{i}" },
-    end: End { time: Moment.from_ms(5) },
+    end: End { time: Moment.from_ms(5), run: 1 },
   })
 
   for request in requests { _ = table.request(request, address, Moment.epoch()) }
 
   index = each(0, 500, 999)
   for time in [some(Moment.from_ms(9)), some(Moment.from_ms(2)), none, some(Moment.from_ms(5))] {
-    requests[index].end = time.map(moment => End { time: moment })
+    requests[index].end = time.map(moment => End { time: moment, run: 1 })
     expect table.request(requests[index], address, Moment.from_ms(1)) is none
     expect table.held.get(address) == Blackhole { since: Moment.epoch(), requests }
     expect table.request_count("acme") == 1000
@@ -116,14 +116,14 @@ test "searches in steps of any size find each request that's due, and no other" 
     (noc, "2001:db8::", some(5)),
   ]
   for (requester, address, end) in requests {
-    request = Request { requester, end: end.map(ms => End { time: Moment.from_ms(ms) }) }
+    request = Request { requester, end: end.map(ms => End { time: Moment.from_ms(ms), run: 1 }) }
     _ = table.request(request, at(address), Moment.epoch())
   }
 
   (max_seen, max_due) = (each(1..8), each(1..6))
   var all = Findings {}
   loop {
-    found = table.find_due(Moment.from_ms(5), all.resume_after, max_seen, max_due)
+    found = table.find_due(Cutoff { now: Moment.from_ms(5) }, all.resume_after, max_seen, max_due)
     all.due.extend(found.due)
     all.soonest = ends.earlier(all.soonest, found.soonest)
     all.resume_after = found.resume_after else break
@@ -137,10 +137,14 @@ test "searches in steps of any size find each request that's due, and no other" 
 test "a request that's renewed after a search has found it doesn't end" {
   var table = table_with(Map.of_pairs([("acme", ["192.0.2.0/24"])]))
   (address, now) = (at("192.0.2.7"), Moment.from_ms(5))
-  _ = table.request(Request { requester: acme, end: End { time: now } }, address, Moment.epoch())
-  expect table.find_due(now, none, 9, 9).due == [(acme, address)]
+  _ = table.request(
+    Request { requester: acme, end: End { time: now, run: 1 } },
+    address,
+    Moment.epoch(),
+  )
+  expect table.find_due(Cutoff { now }, none, 9, 9).due == [(acme, address)]
 
-  end = each<End?>(End { time: now + 1us }, none)
+  end = each<End?>(End { time: now + 1us, run: 1 }, none)
   _ = table.request(Request { requester: acme, end }, address, now)
-  expect table.expire(acme, address, now) is none and table.holds(acme, address)
+  expect table.expire(acme, address, Cutoff { now }) is none and table.holds(acme, address)
 }

@@ -1,9 +1,30 @@
 // When a timed request ends.
 import bytes { Bytes }
 
-pub data End is Bytes { time: Moment }
+// Tells one run of the server from the others. It's random, since a start may be unable to save a
+// counter, and the clock may have been set back.
+pub type RunId = Int
 
-pub fn End.has_come(self, now: Moment) -> Bool { @time <= now }
+pub fn new_run_id() -> RunId { Random.below(Int.max_value()) }
+
+// `run` is the run in which the request was made or last renewed.
+pub data End is Bytes { time: Moment, run: RunId }
+
+// Which ends have come. During the grace after a start, only those that were given in `only_run`
+// do.
+pub data Cutoff is Bytes { now: Moment, only_run: RunId? = none }
+
+pub fn End.has_come(self, cutoff: Cutoff) -> Bool {
+  // No end comes early, and only the grace makes one late.
+  claim if result { @time <= cutoff.now }
+  claim if cutoff.only_run is some(run) and run != @run {
+    not result
+  } else {
+    result == (@time <= cutoff.now)
+  }
+
+  @time <= cutoff.now and (cutoff.only_run is none or cutoff.only_run == @run)
+}
 
 // None stands for never.
 pub fn earlier(a: Moment?, b: Moment?) -> Moment? {

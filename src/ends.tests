@@ -198,3 +198,79 @@ test "no request ends while a shutdown waits for a client" {
     expect checkpoint().at - since.at > 3000 and route_lines(since) == []
   })
 }
+
+fn start_with_grace(seconds: Int) {
+  start("{scenes.flags} --grace {seconds}".words().map(word => "{word}"))
+}
+
+// The last number of each address that's held.
+fn held() -> Text {
+  lines = send_as("acme", "auditor", "LIST").trim_suffix("END")
+  lines.lines().map(line => line.cut(' ').0.trim_prefix("10.0.0.")).join(" ")
+}
+
+test "after a restart, the requests from before it get the grace, and later ones don't" {
+  with_server(() => {
+    expect send("ids", "REQUEST 10.0.0.1 FOR 2\nREQUEST 10.0.0.2 FOR 2\nREQUEST 10.0.0.3 FOR 600")
+      == "OK 1\nOK 1\nOK 1"
+    before = list_ends()
+    if each(true, false) { kill() } else { send_sigterm() }
+    close("announcer")
+    wait(3s)
+    start_with_grace(6)
+    expect announced() == "FULL\nANNOUNCE 10.0.0.1\nANNOUNCE 10.0.0.2\nANNOUNCE 10.0.0.3\n"
+    expect list_ends() == before
+    expect send_as("acme", "ids", "REQUEST 10.0.0.2 FOR 600\nREQUEST 10.0.0.4 FOR 1")
+      == "OK 1\nOK 1"
+
+    wait(4s)
+    expect held() == "1 2 3"
+    wait(3s)
+    expect held() == "2 3"
+  })
+}
+
+test "each start gives 60 s afresh, whatever the clock does, and even on a full disk" {
+  set_time_limit(120s)
+  with_server(() => {
+    expect send("ids", "REQUEST 10.0.0.1 FOR 2") == "OK 1"
+    kill()
+    start([])
+    wait(50s)
+    kill()
+    move_clock(-1h)
+    set_disk_fault(:full)
+    start([])
+    wait(1s)
+    set_disk_fault(:ok)
+
+    move_clock(2h)
+    wait(57s)
+    expect held() == "1"
+    wait(3s)
+    expect held() == ""
+  })
+}
+
+test "the grace doesn't delay a release, a renewal's end or the loss of a block" {
+  with_server(() => {
+    for host in 1..=4 { expect send("ids", "REQUEST 10.0.0.{host} FOR 2") == "OK 1" }
+    kill()
+    write_file("blocks.json", `{"acme": ["10.0.0.0/30"]}`)
+    start([])
+    expect send_as("acme", "ids", "RELEASE 10.0.0.1\nREQUEST 10.0.0.2 FOR 1") == "OK 0\nOK 1"
+    wait(3s)
+    expect held() == "3"
+  })
+}
+
+test "with no grace, a request ends at the start only if its end has passed" {
+  with_server(() => {
+    expect send("ids", "REQUEST 10.0.0.1 FOR 2\nREQUEST 10.0.0.2 FOR 6") == "OK 1\nOK 1"
+    kill()
+    wait(3s)
+    start_with_grace(0)
+    wait(1s)
+    expect held() == "2"
+  })
+}

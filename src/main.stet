@@ -10,6 +10,7 @@ import server/listener
 import server/state_machine
 import ./announcer
 import ./customers
+import ./ends
 import ./expiry
 import ./route_log
 import ./shares { Seating, Shares }
@@ -20,6 +21,8 @@ import ./talk
 // misses is done at the next start.
 const catch_up_time = 500ms
 
+type GraceSeconds = Int where 0 <= it <= 3600
+
 data Options is cli.Cli {
   listen: net.Address,       // where customers connect
   announcer: settings.Peer,  // where the route announcer listens
@@ -27,6 +30,7 @@ data Options is cli.Cli {
   tokens: cli.File,          // the file of customers' tokens
   data: cli.File,            // the folder that the state is saved in
   new: Bool,                 // start with no saved state, which is only for the very first start
+  grace: GraceSeconds = 60,  // how many seconds customers have to renew after a start
 }
 
 type Startup { is_listening: Bool = false }
@@ -42,7 +46,13 @@ shared port Progress = Startup { mark_listening, has_listened }
 
 const began_listening: tasks.Notify = tasks.Notify.new()
 
-fn serve_customers(address: net.Address, listening: listener.Options, tokens: config.Tokens) {
+fn serve_customers(
+  address: net.Address,
+  listening: listener.Options,
+  tokens: config.Tokens,
+  grace: Duration,
+) {
+  run_id = ends.new_run_id()
   has_listened = listener.serve(
     address.host,
     address.port,
@@ -51,9 +61,9 @@ fn serve_customers(address: net.Address, listening: listener.Options, tokens: co
       Console.line("listening on {address.line_with_port(port)}")
       Progress.mark_listening()
     },
-    connection => talk.handle_connection(edit connection, tokens),
+    connection => talk.handle_connection(edit connection, tokens, run_id),
     talk.send_goodbye,
-    background: () => _ = tasks.all(shares.watch_deliveries, expiry.run),
+    background: () => _ = tasks.all(shares.watch_deliveries, () => expiry.run(run_id, grace)),
   )
   if not has_listened { fail config.exit_error(1, "couldn't listen for customers") }
 }
@@ -77,7 +87,7 @@ pub fn run(listening: listener.Options) {
       state.assign(assignments)
       tasks.cancel_when(
         () => {
-          serve_customers(options.listen, listening, tokens)
+          serve_customers(options.listen, listening, tokens, Duration.from_seconds(options.grace))
           _ = tasks.sleep(catch_up_time)
         },
         () => _ = tasks.all(route_log.run, () => update_announcer(options.announcer)),

@@ -142,6 +142,30 @@ test "data from before requests had ends opens, with its requests and their time
     check_refused("old", "--new")
     expect first_batch("old") == "FULL\nANNOUNCE 192.0.2.7\nEND\n"
     expect send_as("acme", "ids", "LIST") == "192.0.2.7 2027-01-07T15:29:32.556960Z ids,noc\nEND"
+
+    start_in("old", "--grace 0")
+    wait(3s)
+    expect send_as("acme", "ids", "LIST ENDS")
+      == "192.0.2.7 2027-01-07T15:29:32.556960Z ids=never,noc=never\nEND"
+  })
+}
+
+test "a grace that isn't from 0 to 3600 stops the start, and changes nothing" {
+  with_server(() => {
+    send_sigterm()
+    for (name, contents) in files_without_ends { write_file("old/{name}", contents) }
+    listen_at("announcer", announcer_port)
+    before = disk_contents()
+    for value in ["3601", "-1", "1.5", "5s", "soon", "99999999999999999999", ""] {
+      server = start_command(scenes.flags.replace("--data=data", "--data=old") + " --grace {value}")
+      sent = write_bytes("announcer", "", 1s)
+      expect sent.bytes() == "" and not sent.is_closed()
+      expect server.exit_code() == 2 and server.stderr().contains("--grace")
+      expect disk_contents() == before
+    }
+
+    start_in("old", "--grace 3600")
+    expect send_as("acme", "ids", "REQUEST 192.0.2.7") == "OK 2"
   })
 }
 

@@ -13,7 +13,7 @@ import ./blackholes {
 }
 import ./customers { Assignments, Name, Requester }
 import ./data_folder
-import ./ends { End }
+import ./ends { Cutoff, End }
 import ./journal { Batch, Change, Journal, replay }
 
 // A long list is read a page at a time, so that it doesn't hold up other customers.
@@ -60,7 +60,7 @@ pub type Command =
   | request(Requester, Address, now: Moment)
   | timed_request(Requester, Address, now: Moment, End)
   | release(Requester, Address)
-  | expire(Requester, Address, now: Moment)
+  | expire(Requester, Address, Cutoff)
   | mark_logged(end: Int)
 
 pub Command is Bytes
@@ -83,7 +83,7 @@ pub fn RouteUpdate.is_empty(self) -> Bool { self is :changes(batch) and batch.ch
 pub type Query =
   | assignments
   | page(customer: Name, after: Address?)
-  | find_due(now: Moment, after: Address?)
+  | find_due(Cutoff, after: Address?)
   | unlogged_changes
   | journal_end
   | route_update(next: Int?)
@@ -166,7 +166,8 @@ spec fn is_carried_out(before: Table, after: Table, command: Command) -> Bool {
     :timed_request(requester, address, now, end) =>
       is_after_request(before, after, Request { requester, end }, address, now)
     :release(requester, address) => is_after_release(before, after, requester, address)
-    :expire(requester, address, now) => is_after_expiry(before, after, requester, address, now)
+    :expire(requester, address, cutoff) =>
+      is_after_expiry(before, after, requester, address, cutoff)
     :assign(assignments) => is_after_assign(before, after, assignments)
     :mark_logged(_) => identical(after, before)
   }
@@ -205,8 +206,8 @@ fn State.execute(edit self, command: Command) -> Answer fails Refusal {
       if @table.release(requester, address) is some(change) { @journal.add(change) }
       :count(@table.count(address))
     }
-    :expire(requester, address, now) => {
-      if @table.expire(requester, address, now) is some(change) { @journal.add(change) }
+    :expire(requester, address, cutoff) => {
+      if @table.expire(requester, address, cutoff) is some(change) { @journal.add(change) }
       :done
     }
     :mark_logged(end) => {
@@ -238,8 +239,8 @@ fn State.look_up(self, query: Query) -> QueryResult {
   match query {
     :assignments => :assignments(@table.assignments)
     :page(customer, after) => :page(@table.page(customer, after, requests_per_page))
-    :find_due(now, after) =>
-      :findings(@table.find_due(now, after, requests_per_search, expiries_at_once))
+    :find_due(cutoff, after) =>
+      :findings(@table.find_due(cutoff, after, requests_per_search, expiries_at_once))
     :unlogged_changes => :changes(@journal.unlogged())
     :journal_end => :journal_end(@journal.end())
     :route_update(next) => :route_update(@route_update(next))
@@ -292,15 +293,16 @@ pub fn page(customer: Name, after: Address?) -> Page {
   found
 }
 
-pub fn find_due(now: Moment, after: Address?) -> Findings {
-  :findings(found) = state_machine.look_up(Engine, :find_due(now, after)) else panic("not findings")
+pub fn find_due(cutoff: Cutoff, after: Address?) -> Findings {
+  :findings(found) =
+    state_machine.look_up(Engine, :find_due(cutoff, after)) else panic("not findings")
   found
 }
 
 // Ends those of the requests that are still due. If it fails, some may have ended.
-pub fn expire(due: [(Requester, Address)], now: Moment) {
+pub fn expire(due: [(Requester, Address)], cutoff: Cutoff) {
   calls: List<state_machine.Call<Command, Query>> =
-    due.map(((requester, address)) => :execute(:expire(requester, address, now)))
+    due.map(((requester, address)) => :execute(:expire(requester, address, cutoff)))
   for reply in take state_machine.call_all(Engine, calls) {
     if reply is :failed(failure) { fail failure }
   }

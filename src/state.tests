@@ -31,7 +31,7 @@ test "a snapshot brings back the same state, with its quotas" (steps: List<(Bool
       if is_request or not state.table.holds(requester, address) {
         now = Moment.from_ms(i)
         if host < 128 {
-          :timed_request(requester, address, now, End { time: now + 1s })
+          :timed_request(requester, address, now, End { time: now + 1s, run: i })
         } else {
           :request(requester, address, now)
         }

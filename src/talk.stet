@@ -8,7 +8,7 @@ import server/state_machine
 import ./addresses { Address }
 import ./blackholes { Refusal }
 import ./customers { Name, Requester }
-import ./ends { End }
+import ./ends { End, RunId }
 import ./protocol { Order, max_line_size }
 import ./shares { Seat }
 import ./state { Answer, Command, Engine, Query, QueryResult, State }
@@ -34,9 +34,12 @@ pub const options: listener.Options = listener.Options {
 // The longest that the listener keeps a connection after its last reply.
 const max_linger = options.close_wait * 4
 
-pub fn handle_connection(edit connection: listener.Connection, tokens: config.Tokens) {
+pub fn handle_connection(edit connection: listener.Connection, tokens: config.Tokens, run: RunId) {
   // A client acts, and lists, only as the requester that it has signed in as.
-  claim before carry_out(_, actor) { last sign_in returned some(signed_in) and signed_in == actor }
+  claim before carry_out(_, actor, _) {
+    last sign_in returned some(signed_in) and signed_in == actor
+  }
+
   claim before state.page(customer, _) {
     last sign_in returned some(signed_in) and signed_in.customer == customer
   }
@@ -46,7 +49,7 @@ pub fn handle_connection(edit connection: listener.Connection, tokens: config.To
     last sign_in returned some(signed_in) and signed_in.customer == customer
   }
 
-  claim before carry_out(_, _) { shares.take_seat returned some(_) }
+  claim before carry_out(_, _, _) { shares.take_seat returned some(_) }
   claim before state.page(_, _) { shares.take_seat returned some(_) }
 
   claim before sign_in(_, given) { identical(given, tokens) }
@@ -76,7 +79,7 @@ pub fn handle_connection(edit connection: listener.Connection, tokens: config.To
     match line {
       :order(first) => {
         orders = read_waiting_orders(edit connection, first)
-        send(edit connection, carry_out(orders, requester))
+        send(edit connection, carry_out(orders, requester, run))
       }
       :list(with_ends) => send_list(edit connection, requester.customer, with_ends)
       :bad_address => send(edit connection, "ERR bad-address\n")
@@ -159,7 +162,7 @@ spec fn is_call_for(
 }
 
 // Returns a line of reply for each order.
-fn carry_out(orders: [Order], requester: Requester) -> Text {
+fn carry_out(orders: [Order], requester: Requester, run: RunId) -> Text {
   // The engine is given just these orders, in order, in this requester's name.
   claim before state_machine.call_all<State, Command, Query, Answer, Refusal, QueryResult>(
     _, sent,
@@ -172,7 +175,7 @@ fn carry_out(orders: [Order], requester: Requester) -> Text {
   calls: List<state_machine.Call<Command, Query>> = orders.map(order => match order {
     :request(address, none) => :execute(:request(requester, address, now))
     :request(address, some(duration)) =>
-      :execute(:timed_request(requester, address, now, End { time: now + duration }))
+      :execute(:timed_request(requester, address, now, End { time: now + duration, run }))
     :release(address) => :execute(:release(requester, address))
   })
 
