@@ -12,7 +12,7 @@ import ./journal { Change }
 const max_requests_per_customer = 100_000
 const max_requesters_per_address = 1000
 
-pub type Refusal = outside_blocks | not_held | too_many
+pub type Refusal = outside_blocks | not_held | too_many | no_memory
 
 // One requester's hold on an address. With no end, it lasts until it's released.
 pub data Request is Bytes { requester: Requester, end: End? = none }
@@ -395,7 +395,7 @@ pub fn Table.request(edit self, request: Request, address: Address, now: Moment)
 }
 
 // Gives the requester's earlier request this one's end. Returns false if it has none.
-fn Table.renew(edit self, request: Request, address: Address) -> Bool {
+pub fn Table.renew(edit self, request: Request, address: Address) -> Bool {
   claim result == (old self).holds(request.requester, address)
   claim if result {
     is_after_renewal(old self, self, request, address)

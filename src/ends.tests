@@ -1,5 +1,5 @@
 // What a customer sees of timed requests.
-import tasks
+import runtime
 import time
 import server/scenarios {
   checkpoint, close, kill, listen_at, move_clock, power_loss, send_sigterm, set_disk_fault, start,
@@ -272,5 +272,28 @@ test "with no grace, a request ends at the start only if its end has passed" {
     start_with_grace(0)
     wait(1s)
     expect held() == "2"
+  })
+}
+
+test "when memory is short, renewals and endings go on, in order with what's put off" {
+  with_server(() => {
+    expect send("ids", "REQUEST 10.0.0.1 FOR 2\nREQUEST 10.0.0.2 FOR 2") == "OK 1\nOK 1"
+    expect send("ids", "REQUEST 10.0.0.3\nREQUEST 10.0.0.4") == "OK 1\nOK 1"
+
+    runtime.simulate_memory_shortage(true)
+    expect send("ids", "REQUEST 10.0.0.1 FOR 600\nREQUEST 10.0.0.2\nREQUEST 10.0.0.3 FOR 1")
+      == "OK 1\nOK 1\nOK 1"
+    expect send("ids", "REQUEST 10.0.0.4 FOR 9\nRELEASE 10.0.0.4\nREQUEST 10.0.0.4 FOR 9")
+      == "OK 1\nOK 0\nERR try-later"
+    expect send("noc", "REQUEST 10.0.0.1 FOR 600") == "ERR try-later"
+    wait(3s)
+    expect held() == "1 2"
+
+    // The log gives the same result when it's replayed with memory to spare.
+    before = list_ends()
+    kill()
+    runtime.simulate_memory_shortage(false)
+    start([])
+    expect list_ends() == before
   })
 }

@@ -62,6 +62,7 @@ pub table refusal_reply(refusal: Refusal) -> Str {
   :outside_blocks => "ERR outside-blocks\n"
   :not_held       => "ERR not-held\n"
   :too_many       => "ERR too-many\n"
+  :no_memory      => "ERR try-later\n"
 }
 
 pub fn failure_reply(failure: error.Error) -> Str {

@@ -9,7 +9,7 @@ import server/state_machine
 import ./addresses { Address }
 import ./blackholes {
   Blackhole, Findings, Page, Refusal, Request, Table, is_after_assign, is_after_expiry,
-  is_after_release, is_after_request,
+  is_after_release, is_after_renewal, is_after_request,
 }
 import ./customers { Assignments, Name, Requester }
 import ./data_folder
@@ -55,10 +55,12 @@ pub State is state_machine.InRows {
   }
 }
 
+// `renew` takes the place of both kinds of request while memory is short, since it adds nothing.
 pub type Command =
   | assign(Assignments)
   | request(Requester, Address, now: Moment)
   | timed_request(Requester, Address, now: Moment, End)
+  | renew(Requester, Address, End?)
   | release(Requester, Address)
   | expire(Requester, Address, Cutoff)
   | mark_logged(end: Int)
@@ -103,6 +105,7 @@ spec fn is_journaled(before: State, after: State, command: Command) -> Bool {
   match command {
     :request(requester, address, _)
         | :timed_request(requester, address, _, _)
+        | :renew(requester, address, _)
         | :release(requester, address)
         | :expire(requester, address, _) => {
       was_dropped = before.table.held.has(address)
@@ -153,6 +156,11 @@ spec fn refusal_of(table: Table, command: Command) -> Refusal? {
   match command {
     :request(requester, address, _) | :timed_request(requester, address, _, _) =>
       table.request_refusal(requester, address)
+    :renew(requester, address, _) => if table.position(requester, address) is none {
+      :no_memory
+    } else {
+      none
+    }
     :release(requester, address) => table.release_refusal(requester, address)
     :assign(_) | :expire(_, _, _) | :mark_logged(_) => none
   }
@@ -165,6 +173,8 @@ spec fn is_carried_out(before: Table, after: Table, command: Command) -> Bool {
       is_after_request(before, after, Request { requester }, address, now)
     :timed_request(requester, address, now, end) =>
       is_after_request(before, after, Request { requester, end }, address, now)
+    :renew(requester, address, end) =>
+      is_after_renewal(before, after, Request { requester, end }, address)
     :release(requester, address) => is_after_release(before, after, requester, address)
     :expire(requester, address, cutoff) =>
       is_after_expiry(before, after, requester, address, cutoff)
@@ -183,7 +193,10 @@ fn State.execute(edit self, command: Command) -> Answer fails Refusal {
   // A customer is told how many requesters hold the address now.
   claim if succeeds {
     match command {
-      :request(_, address, _) | :timed_request(_, address, _, _) | :release(_, address) => {
+      :request(_, address, _)
+          | :timed_request(_, address, _, _)
+          | :renew(_, address, _)
+          | :release(_, address) => {
         result is :count(count) and count == @table.requests(address).size
       }
       :assign(_) | :expire(_, _, _) | :mark_logged(_) => result is :done
@@ -202,6 +215,10 @@ fn State.execute(edit self, command: Command) -> Answer fails Refusal {
     :request(requester, address, now) => @request(Request { requester }, address, now)
     :timed_request(requester, address, now, end) =>
       @request(Request { requester, end }, address, now)
+    :renew(requester, address, end) => {
+      if not @table.renew(Request { requester, end }, address) { fail Refusal.no_memory }
+      :count(@table.count(address))
+    }
     :release(requester, address) => {
       if @table.release(requester, address) is some(change) { @journal.add(change) }
       :count(@table.count(address))
@@ -253,8 +270,9 @@ fn State.route_update(self, next: Int?) -> RouteUpdate {
   :full(@table.held.keys(), @journal.end())
 }
 
-// When memory is short, only these are put off, so customers can still release addresses.
-fn may_grow(command: Command) -> Bool { command is :request(_, _, _) | :timed_request(_, _, _, _) }
+// The engine can't tell a renewal from a new request, so it puts off nothing when memory is short.
+// Whoever sends a request checks the memory first, and sends `:renew` instead if there's none.
+fn may_grow(_command: Command) -> Bool { false }
 
 // Loads what was saved in `folder`, and runs the engine for as long as `serve` runs. With
 // `is_new`, it starts empty instead.

@@ -143,21 +143,30 @@ fn read_waiting_orders(edit connection: listener.Connection, first: Order) -> Li
   orders
 }
 
-spec fn is_call_for(
-  call: state_machine.Call<Command, Query>,
+// Whether the end is the one that was asked for at `now`, in this run.
+spec fn is_end_for(end: End?, duration: Duration?, now: Moment, run: RunId) -> Bool {
+  wanted = duration else return end is none
+  end is some(given) and given.time == now + wanted and given.run == run
+}
+
+// Whether the command is the order, in this requester's name.
+spec fn is_command_for(
+  command: Command,
   order: Order,
   requester: Requester,
+  now: Moment,
+  run: RunId,
 ) -> Bool {
   match order {
-    :request(address, none) =>
-      call is :execute(:request(by, at, _)) and by == requester and at == address
-    :request(address, some(duration)) => {
-      call is :execute(:timed_request(by, at, now, end))
-        and by == requester
-        and at == address
-        and end.time == now + duration
+    :request(address, duration) => match command {
+      :request(by, at, _) => by == requester and at == address and duration is none
+      :timed_request(by, at, _, end) =>
+        by == requester and at == address and is_end_for(end, duration, now, run)
+      :renew(by, at, end) =>
+        by == requester and at == address and is_end_for(end, duration, now, run)
+      else => false
     }
-    :release(address) => call is :execute(:release(by, at)) and by == requester and at == address
+    :release(address) => command is :release(by, at) and by == requester and at == address
   }
 }
 
@@ -167,15 +176,24 @@ fn carry_out(orders: [Order], requester: Requester, run: RunId) -> Text {
   claim before state_machine.call_all<State, Command, Query, Answer, Refusal, QueryResult>(
     _, sent,
   ) {
-    sent.size == orders.size
-      and every i in 0..sent.size { is_call_for(sent[i], orders[i], requester) }
+    last Clock.now returned time and sent.size == orders.size and every i in 0..sent.size {
+      sent[i] is :execute(command) and is_command_for(command, orders[i], requester, time, run)
+    }
   }
 
+  has_memory = config.has_memory_for_growth()
   now = Clock.now()
   calls: List<state_machine.Call<Command, Query>> = orders.map(order => match order {
-    :request(address, none) => :execute(:request(requester, address, now))
-    :request(address, some(duration)) =>
-      :execute(:timed_request(requester, address, now, End { time: now + duration, run }))
+    :request(address, duration) => {
+      end = duration.map(length => End { time: now + length, run })
+      if not has_memory {
+        :execute(:renew(requester, address, end))
+      } else if end is some(given) {
+        :execute(:timed_request(requester, address, now, given))
+      } else {
+        :execute(:request(requester, address, now))
+      }
+    }
     :release(address) => :execute(:release(requester, address))
   })
 

@@ -13,6 +13,7 @@ fn concerns(command: Command, customer: Name) -> Bool {
   match command {
     :request(requester, _, _)
       | :timed_request(requester, _, _, _)
+      | :renew(requester, _, _)
       | :release(requester, _)
       | :expire(requester, _, _) => requester.customer == customer
     :assign(_) => true
@@ -71,6 +72,7 @@ proof fn others_step(before: Table, after: Table, command: Command, customer: Na
 
   if command is :request(requester, address, _)
       | :timed_request(requester, address, _, _)
+      | :renew(requester, address, _)
       | :release(requester, address)
       | :expire(requester, address, _) {
     before.assignments.has_one_owner(customer, requester.customer, address)
