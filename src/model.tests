@@ -1,5 +1,5 @@
 // Checks the replies, the lists, the announcer's routes and the log against a model of the rules,
-// while blocks change hands and the server restarts.
+// while requests end, blocks change hands and the server restarts.
 import server/scenarios {
   checkpoint, close, kill, listen_at, move_clock, power_loss, send_sigterm, start, wait,
   write_bytes, write_file,
@@ -37,12 +37,27 @@ table Sender | customer: Str | system: Str {
 }
 
 type Stop = shutdown | kill | power_loss
-type Step = request(Sender, Target) | release(Sender, Target) | restart(Stop, Plan)
+
+// Each step is an hour after the last, so an end always falls between two steps.
+table Term | words: Str   | hours: Int? {
+  endless  | ""           | none
+  short    | " FOR 1800"  | 0
+  medium   | " FOR 5400"  | 1
+  long     | " FOR 12600" | 3
+}
+
+type Step =
+  | request(Sender, Target, Term)
+  | release(Sender, Target)
+  | restart(Stop, Plan, has_grace: Bool)
+
 type Steps = List<Step> where it.size <= 11  // so that a run ends before midnight
 
 data Model {
   plan: Plan = :first,
   requests: List<(Target, Sender)> = [],
+  end_hours: Map<(Target, Sender), Int> = Map(),
+  spared: Set<(Target, Sender)> = Set(),  // the requests that the grace covers
   first_hours: [Int; 3] = [0; 3],
   log: List<Text> = [],
 }
@@ -51,14 +66,14 @@ fn Model.holders(self, target: Target) -> List<Sender> {
   @requests.filter(request => request.0 == target).map(request => request.1)
 }
 
-fn Model.note(edit self, action: Str, target: Target, sender: Sender) {
+fn Model.note(edit self, action: Str, target: Target, sender: Sender, ending: Str = "") {
   requester = "{sender.customer}/{sender.system}"
   @log.push(
-    "info: {action} address=\"{target.address}\" requester=\"{requester}\" change={@log.size}"
+    "info: {action} address=\"{target.address}\" requester=\"{requester}\" change={@log.size}{ending}"
   )
 }
 
-fn Model.request(edit self, sender: Sender, target: Target, hour: Int) -> Text {
+fn Model.request(edit self, sender: Sender, target: Target, term: Term, hour: Int) -> Text {
   if @plan.owner(target) != sender.customer { return "ERR outside-blocks" }
   if @holders(target).is_empty() {
     @first_hours[Int(target)] = hour
@@ -66,15 +81,31 @@ fn Model.request(edit self, sender: Sender, target: Target, hour: Int) -> Text {
   }
 
   _ = @requests.push_unique((target, sender))
+  _ = @spared.swap_remove((target, sender))
+  _ = @end_hours.swap_remove((target, sender))
+  if term.hours is some(hours) { @end_hours[(target, sender)] = hour + hours }
   "OK {@holders(target).size}"
 }
 
-fn Model.release(edit self, sender: Sender, target: Target) -> Text {
+fn Model.release(edit self, sender: Sender, target: Target, log_ending: Str = "") -> Text {
   if @plan.owner(target) != sender.customer { return "ERR outside-blocks" }
   if not @requests.has((target, sender)) { return "ERR not-held" }
   @requests.retain(request => request != (target, sender))
-  if @holders(target).is_empty() { @note("withdraw", target, sender) }
+  if @holders(target).is_empty() { @note("withdraw", target, sender, log_ending) }
   "OK {@holders(target).size}"
+}
+
+// A request that has ended is released as if by its own requester.
+fn Model.reach_hour(edit self, hour: Int) {
+  for target in Target.all {
+    for holder in @holders(target) {
+      if @end_hours.get((target, holder)) is some(end)
+          and end < hour
+          and not @spared.has((target, holder)) {
+        _ = @release(holder, target, ` reason="expired"`)
+      }
+    }
+  }
 }
 
 // An address that changes hands is released by each of its holders in turn.
@@ -88,19 +119,31 @@ fn Model.change_plan(edit self, plan: Plan) {
 
 fn Model.held(self) -> List<Target> { Target.all.filter(target => not @holders(target).is_empty()) }
 
-fn Model.list(self, customer: Str) -> List<Text> {
+fn Model.end_of(self, target: Target, holder: Sender) -> Text {
+  if @end_hours.get((target, holder)) is some(hour) { hour_text(hour) } else { "never" }
+}
+
+fn hour_text(hour: Int) -> Text { "2027-03-0{1 + hour / 24}T{(hour % 24).zero_pad(2)}" }
+
+fn Model.list(self, customer: Str, with_ends: Bool) -> List<Text> {
   lines = @held().filter(target => @plan.owner(target) == customer).map(target => {
-    systems = @holders(target).map(holder => holder.system).join(",")
-    "{target.address} 2027-03-01T{@first_hours[Int(target)]} {systems}"
+    systems = @holders(target).map(holder => {
+      if with_ends { "{holder.system}={@end_of(target, holder)}" } else { "{holder.system}" }
+    })
+
+    "{target.address} {hour_text(@first_hours[Int(target)])} {systems.join(",")}"
   })
 
   lines + ["END"]
 }
 
 // Lists, and cuts each time off after its hour.
-fn list(customer: Str) -> List<Text> {
-  send_as(customer, "auditor", "LIST").lines().map(line => match line.words().list() {
-    [address, time, systems] => "{address} {time.cut(':').0} {systems}"
+fn list(customer: Str, with_ends: Bool) -> List<Text> {
+  reply = send_as(customer, "auditor", if with_ends { "LIST ENDS" } else { "LIST" })
+  reply.lines().map(line => match line.words().list() {
+    [address, time, systems] => {
+      "{address} {time.cut(':').0} {systems.split(',').map(system => "{system.cut(':').0}").join(",")}"
+    }
     else => "{line}"
   })
 }
@@ -124,23 +167,24 @@ fn catch_up(edit routes: Set<Text>) {
   }
 }
 
-fn restart(stop: Stop, plan: Plan) {
+// A grace outlasts the test, since moving the clock doesn't use it up.
+fn restart(stop: Stop, plan: Plan, has_grace: Bool) {
   match stop {
     :shutdown => send_sigterm()
     :kill => kill()
     :power_loss => power_loss()
   }
 
-  close("announcer")
+  listen_at("announcer", announcer_port)
   write_file("blocks.json", plan.blocks)
-  start([])
+  start("{scenes.flags} --grace {if has_grace { 3600 } else { 0 }}".words().map(word => "{word}"))
 }
 
 // Few generated steps would otherwise find anything to release or to lose.
 const opening: List<Step> = [
-  :request(:acme_ids, :high),
-  :request(:acme_noc, :high),
-  :request(:acme_noc, :low),
+  :request(:acme_ids, :high, :endless),
+  :request(:acme_noc, :high, :long),
+  :request(:acme_noc, :low, :medium),
 ]
 
 test "the server agrees with a model of the rules" (steps: Steps) {
@@ -152,22 +196,31 @@ test "the server agrees with a model of the rules" (steps: Steps) {
     var model = Model {}, routes = Set<Text>()
     for i, step in opening + steps {
       move_clock(1h)  // A scene begins just after 09:00.
+      wait(1s)
+      model.reach_hour(10 + i)
       match step {
-        :request(sender, target) => {
-          expect send_as(sender.customer, sender.system, "REQUEST {target.address}")
-            == model.request(sender, target, hour: 10 + i)
+        :request(sender, target, term) => {
+          expect send_as(sender.customer, sender.system, "REQUEST {target.address}{term.words}")
+            == model.request(sender, target, term, hour: 10 + i)
         }
         :release(sender, target) => {
           expect send_as(sender.customer, sender.system, "RELEASE {target.address}")
             == model.release(sender, target)
         }
-        :restart(stop, plan) => {
-          restart(stop, plan)
+        :restart(stop, plan, has_grace) => {
+          restart(stop, plan, has_grace)
           model.change_plan(plan)
+          model.spared = if has_grace { Set.of(model.requests) } else { Set() }
+          model.reach_hour(10 + i)
         }
       }
 
-      for customer in ["acme", "bolt"] { expect list(customer) == model.list(customer) }
+      for customer in ["acme", "bolt"] {
+        for with_ends in [false, true] {
+          expect list(customer, with_ends) == model.list(customer, with_ends)
+        }
+      }
+
       catch_up(edit routes)
       expect routes == Set.of(model.held().map(target => "{target.address}"))
       expect route_lines(since) == model.log

@@ -2,8 +2,8 @@
 import concurrency_check { Call, Timing }
 import tasks
 import server/scenarios {
-  checkpoint, listen_at, power_loss, send_sigterm, start, wait, write_bytes, write_bytes_until,
-  write_file,
+  checkpoint, listen_at, move_clock, power_loss, send_sigterm, set_disk_fault, start, wait,
+  write_bytes, write_bytes_until, write_file,
 }
 import ./scenes {
   account_line, announcer_port, listing, route_lines, send_as, sign_in, with_server,
@@ -185,5 +185,64 @@ test "whatever fails during a change of blocks, just the lost address is withdra
     var lines = route_lines(since)
     lines.dedup()  // A crash just after a line is written repeats it.
     expect lines == [`info: withdraw address="192.0.2.200" requester="acme/ids" change=2`]
+  })
+}
+
+// The slow disk keeps the server between finding the requests and ending them for a while.
+test "renewals that race with their ends either come in time or ask afresh" (delays: [u8; 3]) {
+  set_time_limit(120s)
+  with_server(() => {
+    for system in systems[..3] {
+      sign_in("acme", system)
+      expect ask(system, "REQUEST 192.0.2.1 FOR 2") is not none
+    }
+
+    set_disk_fault(:slow(300ms))
+    wait(1s)
+    replies = tasks.map_index(3, i => {
+      _ = tasks.sleep(5ms * Int(delays[i]))
+      ask(systems[i], "REQUEST 192.0.2.1 FOR 600")
+    })
+
+    expect replies.all(reply => reply is some(line) and line.starts_with("OK "))
+    wait(5s)
+    expect ask("ids", "RELEASE 192.0.2.1") == "OK 2"
+    expect ask("noc", "RELEASE 192.0.2.1") == "OK 1"
+    expect ask("waf", "RELEASE 192.0.2.1") == "OK 0"
+  })
+}
+
+test "whatever fails as requests end, a confirmed renewal is kept, and the rest do end" {
+  set_time_limit(120s)
+  with_server(() => {
+    start("{scenes.flags} --grace 0".words().map(word => "{word}"))
+    sign_in("acme", "ids")
+    expect send_as("acme", "noc", "REQUEST 192.0.2.1") == "OK 1"
+    lines = [1, 2, 3].map(host => "REQUEST 192.0.2.{host} FOR 60")
+    expect send_as("acme", "ids", lines.join("\n")) == "OK 2\nOK 1\nOK 1"
+
+    since = checkpoint()
+    move_clock(60s)
+    reply = simulate(() => {
+      answer = ask("ids", "REQUEST 192.0.2.3 FOR 3600")
+      wait(1s)
+      answer
+    })
+
+    if each(true, false) {
+      power_loss()
+      start("{scenes.flags} --grace 0".words().map(word => "{word}"))
+    }
+
+    wait(2s)
+    sign_in("acme", "auditor")
+    left = listing("auditor")
+    is_renewed = reply == "OK 1" or (reply != "ERR try-later" and left.size == 2)
+    expect left == if is_renewed { ["192.0.2.1 noc", "192.0.2.3 ids"] } else { ["192.0.2.1 noc"] }
+
+    listen_at("announcer", announcer_port)
+    expect announced_routes() == listed_addresses()
+    expect route_lines(since)
+      .has(`info: withdraw address="192.0.2.2" requester="acme/ids" change=3 reason="expired"`)
   })
 }
