@@ -19,9 +19,10 @@ import ./journal { Batch, Change, Journal, replay }
 // A long list is read a page at a time, so that it doesn't hold up other customers.
 const requests_per_page = 500
 
-// So is the search for requests that are due. Those that one step finds share a wait for the disk.
+// So is the search for requests that are due. Those that one step finds share a wait for the disk,
+// but each takes about 1 KB meanwhile, which has to fit when memory is short.
 const requests_per_search = 100_000
-const expiries_at_once = 2000
+const expiries_at_once = 500
 
 // An announcer that falls further behind than this may be sent every route again.
 const changes_kept = 10_000
