@@ -297,3 +297,18 @@ test "when memory is short, renewals and endings go on, in order with what's put
     expect list_ends() == before
   })
 }
+
+test "a request that a sweep has passed over still ends, in that run or a later one" {
+  with_server(() => {
+    expect send("ids", "REQUEST 10.0.0.1 FOR 1\nREQUEST 10.0.0.2 FOR 6") == "OK 1\nOK 1"
+    wait(3s)
+    if each(true, false) {
+      kill()
+      start_with_grace(0)
+    }
+
+    expect held() == "2"
+    wait(4s)
+    expect held() == ""
+  })
+}

@@ -2,13 +2,14 @@
 // checks each again as it ends it, so a renewal that comes in between wins.
 import tasks
 import server/listener
-import server/state_machine
 import ./addresses { Address }
 import ./ends { Cutoff, RunId }
 import ./state
 
 // The clock is read this often, since it may be set at any time.
 const check_interval = 500ms
+
+const at_once: Moment = Moment.epoch()
 
 // Nobody could renew while the server was down, so earlier runs' requests are spared for a while.
 data Grace { run: RunId, until: MonotonicTime }
@@ -21,20 +22,28 @@ fn Grace.cutoff(self) -> Cutoff {
 // connect to renew.
 pub fn run(run_id: RunId, grace_time: Duration) {
   grace = Grace { run: run_id, until: Clock.monotonic() + grace_time }
-  while not tasks.is_canceled() and not listener.is_stopping() {
-    state_machine.on_change().watch(watch => {
-      soonest = sweep(grace)
 
-      // A quiet server searches no more until there's something to find.
-      while tasks.sleep(check_interval) is :woke {
-        if watch.was_woken() or (soonest is some(time) and time <= Clock.now()) { break }
-      }
-    }) catch _ {
-      // Unless this is a shutdown, the disk is full or failing, which the engine reports.
-      _ = tasks.sleep(check_interval)
-    }
+  // Nothing is known of the saved ends until the first sweep.
+  var next_sweep: Moment? = at_once
+  while not tasks.is_canceled() and not listener.is_stopping() {
+    // If this fails, it's a shutdown or the disk is full or failing, which the engine reports.
+    sweep_if_due(edit next_sweep, grace) catch _ {}
+    _ = tasks.sleep(check_interval)
   }
 }
+
+// Every request's end is at or after either `next_sweep` or the state's soonest new end, even if
+// this fails partway.
+fn sweep_if_due(edit next_sweep: Moment?, grace: Grace) {
+  if has_passed(state.soonest_new_end()) {
+    next_sweep = at_once
+    state.forget_new_ends()
+  }
+
+  if has_passed(next_sweep) { next_sweep = sweep(grace) }
+}
+
+fn has_passed(time: Moment?) -> Bool { time is some(moment) and moment <= Clock.now() }
 
 // Ends each request that's due, and returns the earliest end that it saw.
 fn sweep(grace: Grace) -> Moment? {

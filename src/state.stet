@@ -21,13 +21,24 @@ const requests_per_page = 500
 
 // So is the search for requests that are due. Those that one step finds share a wait for the disk,
 // but each takes about 1 KB meanwhile, which has to fit when memory is short.
-const requests_per_search = 100_000
+const requests_per_search = 50_000
 const expiries_at_once = 500
 
 // An announcer that falls further behind than this may be sent every route again.
 const changes_kept = 10_000
 
-pub type State { table: Table = Table.new(), journal: Journal = Journal.new() }
+pub type State {
+  table: Table = Table.new(),
+  journal: Journal = Journal.new(),
+
+  // No end that's been given or loaded since the last `forget_new_ends` is earlier than this. It
+  // saves searching the table while nothing can be due.
+  soonest_new_end: Moment? = none,
+}
+
+fn State.note_end(edit self, end: End?) {
+  @soonest_new_end = ends.earlier(@soonest_new_end, end?.time)
+}
 
 // A snapshot is saved in rows, so that it needs no second copy of the whole table.
 pub type SavedRow =
@@ -49,7 +60,10 @@ pub State is state_machine.InRows {
   fn restore(edit self, row: SavedRow) {
     match row {
       :assignments(assignments) => _ = @table.assign(assignments)
-      :blackhole(address, blackhole) => @table.restore(address, blackhole)
+      :blackhole(address, blackhole) => {
+        @table.restore(address, blackhole)
+        for request in blackhole.requests { @note_end(request.end) }
+      }
       :journal(position) => @journal = Journal.empty_at(position)
       :change(change) => @journal.add(change)
     }
@@ -64,6 +78,7 @@ pub type Command =
   | renew(Requester, Address, End?)
   | release(Requester, Address)
   | expire(Requester, Address, Cutoff)
+  | forget_new_ends
   | mark_logged(end: Int)
 
 pub Command is Bytes
@@ -87,6 +102,7 @@ pub type Query =
   | assignments
   | page(customer: Name, after: Address?)
   | find_due(Cutoff, after: Address?)
+  | soonest_new_end
   | unlogged_changes
   | journal_end
   | route_update(next: Int?)
@@ -95,6 +111,7 @@ pub type QueryResult =
   | assignments(Assignments)
   | page(Page)
   | findings(Findings)
+  | soonest_new_end(Moment?)
   | changes(Batch)
   | journal_end(Int)
   | route_update(RouteUpdate)
@@ -130,6 +147,7 @@ spec fn is_journaled(before: State, after: State, command: Command) -> Bool {
       has_gained(before.journal, after.journal, withdrawals)
         and blackholes.withdraws_the_rest(before.table, after.table, withdrawals)
     }
+    :forget_new_ends => has_gained(before.journal, after.journal, [])
     :mark_logged(end) => {
       after.journal.first_unlogged == max(before.journal.first_unlogged, end)
         and is_trimmed(before.journal, after.journal)
@@ -163,7 +181,7 @@ spec fn refusal_of(table: Table, command: Command) -> Refusal? {
       none
     }
     :release(requester, address) => table.release_refusal(requester, address)
-    :assign(_) | :expire(_, _, _) | :mark_logged(_) => none
+    :assign(_) | :expire(_, _, _) | :forget_new_ends | :mark_logged(_) => none
   }
 }
 
@@ -180,7 +198,7 @@ spec fn is_carried_out(before: Table, after: Table, command: Command) -> Bool {
     :expire(requester, address, cutoff) =>
       is_after_expiry(before, after, requester, address, cutoff)
     :assign(assignments) => is_after_assign(before, after, assignments)
-    :mark_logged(_) => identical(after, before)
+    :forget_new_ends | :mark_logged(_) => identical(after, before)
   }
 }
 
@@ -200,7 +218,7 @@ fn State.execute(edit self, command: Command) -> Answer fails Refusal {
           | :release(_, address) => {
         result is :count(count) and count == @table.requests(address).size
       }
-      :assign(_) | :expire(_, _, _) | :mark_logged(_) => result is :done
+      :assign(_) | :expire(_, _, _) | :forget_new_ends | :mark_logged(_) => result is :done
     }
   }
 
@@ -218,6 +236,7 @@ fn State.execute(edit self, command: Command) -> Answer fails Refusal {
       @request(Request { requester, end }, address, now)
     :renew(requester, address, end) => {
       if not @table.renew(Request { requester, end }, address) { fail Refusal.no_memory }
+      @note_end(end)
       :count(@table.count(address))
     }
     :release(requester, address) => {
@@ -226,6 +245,10 @@ fn State.execute(edit self, command: Command) -> Answer fails Refusal {
     }
     :expire(requester, address, cutoff) => {
       if @table.expire(requester, address, cutoff) is some(change) { @journal.add(change) }
+      :done
+    }
+    :forget_new_ends => {
+      @soonest_new_end = none
       :done
     }
     :mark_logged(end) => {
@@ -237,6 +260,7 @@ fn State.execute(edit self, command: Command) -> Answer fails Refusal {
 
 fn State.request(edit self, request: Request, address: Address, now: Moment) -> Answer {
   if @table.request(request, address, now) is some(change) { @journal.add(change) }
+  @note_end(request.end)
   :count(@table.count(address))
 }
 
@@ -259,6 +283,7 @@ fn State.look_up(self, query: Query) -> QueryResult {
     :page(customer, after) => :page(@table.page(customer, after, requests_per_page))
     :find_due(cutoff, after) =>
       :findings(@table.find_due(cutoff, after, requests_per_search, expiries_at_once))
+    :soonest_new_end => :soonest_new_end(@soonest_new_end)
     :unlogged_changes => :changes(@journal.unlogged())
     :journal_end => :journal_end(@journal.end())
     :route_update(next) => :route_update(@route_update(next))
@@ -311,6 +336,14 @@ pub fn page(customer: Name, after: Address?) -> Page {
   :page(found) = state_machine.look_up(Engine, :page(customer, after)) else panic("not a page")
   found
 }
+
+pub fn soonest_new_end() -> Moment? {
+  :soonest_new_end(time) = state_machine.look_up(Engine, :soonest_new_end) else panic("not a time")
+  time
+}
+
+// Only a search of the whole table will find those ends after this.
+pub fn forget_new_ends() { execute_own(:forget_new_ends) }
 
 pub fn find_due(cutoff: Cutoff, after: Address?) -> Findings {
   :findings(found) =

@@ -52,6 +52,10 @@ test "a snapshot brings back the same state, with its quotas" (steps: List<(Bool
   expect restored.table.page("acme", none, 100) == state.table.page("acme", none, 100)
   expect restored.table.request_count("acme") == state.table.request_count("acme")
   expect restored.journal == state.journal
+
+  // The engine also restores a snapshot when the disk fills, and no sweep follows that.
+  found = state.table.find_due(Cutoff { now: Moment.epoch() }, none, 100, 100)
+  expect restored.soonest_new_end == found.soonest
 }
 
 fn assignments_of(networks: [Text]) -> Assignments {

@@ -17,7 +17,7 @@ fn concerns(command: Command, customer: Name) -> Bool {
       | :release(requester, _)
       | :expire(requester, _, _) => requester.customer == customer
     :assign(_) => true
-    :mark_logged(_) => false
+    :forget_new_ends | :mark_logged(_) => false
   }
 }
 
