@@ -498,6 +498,17 @@ pub fn Table.expire(edit self, requester: Requester, address: Address, cutoff: C
       none
     }
 
+  // No request goes unless it's this one, and it has an end that the clock has reached.
+  claim every other: Address {
+    every request in (old self).requests(other) {
+      @requests(other).has(request)
+        or (other == address
+          and request.requester == requester
+          and request.end is some(end)
+          and end.time <= cutoff.now)
+    }
+  }
+
   blackhole = try @held.get(address)
   if not blackhole.requests[try blackhole.find(requester)].is_due(cutoff) { return none }
   withdrawal = @release(requester, address) catch _ { panic("a holder can always release") }
@@ -512,6 +523,40 @@ pub data Findings {
   resume_after: Address? = none,
 }
 
+// Whether the findings have each of the entry's requests that's due, and allow for all their ends.
+spec fn accounts_for(
+  found: Findings,
+  address: Address,
+  requests: [Request],
+  cutoff: Cutoff,
+) -> Bool {
+  every request in requests {
+    ends.is_by(found.soonest, request.end?.time)
+      and if request.is_due(cutoff) { found.due.has((request.requester, address)) }
+  }
+}
+
+fn Findings.add(edit self, address: Address, requests: [Request], cutoff: Cutoff) {
+  claim accounts_for(self, address, requests, cutoff) and @resume_after == old @resume_after
+  claim ends.is_by(@soonest, old @soonest) and every earlier in old @due { @due.has(earlier) }
+
+  for request in requests {
+    if request.is_due(cutoff) { @due.push((request.requester, address)) }
+    @soonest = ends.earlier(@soonest, request.end?.time)
+  }
+}
+
+// Whether the search has moved on from `after`, and missed nothing up to where it's to resume.
+pub spec fn is_search_of(found: Findings, table: Table, cutoff: Cutoff, after: Address?) -> Bool {
+  (if found.resume_after is some(last) { is_past(last, after) })
+    and every entry in table.held.entries() {
+      is_left = found.resume_after is some(last) and entry.key > last
+      if is_past(entry.key, after) and not is_left {
+        accounts_for(found, entry.key, entry.value.requests, cutoff)
+      }
+    }
+}
+
 // Searches the addresses that come after one, until it has seen `max_seen` requests or found
 // `max_due`, but never stops partway through an address.
 //
@@ -524,14 +569,22 @@ pub fn Table.find_due(
   max_seen: Size,
   max_due: Size,
 ) -> Findings {
+  claim is_search_of(result, self, cutoff, after)
+
   var entries = @held.iter(), found = Findings {}, seen = 0
   if after is some(address) { entries = entries.greater_than(address) }
+  spec all = entries.entries()
+  spec var done = 0
+  proof entries.is_ascending_when_valid()
   while entries.next() is some(entry) {
-    for request in entry.value.requests {
-      if request.is_due(cutoff) { found.due.push((request.requester, entry.key)) }
-      found.soonest = ends.earlier(found.soonest, request.end?.time)
+    invariant entries.is_valid() and not entries.is_reversed() and found.resume_after is none
+    invariant 0 <= done <= all.size and entries.remaining() == all[done..]
+    invariant every i in 0..done {
+      accounts_for(found, all[i].key, all[i].value.requests, cutoff)
     }
 
+    found.add(entry.key, entry.value.requests, cutoff)
+    spec done += 1
     seen += entry.value.requests.size
     if seen >= max_seen or found.due.size >= max_due {
       return Findings { ..found, resume_after: entry.key }

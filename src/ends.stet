@@ -26,7 +26,13 @@ pub fn End.has_come(self, cutoff: Cutoff) -> Bool {
   @time <= cutoff.now and (cutoff.only_run is none or cutoff.only_run == @run)
 }
 
-// None stands for never.
+// Whether `time` comes no later than `other`. Here and below, none stands for never.
+pub spec fn is_by(time: Moment?, other: Moment?) -> Bool {
+  if other is some(limit) { time is some(moment) and moment <= limit }
+}
+
 pub fn earlier(a: Moment?, b: Moment?) -> Moment? {
+  claim is_by(result, a) and is_by(result, b) and (result == a or result == b)
+
   if a is some(first) and b is some(second) { min(first, second) } else { a else b }
 }

@@ -11,49 +11,46 @@ const check_interval = 500ms
 
 const at_once: Moment = Moment.epoch()
 
-// Nobody could renew while the server was down, so earlier runs' requests are spared for a while.
-data Grace { run: RunId, until: MonotonicTime }
-
-fn Grace.cutoff(self) -> Cutoff {
-  Cutoff { now: Clock.now(), only_run: if Clock.monotonic() < @until { @run } else { none } }
-}
+// Nobody could renew while the server was down, so earlier runs' requests are spared until
+// `grace_end`. Every request's end is at or after either `next_sweep` or the state's soonest new
+// end, so with nothing known of the saved ends, the first sweep is at once.
+data Sweeper { run: RunId, grace_end: MonotonicTime, next_sweep: Moment? = at_once }
 
 // Call this once the server is listening. It runs until a shutdown begins, after which nobody could
 // connect to renew.
-pub fn run(run_id: RunId, grace_time: Duration) {
-  grace = Grace { run: run_id, until: Clock.monotonic() + grace_time }
-
-  // Nothing is known of the saved ends until the first sweep.
-  var next_sweep: Moment? = at_once
+pub fn run(run_id: RunId, grace: Duration) {
+  var sweeper = Sweeper { run: run_id, grace_end: Clock.monotonic() + grace }
   while not tasks.is_canceled() and not listener.is_stopping() {
     // If this fails, it's a shutdown or the disk is full or failing, which the engine reports.
-    sweep_if_due(edit next_sweep, grace) catch _ {}
+    sweeper.sweep_if_due() catch _ {}
     _ = tasks.sleep(check_interval)
   }
 }
 
-// Every request's end is at or after either `next_sweep` or the state's soonest new end, even if
-// this fails partway.
-fn sweep_if_due(edit next_sweep: Moment?, grace: Grace) {
+fn Sweeper.sweep_if_due(edit self) {
   if has_passed(state.soonest_new_end()) {
-    next_sweep = at_once
+    @next_sweep = at_once  // This comes first, since a command that fails may still take effect.
     state.forget_new_ends()
   }
 
-  if has_passed(next_sweep) { next_sweep = sweep(grace) }
+  if has_passed(@next_sweep) { @next_sweep = @sweep() }
 }
 
 fn has_passed(time: Moment?) -> Bool { time is some(moment) and moment <= Clock.now() }
 
 // Ends each request that's due, and returns the earliest end that it saw.
-fn sweep(grace: Grace) -> Moment? {
+fn Sweeper.sweep(self) -> Moment? {
   var soonest: Moment? = none, after: Address? = none
   while not listener.is_stopping() {
-    found = state.find_due(grace.cutoff(), after)
-    if not found.due.is_empty() { state.expire(found.due, grace.cutoff()) }
+    found = state.find_due(@cutoff(), after)
+    if not found.due.is_empty() { state.expire(found.due, @cutoff()) }
     soonest = ends.earlier(soonest, found.soonest)
     after = found.resume_after else break
   }
 
   soonest
+}
+
+fn Sweeper.cutoff(self) -> Cutoff {
+  Cutoff { now: Clock.now(), only_run: if Clock.monotonic() < @grace_end { @run } else { none } }
 }

@@ -226,6 +226,13 @@ fn State.execute(edit self, command: Command) -> Answer fails Refusal {
   claim if fails { identical(self, old self) }
   claim is_journaled(old self, self, command)
 
+  // An end that's given is noted, and stays so until a sweep takes over.
+  claim if succeeds and command is :timed_request(_, _, _, end) | :renew(_, _, some(end)) {
+    ends.is_by(@soonest_new_end, end.time)
+  }
+
+  claim command is :forget_new_ends or ends.is_by(@soonest_new_end, old @soonest_new_end)
+
   match command {
     :assign(assignments) => {
       for change in @table.assign(assignments) { @journal.add(change) }
@@ -269,6 +276,11 @@ fn State.look_up(self, query: Query) -> QueryResult {
   claim if query is :page(customer, after) {
     result is :page(page)
       and blackholes.is_page_of(page, @table.listing(customer, after), requests_per_page)
+  }
+
+  // A sweep is given the next of the requests that are due.
+  claim if query is :find_due(cutoff, after) {
+    result is :findings(found) and blackholes.is_search_of(found, @table, cutoff, after)
   }
 
   // The log is given every change that it lacks, in order.

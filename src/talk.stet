@@ -181,6 +181,15 @@ fn carry_out(orders: [Order], requester: Requester, run: RunId) -> Text {
     }
   }
 
+  // Nothing is added while memory is short, and no request is held back unless it is.
+  claim before state_machine.call_all<State, Command, Query, Answer, Refusal, QueryResult>(
+    _, sent,
+  ) {
+    last config.has_memory_for_growth returned has_room and every call in sent {
+      call is :execute(:release(_, _)) or (call is :execute(:renew(_, _, _))) != has_room
+    }
+  }
+
   has_memory = config.has_memory_for_growth()
   now = Clock.now()
   calls: List<state_machine.Call<Command, Query>> = orders.map(order => match order {
