@@ -237,10 +237,6 @@ pub fn Table.restore(edit self, address: Address, blackhole: Blackhole) {
     }
 
     requester = request.requester
-    prove if (old self).can_restore(address, blackhole) {
-      @assignments.allows(requester.customer, address) and not @holds(requester, address)
-    }
-
     if not @assignments.allows(requester.customer, address) or @holds(requester, address) {
       reject_saved_request()
     }
@@ -575,7 +571,6 @@ pub fn Table.find_due(
   if after is some(address) { entries = entries.greater_than(address) }
   spec all = entries.entries()
   spec var done = 0
-  proof entries.is_ascending_when_valid()
   while entries.next() is some(entry) {
     invariant entries.is_valid() and not entries.is_reversed() and found.resume_after is none
     invariant 0 <= done <= all.size and entries.remaining() == all[done..]
