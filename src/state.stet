@@ -312,6 +312,15 @@ fn State.route_update(self, next: Int?) -> RouteUpdate {
 // Whoever sends a request checks the memory first, and sends `:renew` instead if there's none.
 fn may_grow(_command: Command) -> Bool { false }
 
+// What this refuses isn't logged, so a flood of requests that are put off takes no more memory.
+fn State.precheck(self, command: Command) fails Refusal {
+  claim if fails refusal { refusal_of(@table, command) == refusal }
+
+  if command is :renew(requester, address, _) and not @table.holds(requester, address) {
+    fail Refusal.no_memory
+  }
+}
+
 // Loads what was saved in `folder`, and runs the engine for as long as `serve` runs. With
 // `is_new`, it starts empty instead.
 pub fn run(folder: Path, is_new: Bool, serve: concurrent fn() fails error.Error) {
@@ -324,6 +333,7 @@ pub fn run(folder: Path, is_new: Bool, serve: concurrent fn() fails error.Error)
     execute: (state, command) => state.execute(command),
     look_up: (state, query) => state.look_up(query),
     serve: serve,
+    precheck: (state, command) => state.precheck(command),
   )
 }
 

@@ -1,5 +1,6 @@
 // Handles one customer's connection: it signs the customer in, and then answers each line.
 import net
+import runtime
 import tasks
 import server/auth_throttle
 import server/config
@@ -15,6 +16,9 @@ import ./state { Answer, Command, Engine, Query, QueryResult, State }
 
 const signed_in_idle_timeout = 10m
 const max_orders_at_once = 256
+
+// The most that a request adds to the table and the journal, with the copies that are made of it.
+const max_bytes_per_order = 1024
 
 // How much a client may send while it isn't reading. That fits a line for each request in a quota,
 // with the longest address and duration.
@@ -185,12 +189,16 @@ fn carry_out(orders: [Order], requester: Requester, run: RunId) -> Text {
   claim before state_machine.call_all<State, Command, Query, Answer, Refusal, QueryResult>(
     _, sent,
   ) {
-    last config.has_memory_for_growth returned has_room and every call in sent {
-      call is :execute(:release(_, _)) or (call is :execute(:renew(_, _, _))) != has_room
+    any reserve_room(_) returned reserved {
+      every call in sent {
+        call is :execute(:release(_, _))
+          or (call is :execute(:renew(_, _, _))) == (reserved is none)
+      }
     }
   }
 
-  has_memory = config.has_memory_for_growth()
+  room = reserve_room(orders.size)  // It stays set aside until the engine has answered.
+  has_memory = room is not none
   now = Clock.now()
   calls: List<state_machine.Call<Command, Query>> = orders.map(order => match order {
     :request(address, duration) => {
@@ -217,6 +225,13 @@ fn carry_out(orders: [Order], requester: Requester, run: RunId) -> Text {
   }
 
   lines
+}
+
+// Returns none if memory is short. Many connections may pass the first check before the engine has
+// carried out any of their orders, so each also sets aside what its own could add.
+fn reserve_room(order_count: Size) -> runtime.Reservation? {
+  if not config.has_memory_for_growth() { return none }
+  runtime.reserve(order_count * max_bytes_per_order)
 }
 
 fn send_list(edit connection: listener.Connection, customer: Name, with_ends: Bool) {

@@ -88,13 +88,38 @@ fn end_whole_quota(port: net.Port) {
   if exec.stop(server, :term, 10s) is not :exited(0) { panic("the server didn't stop cleanly") }
 }
 
-// The requests have no ends until the memory is full, so there's no room for anything about those.
-fn renew_in_full_memory(port: net.Port) {
+const customers: List<Text> = ["a", "b", "c"]
+
+// Each of those customers has 2^22 addresses.
+fn start_empty(port: net.Port, memory: Literal) -> exec.Child {
   io.remove_tree("data")
   io.save("blocks.json", `{"a": ["10.0.0.0/10"], "b": ["10.64.0.0/10"], "c": ["10.128.0.0/10"]}`)
-  customers = ["a", "b", "c"]
   io.save("tokens", customers.map(name => "{name} 0 {name}-token-0123456789\n").join(""))
-  server = start_server(port, memory: "96M")
+  start_server(port, memory: memory)
+}
+
+// Requests that are on their way to the engine count too, or they'd take memory far past its limit.
+fn fill_memory_at_once(port: net.Port) {
+  server = start_empty(port, memory: "64M")
+  (connections_each, lines_each) = (30, 3000)
+  texts = List.filled_by(customers.size * connections_each, i => {
+    first = ((i / connections_each) << 22) + i * lines_each
+    lines = List.filled_by(lines_each, n => "REQUEST {address(first + n)}\n")
+    account_line(customers[i / connections_each], 0) + lines.join("")
+  })
+
+  for replies in exchange(port, texts) {
+    if replies.count("OK 1\n") + replies.count("ERR try-later\n") != lines_each {
+      panic("a connection was stopped as the memory filled")
+    }
+  }
+
+  if exec.stop(server, :term, 10s) is not :exited(0) { panic("the server didn't stop cleanly") }
+}
+
+// The requests have no ends until the memory is full, so there's no room for anything about those.
+fn renew_in_full_memory(port: net.Port) {
+  server = start_empty(port, memory: "96M")
   held = List.filled_by(customers.size, i => request_quota(port, customers[i], i << 22))
   if held[0].size < max_requests or held[2].size == max_requests {
     panic("the memory didn't fill as planned")
@@ -124,5 +149,6 @@ fn renew_in_full_memory(port: net.Port) {
 fn main() {
   port = settings.port("PORT") else panic("PORT isn't set")
   end_whole_quota(port)
+  fill_memory_at_once(port)
   renew_in_full_memory(port)
 }
