@@ -27,7 +27,7 @@ None.
 - A request ends within 2 s of its end, or within 10 s where many thousands, up to a whole quota, end together. Until that's saved it's still held, and can be renewed or released, so on a full disk it stays.
 - `bad-address` is checked before `bad-duration`, and the other refusals after. A line that isn't UTF-8 is `bad-line`, wherever the bad bytes are.
 - The grace is elapsed time, so setting the clock doesn't shorten or lengthen it. It doesn't delay a `RELEASE`, or the releases when a block is taken away.
-- If an address's last requests end together, the log names the requester whose request was released last.
+- If an address's last requests end together, the log may name any of their requesters.
 - An address's time is that of the request that announced it, even after that requester has left. It starts again once the address has been withdrawn.
 - A release of an address that isn't held gets `ERR not-held`, so a script that repeats an unconfirmed release should take that as success.
 - A script has to stay connected until it has its replies. If it hangs up sooner, its later lines may never be carried out.

@@ -1,6 +1,6 @@
 # Blackhole request server
 
-A network's customers connect over TCP, and ask for single addresses in their own blocks to be dropped at the edge. The server counts each address's requesters, and tells a route announcer to announce it at the first request and to withdraw it after the last release. Its state survives a restart. NOTES.md has the rules.
+A network's customers connect over TCP, and ask for single addresses in their own blocks to be dropped at the edge. The server counts each address's requesters, and tells a route announcer to announce it at the first request and to withdraw it after the last release. A request may be timed, so that it ends by itself unless it's renewed. The server's state survives a restart. NOTES.md has the rules.
 
 ## Running it
 Build it with `stet build`, which writes tmp/main. Then, in bash:
@@ -22,26 +22,49 @@ That prints `OK`, `OK 1`, a line such as `192.0.2.7 2027-01-07T09:30:00.123456Z 
 - Each line of the tokens file has a customer, a `0` and a token. Make each token from 16 random bytes. It may be written as `sha256:` and its hash in hex. Both files are read at startup.
 - Nothing is encrypted, so keep customers and the announcer on a network that you trust, or behind a TLS tunnel.
 - `--new` is for the very first start, so leave it out after that. Without it, a folder that's missing or has no saved state stops the start, since an empty server would withdraw every route. With it, a folder that has saved state does. Both exit with 2 and change nothing. The first start's log suggests `DATA_THERE=1`, which you don't need.
-- Stop it with SIGTERM before you upgrade, since another build refuses the data that a crash leaves.
+- `--grace seconds`, from 0 to 3600 and 60 by default, is how long customers have to renew after a start. Any other value exits with 2 and changes nothing.
+- Stop it with SIGTERM before you upgrade, since another build refuses the data that a crash leaves. Requests that were saved before there were ends have none. A build from before then can't read what this one saves, so copy the folder first if you may go back.
 
 ## What customers send
 | Line | Reply |
 |-|-|
 | `ACCOUNT customer system token`, first | `OK`. The *requester* is that system of that customer. A name has 1 to 63 letters, digits, `.`, `_` or `-` |
 | `REQUEST address`, `RELEASE address` | `OK n` once it's saved, where n is how many requesters now hold the address |
+| `REQUEST address FOR seconds` | The same, and the request ends that many seconds later. `seconds` is from 1 to 2592000 (30 days), in digits with no sign or leading zero |
 | `LIST` | `address first-asked system,system,…` for each of the customer's addresses, in order, and then `END` |
+| `LIST ENDS` | The same, with each system as `system=end`. The end is a time in the form of first-asked, or `never` |
 
-A script may send many lines without waiting, and gets the replies in order. It may send 6 MB before it reads any, which is enough to request or release its whole quota. A line that fails gets `ERR` and one of these words:
+A script may send many lines without waiting, and gets the replies in order. It may send 7 MB before it reads any, which is enough to request, renew or release its whole quota. A line that fails gets `ERR` and one of these words:
 
 | Word | Meaning |
 |-|-|
 | `outside-blocks` | The address isn't in the customer's blocks |
 | `not-held` | This requester has no request for the address |
 | `bad-address` | It isn't a single IPv4 or IPv6 address |
+| `bad-duration` | The word after `FOR` isn't such a number of seconds |
 | `too-many` | The customer has 100,000 requests, or the address has 1,000 requesters |
 | `try-later` | Nothing was done, as when the disk is full. In a list it takes the place of `END`. Before sign-in it means that there's no room, and closes the connection |
 | `unconfirmed` | It may or may not have been saved. Send it again, as you would after no reply |
 | `sign-in-first`, `denied`, `bad-line` | The first line isn't an account line, the token isn't that customer's, or the line isn't a command. The connection is closed |
+
+## Timed requests
+A detector that might die during an attack should ask for 300 s, and renew every 60 s:
+
+    while attack_goes_on; do
+      echo 'REQUEST 192.0.2.7 FOR 300' >&3
+      read -r reply <&3    # OK 1. If the connection has closed, sign in again.
+      sleep 60
+    done
+    echo 'RELEASE 192.0.2.7' >&3
+    read -r reply <&3
+
+Either kind of `REQUEST`, from a requester that already holds the address, is a *renewal*. It replaces that requester's end with the new one, whether that's later, sooner or none, and changes nothing else. It succeeds at either quota and when memory is short, but it has to be saved, so a full disk puts it off.
+
+Once its end has come, a request is released as if by its own requester. If that withdraws the address, the log's line ends with `reason="expired"`.
+
+Time runs on while the server is down. But a timed request from before a start lasts until the later of its end and `--grace` seconds after the server begins listening, unless it's renewed or released. Every start gives that afresh. `LIST ENDS` shows the saved end, even if it has passed.
+
+Ends go by the machine's clock. Setting it forward brings every end closer by that much, and requests whose ends it passes are ended at once, before their owners can renew. Setting it back makes them last that much longer. The grace is elapsed time, which the clock doesn't affect, so to set the clock far forward, stop the server first.
 
 ## Connections
 The server holds as many connections as its limits on open files and memory allow, such as 704 with 1,024 files. A customer's *share* is a quarter of them, rounded down, and at least one, so there it's 176. All of its systems' signed-in connections count.
@@ -68,19 +91,21 @@ These are proved, for every call that returns. Of the blocks (src/customers.stet
 - A customer may use exactly the addresses in the blocks that are listed for it, and no address is open to two customers. Reading the file, and turning a network into its first and last address, are only tested.
 
 Of the table of requests and the commands that change it (src/blackholes.stet, src/state.stet):
-- Nobody holds an address outside their customer's blocks. A request or release for one is refused as `outside-blocks`.
+- Nobody holds an address outside their customer's blocks. A request or release for one is refused as `outside-blocks`, except that a request is put off first if memory is short.
 - An address is in the table exactly when a requester holds it, and no requester is counted twice.
-- A request inside the blocks succeeds unless it's new and over a quota, and a customer's quota counts just the requests that it holds. A release inside the blocks succeeds if the requester holds the address, and is otherwise refused as `not-held`.
+- A request inside the blocks succeeds unless it's new and either over a quota or short of memory, and a customer's quota counts just the requests that it holds. A release inside the blocks succeeds if the requester holds the address, and is otherwise refused as `not-held`.
 - A request adds its requester last, and a release removes its own. Neither touches anyone else's request, and each is answered with the number of requesters that the address then has.
 - A new address gets the time in the request that announced it, and keeps that until it's withdrawn. Reading the clock is only tested.
-- A repeated request, and anything that's refused, changes nothing.
-- A change of blocks keeps exactly the requests that are still inside their customer's blocks, with their order and times. An address's new owner gets none of the old one's requests.
-- The journal gains one announcement or withdrawal, with its requester, each time that an address enters or leaves the table, and nothing else. It drops no change that hasn't been marked as logged.
+- A repeated request replaces its own requester's end, and changes no other request, count, order or time. Anything that's refused changes nothing.
+- Ending a request releases it exactly when the end that it was last given has come and the grace doesn't cover it, by the time and the grace that the command carries. It takes away no other request, and none that has no end.
+- Each step of the search for requests that are due moves on, and misses none in the addresses that it covers. Starting a search in time, joining its steps, reading the clock and timing the grace are only tested, so it's only tested that every timed request does end.
+- A change of blocks keeps exactly the requests that are still inside their customer's blocks, with their order, times and ends. An address's new owner gets none of the old one's requests.
+- The journal gains one announcement or withdrawal, with its requester, each time that an address enters or leaves the table, and nothing else. A withdrawal is marked as expired exactly when a request's ending caused it. It drops no change that hasn't been marked as logged.
 - A page of a list has the customer's next addresses in order, skips none, and names no other customer's system. It only ends the list if there are no more. Joining the pages is only tested.
 
 Of runs of commands (src/proofs/):
 - An announcer that applies its next update has exactly the table's routes, whatever commands have run since its last. No update announces a route twice, or withdraws one that's missing. Asking for each update from where the last one ended, and sending it, are only tested.
-- A snapshot's rows bring back the same blocks, requests, times, quotas and journal. Saving and reading the rows is only tested.
+- A snapshot's rows bring back the same blocks, requests, times, ends, quotas and journal. Saving and reading the rows is only tested.
 - A customer gets the same counts, refusals and pages whatever other customers hold or do. That leaves out timing, and the `try-later` or `unconfirmed` that anyone may get when the server's disk, memory or connections run out.
 
 Of the shares (src/shares.stet):
@@ -93,10 +118,11 @@ Of a start (src/data_folder.stet):
 
 Of a connection (src/talk.stet):
 - A client is only let in as the customer that the token check names. Its requests, releases and lists are made as that customer. The token check itself, and gathering the lines of a burst, are only tested.
+- A request's end is the clock's time plus the duration that was asked for, or none if none was. While the check of memory says that it's short, a request can only renew.
 - A client only uses the share of the customer that it has signed in as, and can't request, release or list until it's been counted.
 
-The rest is only tested: parsing lines, writing replies, putting the blocks in force at startup, and writing the log. The whole server is compared with a model through changes of blocks and restarts, and with a second server that another customer isn't using. Simulations check that concurrent clients match one sequential order, and that confirmed changes survive crashes, power failures and a bad disk. test/run.stet runs the built server at its quotas, test/log.stet with a slow reader of its log, and test/shares.stet with a customer that tries to take every connection.
+The rest is only tested: parsing lines, writing replies, reading data from before there were ends, putting the blocks in force at startup, and writing the log. The whole server is compared with a model through endings, changes of blocks and restarts, and with a second server that another customer isn't using. Simulations check that concurrent clients match one sequential order, and that confirmed changes, including last-moment renewals, survive crashes, power failures and a bad disk. test/run.stet runs the built server at its quotas, test/ends.stet as a whole quota ends and with its memory full, test/log.stet with a slow reader of its log, and test/shares.stet with a customer that tries to take every connection.
 
 Two things are checked at run time, whenever saved data is loaded: that no two customers' blocks overlap, and that a snapshot's requests are inside its blocks.
 
-Measured once by hand, ten customers made a million requests in about 8 s, in 200 MB of memory, and a restart with them took about 1 s.
+Measured once by hand, ten customers made a million requests in about 6 s, in 240 MB of memory, and a restart with them took under 1 s. Ending them all took about 5 s. Room for an end adds about 32 bytes to every request, timed or not, which is up to a quarter more than before.
