@@ -1,23 +1,28 @@
 # Notes
 
 ## Open questions
-None.
+- What should a takeover do with an address that both systems hold? The ticket has a request keep its end and its place, but the sender can only have one (rule 4), and neither may end early (rule 9). So for now the two become one request, with the later end, or none if either has none, any grace that either has, and the earlier of their places. It counts in `OK n`, and makes room for one more request in the quota.
 
 ## Rules that must always hold
 1. Nobody can blackhole or release an address outside their own blocks. Trying is refused, and changes nothing.
 2. An address is dropped exactly when at least one requester holds it, so it's withdrawn only after the last one releases it.
 3. A release from a requester that doesn't hold the address changes nothing.
 4. Asking twice counts once, so one release always undoes it.
-5. A request, renewal or release that was confirmed survives a restart, a crash or a power failure.
+5. A request, renewal, release or takeover that was confirmed survives a restart, a crash or a power failure.
 6. Nobody sees or changes a customer's requests without that customer's token.
 7. No customer ever has more than its share of connections, so one customer alone can't keep another from signing in.
 8. The server never starts empty unless it's given `--new`, and a start that it refuses tells the announcer nothing.
 9. A request never ends by itself before the end that it was last given, and one with no end never does. That holds through a crash, and for a renewal that's confirmed at the last moment.
 10. One request's ending takes away no other, so an address stays dropped while anyone else holds it.
 11. While the server runs and can save, every timed request that isn't renewed does end.
+12. A takeover never announces or withdraws a route.
+13. A takeover happens whole or not at all, even through a crash.
 
 ## Other rules
-- A requester is one of a customer's systems, by the name that it gives in its account line. A customer's systems share its token, so one of them can sign in under another's name, which is also how to clean up after a system that has died.
+- A requester is one of a customer's systems, by the name that it gives in its account line. A customer's systems share its token, so one of them can sign in under another's name, or take over its requests, without its consent.
+- A takeover only ever means a system of the sender's own customer. It isn't a renewal: a request that changes hands keeps its end, any grace and its place, and its address keeps its time.
+- A takeover isn't logged. A later withdrawal names the new requester, and an announcement that's still waiting to be logged names the old one.
+- A takeover works at either quota. On a full disk it gets `ERR try-later`, even if there's nothing to take, as it may when memory is short. `bad-system` is checked first.
 - The announcer is sent the lines that README.md gives, and has 30 s to confirm each batch. A customer's `OK` means that the change is saved, and doesn't wait for the announcer.
 - Taking a block away releases the requests in it, when the server starts with the new blocks. So a block that's left out by mistake loses its blackholes too.
 - Blocks that overlap between customers stop the start, since one customer could otherwise cut off another.
@@ -31,7 +36,7 @@ None.
 - An address's time is that of the request that announced it, even after that requester has left. It starts again once the address has been withdrawn.
 - A release of an address that isn't held gets `ERR not-held`, so a script that repeats an unconfirmed release should take that as success.
 - A script has to stay connected until it has its replies. If it hangs up sooner, its later lines may never be carried out.
-- A list of over 500 requests is read in pages. Each line was true when it was read, and an address that's held throughout is listed once.
+- A list of over 500 requests is read in pages. Each line was true when it was read, and an address that's held throughout is listed once. So a list that's read during a takeover may have both names.
 - Of a customer's silent connections, a new one replaces the one that signed in first. Part of a line ends a silence, but one that's left unfinished for 5 s is silent, and is never carried out if the connection is replaced.
 - A reply is owed until the client's machine has acknowledged it, or has taken none of it for 60 s. So a connection that dies with a reply on its way can be replaced after 60 s, and any other dead one after 5 s.
 - A client that's turned away has up to 8 s to finish sending. If more than a share's worth are turned away in 8 s, the rest are closed right after their reply, and one that's still sending may miss it.
