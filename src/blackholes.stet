@@ -5,7 +5,7 @@ import bytes { Bytes }
 import sorted { Entry, SortedMap }
 import ./addresses { Address, Block }
 import ./customers { Assignments, Name, Requester }
-import ./ends { Cutoff, End }
+import ./ends { Cutoff, End, RunId }
 import ./journal { Change }
 
 // These keep one customer from using up the memory that all of them share.
@@ -460,6 +460,48 @@ pub fn Table.release(edit self, requester: Requester, address: Address) -> Chang
   }
 
   Change { action: :withdraw, address, requester }
+}
+
+// Hands the requests of `system` to `heir`, which is another system of the same customer. `run` is
+// the run in which that's asked for.
+pub data Takeover is Bytes { heir: Requester, system: Name, run: RunId } where system != heir.system
+
+fn Takeover.giver(self) -> Requester { Requester { customer: @heir.customer, system: @system } }
+
+// Returns how many requests the named system held.
+pub fn Table.take_over(edit self, takeover: Takeover) -> Size {
+  addresses = @addresses_of(takeover.giver())
+  for address in addresses { @hand_over(takeover, address) }
+  addresses.size
+}
+
+// This searches just the customer's own blocks, so other customers' requests don't slow it.
+fn Table.addresses_of(self, requester: Requester) -> List<Address> {
+  blocks = @assignments.blocks.get(requester.customer) else return []
+  var addresses = List<Address>()
+  for block in blocks {
+    var entries = @held.iter().at_least(block.first).at_most(block.last)
+    while entries.next() is some(entry) {
+      if entry.value.find(requester) is not none { addresses.push(entry.key) }
+    }
+  }
+
+  addresses
+}
+
+fn Table.hand_over(edit self, takeover: Takeover, address: Address) {
+  edit blackhole = @held.get(address) else panic("the giver holds the address")
+  given = blackhole.find(takeover.giver()) else panic("the giver holds the address")
+  own = blackhole.find(takeover.heir) else {
+    blackhole.requests[given].requester = takeover.heir
+    return
+  }
+
+  // The heir can only have one request, and neither of the two may end early.
+  end = ends.outlasting(blackhole.requests[given].end, blackhole.requests[own].end, takeover.run)
+  blackhole.requests[min(given, own)] = Request { requester: takeover.heir, end }
+  _ = blackhole.requests.remove(max(given, own))
+  @request_counts.get_or_insert(takeover.heir.customer, 0) -= 1
 }
 
 // Whether the requester has a request for the address, whose latest end has come.

@@ -148,3 +148,80 @@ test "a request that's renewed after a search has found it doesn't end" {
   _ = table.request(Request { requester: acme, end }, address, now)
   expect table.expire(acme, address, Cutoff { now }) is none and table.holds(acme, address)
 }
+
+fn acmes(system: Name) -> Requester { Requester { ..acme, system } }
+
+const takeover_of_ids: Takeover = Takeover { heir: acmes("ids2"), system: "ids", run: 2 }
+
+test "a takeover renames the system's requests in each of its customer's blocks, and no others" {
+  var table = table_with(Map.of_pairs([
+    ("acme", ["2001:db8::/32", "192.0.2.8/30", "192.0.2.0/30"]),
+    ("bolt", ["192.0.2.4/30"]),
+  ]))
+  var expected = copy table
+  for i, (requester, address) in [
+    (acme, "192.0.2.0"),
+    (acmes("noc"), "192.0.2.0"),
+    (acmes("ids2"), "192.0.2.1"),
+    (Requester { ..acme, customer: "bolt" }, "192.0.2.4"),
+    (acmes("noc"), "192.0.2.11"),
+    (acme, "192.0.2.11"),
+    (acme, "2001:db8::"),
+  ] {
+    (now, end) = (Moment.from_ms(i), End { time: Moment.from_ms(9 + i), run: i % 3 })
+    _ = table.request(Request { requester, end }, at(address), now)
+    heir = if requester == acme { acmes("ids2") } else { requester }
+    _ = expected.request(Request { requester: heir, end }, at(address), now)
+  }
+
+  for count in [3, 0] {
+    expect table.take_over(takeover_of_ids) == count
+    for customer in ["acme", "bolt"] {
+      expect table.page(customer, none, 100) == expected.page(customer, none, 100)
+      expect table.request_count(customer) == expected.request_count(customer)
+    }
+  }
+
+  expect table.take_over(Takeover {
+    ..takeover_of_ids,
+    heir: Requester { ..acmes("x"), customer: "nobody" },
+  }) == 0
+}
+
+test "two requests that a takeover joins count once, in the earlier place, on a full address too" {
+  var table = table_with(Map.of_pairs([("acme", ["192.0.2.0/24"])]))
+  address = at("192.0.2.7")
+  var requests = List.filled_by(1000, i => plain(acmes("system-{i}")))
+  (given, own) = each((0, 999), (999, 0), (5, 6), (6, 5))
+  requests[given] = plain(acme)
+  requests[own] = plain(acmes("ids2"))
+  for request in requests { _ = table.request(request, address, Moment.epoch()) }
+
+  expect table.take_over(takeover_of_ids) == 1
+  requests[min(given, own)] = plain(acmes("ids2"))
+  _ = requests.remove(max(given, own))
+  expect table.held.get(address) == Blackhole { since: Moment.epoch(), requests }
+  expect table.request_count("acme") == 999
+}
+
+// The takeover is in run 2.
+fn each_end() -> End? {
+  if each(true, false) { return none }
+  End { time: Moment.from_ms(each(3, 5)), run: each(0..3) }
+}
+
+test "two requests that a takeover joins end just when both would have, with or without a grace" {
+  var table = table_with(Map.of_pairs([("acme", ["192.0.2.0/24"])]))
+  address = at("192.0.2.7")
+  requests = [acme, acmes("ids2")].map(requester => Request { requester, end: each_end() })
+  for request in requests { _ = table.request(request, address, Moment.epoch()) }
+  expect table.take_over(takeover_of_ids) == 1
+
+  [joined] = table.held.get(address)?.requests else panic("not one request")
+  for ms in 2..7 {
+    for only_run in [none, some(2), some(3)] {
+      cutoff = Cutoff { now: Moment.from_ms(ms), only_run }
+      expect joined.is_due(cutoff) == requests.all(request => request.is_due(cutoff))
+    }
+  }
+}

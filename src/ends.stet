@@ -7,7 +7,7 @@ pub type RunId = Int
 
 pub fn new_run_id() -> RunId { Random.below(Int.max_value()) }
 
-// `run` is the run in which the request was made or last renewed.
+// `run` is the run in which the request was made or last renewed, which decides its grace.
 pub data End is Bytes { time: Moment, run: RunId }
 
 // Which ends have come. During the grace after a start, only those that were given in `only_run`
@@ -24,6 +24,16 @@ pub fn End.has_come(self, cutoff: Cutoff) -> Bool {
   }
 
   @time <= cutoff.now and (cutoff.only_run is none or cutoff.only_run == @run)
+}
+
+// The end for one request that takes the place of two, in `this_run`. It comes once both of theirs
+// have, so it may have the time of one and the grace of the other. None stands for never.
+pub fn outlasting(a: End?, b: End?, this_run: RunId) -> End? {
+  (first, second) = (try a, try b)
+  End {
+    time: max(first.time, second.time),
+    run: if first.run == this_run { second.run } else { first.run },
+  }
 }
 
 // Whether `time` comes no later than `other`. Here and below, none stands for never.
