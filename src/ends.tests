@@ -1,49 +1,18 @@
 // What a customer sees of timed requests.
 import runtime
-import time
 import server/scenarios {
-  checkpoint, close, kill, listen_at, move_clock, power_loss, send_sigterm, set_disk_fault, start,
-  wait, write_bytes, write_file,
+  checkpoint, close, kill, move_clock, power_loss, send_sigterm, set_disk_fault, start, wait,
+  write_bytes, write_file,
 }
-import ./scenes { announcer_port, listing, route_lines, send, send_as, sign_in }
+import ./scenes {
+  announced, first_asked, list_ends, listing, route_lines, send, send_as, start_with_grace,
+  with_wide_block,
+}
 
 with scenarios
 
-// acme has a larger block here than in other scenes, and two systems that have signed in.
-fn with_server(scene: fn()) {
-  scenes.with_server(() => {
-    send_sigterm()
-    write_file("blocks.json", `{"acme": ["10.0.0.0/8"], "bolt": ["198.51.100.0/24"]}`)
-    listen_at("announcer", announcer_port)
-    start([])
-    expect announced() == "FULL\n"
-    sign_in("acme", "ids")
-    sign_in("acme", "noc")
-    scene()
-  })
-}
-
-// Plays the announcer until it has confirmed all that it's been sent, and returns that without
-// ENDs.
-fn announced() -> Text {
-  var sent = "", reply = ""
-  loop {
-    batch = write_bytes("announcer", reply, 100ms).bytes().utf8_lossy()
-    if batch.is_empty() { return sent.replace("END\n", "") }
-    sent.add(batch)
-    reply = "OK\n"
-  }
-}
-
-fn list_ends() -> Text { send_as("acme", "auditor", "LIST ENDS") }
-
-// The first-asked time in the first line of a list.
-fn first_asked(list: Str) -> Moment {
-  time.parse(list.words().get(1) else panic("an empty list")) else panic("not a time")
-}
-
 test "LIST ENDS has each system's end, and LIST doesn't" {
-  with_server(() => {
+  with_wide_block(() => {
     expect list_ends() == "END"
     expect send("ids", "REQUEST 10.0.0.7 FOR 2") == "OK 1"
     expect send("noc", "REQUEST 10.0.0.7") == "OK 2"
@@ -55,7 +24,7 @@ test "LIST ENDS has each system's end, and LIST doesn't" {
 }
 
 test "a duration is from 1 to 2592000, and is checked between the address and the blocks" {
-  with_server(() => {
+  with_wide_block(() => {
     expect send("ids", "REQUEST 10.0.0.7 FOR 2592000") == "OK 1"
     asked = first_asked(list_ends())
     for word in [
@@ -75,7 +44,7 @@ test "a duration is from 1 to 2592000, and is checked between the address and th
 }
 
 test "a renewal's end counts from the renewal, and survives any kind of stop" {
-  with_server(() => {
+  with_wide_block(() => {
     expect send("ids", "REQUEST 10.0.0.7 FOR 7200") == "OK 1"
     expect send("noc", "REQUEST 10.0.0.7 FOR 7200") == "OK 2"
     asked = first_asked(list_ends())
@@ -97,7 +66,7 @@ test "a renewal's end counts from the renewal, and survives any kind of stop" {
 }
 
 test "a request ends by itself while nobody is connected, and the log says why" {
-  with_server(() => {
+  with_wide_block(() => {
     since = checkpoint()
     expect send("ids", "REQUEST 10.0.0.7 FOR 2") == "OK 1"
     for system in ["ids", "noc"] { close(system) }
@@ -115,7 +84,7 @@ test "a request ends by itself while nobody is connected, and the log says why" 
 }
 
 test "one request's ending leaves the others, and the address's time" {
-  with_server(() => {
+  with_wide_block(() => {
     expect send("ids", "REQUEST 10.0.0.7 FOR 2") == "OK 1"
     expect send("noc", each("REQUEST 10.0.0.7", "REQUEST 10.0.0.7 FOR 6")) == "OK 2"
     asked = first_asked(list_ends())
@@ -130,7 +99,7 @@ test "one request's ending leaves the others, and the address's time" {
 }
 
 test "a request that keeps being renewed stays, and counts once" {
-  with_server(() => {
+  with_wide_block(() => {
     var times = Set<Int>()
     for _ in 0..8 {
       expect send("ids", "REQUEST 10.0.0.7 FOR 3") == "OK 1"
@@ -144,7 +113,7 @@ test "a request that keeps being renewed stays, and counts once" {
 }
 
 test "the last end that was given counts, whether it's later, sooner or none" {
-  with_server(() => {
+  with_wide_block(() => {
     lines = [
       "REQUEST 10.0.0.1 FOR 2\nREQUEST 10.0.0.1",
       "REQUEST 10.0.0.2\nREQUEST 10.0.0.2 FOR 2",
@@ -159,7 +128,7 @@ test "the last end that was given counts, whether it's later, sooner or none" {
 }
 
 test "ends follow the clock when it's set" {
-  with_server(() => {
+  with_wide_block(() => {
     expect send("ids", "REQUEST 10.0.0.7 FOR 2\nREQUEST 10.0.0.8") == "OK 1\nOK 1"
     move_clock(-1h)
     wait(10s)
@@ -172,7 +141,7 @@ test "ends follow the clock when it's set" {
 }
 
 test "on a full disk a request stays past its end, and it ends once there's room" {
-  with_server(() => {
+  with_wide_block(() => {
     expect send("ids", "REQUEST 10.0.0.7 FOR 2") == "OK 1"
     expect announced() == "ANNOUNCE 10.0.0.7\n"
     set_disk_fault(:full)
@@ -187,7 +156,7 @@ test "on a full disk a request stays past its end, and it ends once there's room
 }
 
 test "no request ends while a shutdown waits for a client" {
-  with_server(() => {
+  with_wide_block(() => {
     expect send("ids", "REQUEST 10.0.0.7 FOR 2") == "OK 1"
 
     // Its replies go unread, so the shutdown takes as long as it may.
@@ -199,10 +168,6 @@ test "no request ends while a shutdown waits for a client" {
   })
 }
 
-fn start_with_grace(seconds: Int) {
-  start("{scenes.flags} --grace {seconds}".words().map(word => "{word}"))
-}
-
 // The last number of each address that's held.
 fn held() -> Text {
   lines = send_as("acme", "auditor", "LIST").trim_suffix("END")
@@ -210,7 +175,7 @@ fn held() -> Text {
 }
 
 test "after a restart, the requests from before it get the grace, and later ones don't" {
-  with_server(() => {
+  with_wide_block(() => {
     expect send("ids", "REQUEST 10.0.0.1 FOR 2\nREQUEST 10.0.0.2 FOR 2\nREQUEST 10.0.0.3 FOR 600")
       == "OK 1\nOK 1\nOK 1"
     before = list_ends()
@@ -232,7 +197,7 @@ test "after a restart, the requests from before it get the grace, and later ones
 
 test "each start gives 60 s afresh, whatever the clock does, and even on a full disk" {
   set_time_limit(120s)
-  with_server(() => {
+  with_wide_block(() => {
     expect send("ids", "REQUEST 10.0.0.1 FOR 2") == "OK 1"
     kill()
     start([])
@@ -253,7 +218,7 @@ test "each start gives 60 s afresh, whatever the clock does, and even on a full 
 }
 
 test "the grace doesn't delay a release, a renewal's end or the loss of a block" {
-  with_server(() => {
+  with_wide_block(() => {
     for host in 1..=4 { expect send("ids", "REQUEST 10.0.0.{host} FOR 2") == "OK 1" }
     kill()
     write_file("blocks.json", `{"acme": ["10.0.0.0/30"]}`)
@@ -265,7 +230,7 @@ test "the grace doesn't delay a release, a renewal's end or the loss of a block"
 }
 
 test "with no grace, a request ends at the start only if its end has passed" {
-  with_server(() => {
+  with_wide_block(() => {
     expect send("ids", "REQUEST 10.0.0.1 FOR 2\nREQUEST 10.0.0.2 FOR 6") == "OK 1\nOK 1"
     kill()
     wait(3s)
@@ -276,7 +241,7 @@ test "with no grace, a request ends at the start only if its end has passed" {
 }
 
 test "when memory is short, renewals and endings go on, in order with what's put off" {
-  with_server(() => {
+  with_wide_block(() => {
     expect send("ids", "REQUEST 10.0.0.1 FOR 2\nREQUEST 10.0.0.2 FOR 2") == "OK 1\nOK 1"
     expect send("ids", "REQUEST 10.0.0.3\nREQUEST 10.0.0.4") == "OK 1\nOK 1"
 
@@ -299,7 +264,7 @@ test "when memory is short, renewals and endings go on, in order with what's put
 }
 
 test "a request that a sweep has passed over still ends, in that run or a later one" {
-  with_server(() => {
+  with_wide_block(() => {
     expect send("ids", "REQUEST 10.0.0.1 FOR 1\nREQUEST 10.0.0.2 FOR 6") == "OK 1\nOK 1"
     wait(3s)
     if each(true, false) {

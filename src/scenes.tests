@@ -1,6 +1,9 @@
 // Helpers for the tests that run the real main on a simulated network, disk and clock.
+import time
 import server/listener
-import server/scenarios { Checkpoint, close, write_bytes }
+import server/scenarios {
+  Checkpoint, close, listen_at, send_sigterm, start, write_bytes, write_file,
+}
 import ./main
 import ./talk
 
@@ -17,7 +20,7 @@ fn play(program: concurrent fn() -> u8, scene: fn()) {
     settings: "{flags} --new".words().list(),
     files: [("blocks.json", blocks), ("tokens", tokens)],
     () => {
-      scenarios.start(flags.words().map(word => "{word}"))
+      start(flags.words().map(word => "{word}"))
       scene()
     },
   )
@@ -69,4 +72,41 @@ pub fn listing(connection: Str) -> List<Text> {
 
 pub fn route_lines(since: Checkpoint) -> List<Text> {
   since.log_lines().filter(line => line.contains(" address="))
+}
+
+// acme has a larger block here than in other scenes, and two systems that have signed in.
+pub fn with_wide_block(scene: fn()) {
+  with_server(() => {
+    send_sigterm()
+    write_file("blocks.json", `{"acme": ["10.0.0.0/8"], "bolt": ["198.51.100.0/24"]}`)
+    listen_at("announcer", announcer_port)
+    start([])
+    expect announced() == "FULL\n"
+    sign_in("acme", "ids")
+    sign_in("acme", "noc")
+    scene()
+  })
+}
+
+// Plays the announcer until it has confirmed all that it's been sent, and returns that without
+// ENDs.
+pub fn announced() -> Text {
+  var sent = "", reply = ""
+  loop {
+    batch = write_bytes("announcer", reply, 100ms).bytes().utf8_lossy()
+    if batch.is_empty() { return sent.replace("END\n", "") }
+    sent.add(batch)
+    reply = "OK\n"
+  }
+}
+
+pub fn list_ends() -> Text { send_as("acme", "auditor", "LIST ENDS") }
+
+// The first-asked time in the first line of a list.
+pub fn first_asked(list: Str) -> Moment {
+  time.parse(list.words().get(1) else panic("an empty list")) else panic("not a time")
+}
+
+pub fn start_with_grace(seconds: Int) {
+  start("{flags} --grace {seconds}".words().map(word => "{word}"))
 }
