@@ -466,7 +466,41 @@ pub fn Table.release(edit self, requester: Requester, address: Address) -> Chang
 // the run in which that's asked for.
 pub data Takeover is Bytes { heir: Requester, system: Name, run: RunId } where system != heir.system
 
-fn Takeover.giver(self) -> Requester { Requester { customer: @heir.customer, system: @system } }
+pub fn Takeover.giver(self) -> Requester { Requester { customer: @heir.customer, system: @system } }
+
+spec fn is_among(requester: Requester, requests: [Request]) -> Bool {
+  any request in requests { request.requester == requester }
+}
+
+// How many addresses the requester holds.
+pub spec fn Table.held_by(self, requester: Requester) -> Int {
+  @held.entries().count(entry => is_among(requester, entry.value.requests))
+}
+
+// What a takeover makes of an address's requests. The giver's keeps its end and its place, unless
+// the heir has one too. Those two become one, in the earlier place.
+spec fn handed_over(requests: [Request], takeover: Takeover) -> List<Request> {
+  given = requests.find_where(request => request.requester == takeover.giver()) else return requests
+  own = requests.find_where(request => request.requester == takeover.heir) else {
+    renamed = Request { requester: takeover.heir, end: requests[given].end }
+    return requests[..given] + [renamed] + requests[given + 1..]
+  }
+
+  (first, second) = (min(given, own), max(given, own))
+  end = ends.outlasting(requests[given].end, requests[own].end, takeover.run)
+  (requests[..first] + [Request { requester: takeover.heir, end }] + requests[first + 1..]).without(
+    second
+  )
+}
+
+// Whether `after` is what a takeover makes of `before`, with the same routes and their times.
+pub spec fn is_after_takeover(before: Table, after: Table, takeover: Takeover) -> Bool {
+  identical(after.assignments, before.assignments) and every address: Address {
+    after.held.has(address) == before.held.has(address)
+      and after.requests(address) == handed_over(before.requests(address), takeover)
+      and keeps_time(before, after, address)
+  }
+}
 
 // Returns how many requests the named system held.
 pub fn Table.take_over(edit self, takeover: Takeover) -> Size {

@@ -18,7 +18,13 @@ pub fn parse_account_line(line: [u8]) -> AccountLine? {
 pub type Order = request(Address, Duration?) | release(Address)
 
 // What a customer may send after signing in.
-pub type Line = order(Order) | list(with_ends: Bool) | bad_address | bad_duration
+pub type Line =
+  | order(Order)
+  | takeover(system: Name)
+  | list(with_ends: Bool)
+  | bad_address
+  | bad_duration
+  | bad_system
 
 pub fn parse_line(line: [u8]) -> Line? {
   match (try line.utf8()).words().list() {
@@ -29,6 +35,7 @@ pub fn parse_line(line: [u8]) -> Line? {
       :order(:request(address, duration))
     }
     ["RELEASE", text] => :order(:release(addresses.parse(text) else return :bad_address))
+    ["TAKEOVER", word] => :takeover(Name.of(word) else return :bad_system)
     ["LIST"] => :list(with_ends: false)
     ["LIST", "ENDS"] => :list(with_ends: true)
     else => none

@@ -8,7 +8,7 @@ import sorted
 import server/state_machine
 import ./addresses { Address }
 import ./blackholes {
-  Blackhole, Findings, Page, Refusal, Request, Table, is_after_assign, is_after_expiry,
+  Blackhole, Findings, Page, Refusal, Request, Table, Takeover, is_after_assign, is_after_expiry,
   is_after_release, is_after_renewal, is_after_request,
 }
 import ./customers { Assignments, Name, Requester }
@@ -80,10 +80,12 @@ pub type Command =
   | expire(Requester, Address, Cutoff)
   | forget_new_ends
   | mark_logged(end: Int)
+  | take_over(Takeover)
 
 pub Command is Bytes
 
-// `count` is how many requesters hold the address after the command.
+// `count` is how many requesters hold the address after the command, or how many requests a
+// takeover found.
 pub type Answer = done | count(Size)
 
 // What brings the announcer up to date. `:full` has every route, after the changes before `end`.
@@ -147,7 +149,7 @@ spec fn is_journaled(before: State, after: State, command: Command) -> Bool {
       has_gained(before.journal, after.journal, withdrawals)
         and blackholes.withdraws_the_rest(before.table, after.table, withdrawals)
     }
-    :forget_new_ends => has_gained(before.journal, after.journal, [])
+    :take_over(_) | :forget_new_ends => has_gained(before.journal, after.journal, [])
     :mark_logged(end) => {
       after.journal.first_unlogged == max(before.journal.first_unlogged, end)
         and is_trimmed(before.journal, after.journal)
@@ -181,7 +183,7 @@ spec fn refusal_of(table: Table, command: Command) -> Refusal? {
       none
     }
     :release(requester, address) => table.release_refusal(requester, address)
-    :assign(_) | :expire(_, _, _) | :forget_new_ends | :mark_logged(_) => none
+    :assign(_) | :take_over(_) | :expire(_, _, _) | :forget_new_ends | :mark_logged(_) => none
   }
 }
 
@@ -197,6 +199,7 @@ spec fn is_carried_out(before: Table, after: Table, command: Command) -> Bool {
     :release(requester, address) => is_after_release(before, after, requester, address)
     :expire(requester, address, cutoff) =>
       is_after_expiry(before, after, requester, address, cutoff)
+    :take_over(takeover) => blackholes.is_after_takeover(before, after, takeover)
     :assign(assignments) => is_after_assign(before, after, assignments)
     :forget_new_ends | :mark_logged(_) => identical(after, before)
   }
@@ -209,7 +212,7 @@ fn State.execute(edit self, command: Command) -> Answer fails Refusal {
     succeeds and is_carried_out(old @table, @table, command)
   }
 
-  // A customer is told how many requesters hold the address now.
+  // A customer is told how many requesters hold the address now, or how many requests it took over.
   claim if succeeds {
     match command {
       :request(_, address, _)
@@ -218,6 +221,8 @@ fn State.execute(edit self, command: Command) -> Answer fails Refusal {
           | :release(_, address) => {
         result is :count(count) and count == @table.requests(address).size
       }
+      :take_over(takeover) =>
+        result is :count(count) and count == (old @table).held_by(takeover.giver())
       :assign(_) | :expire(_, _, _) | :forget_new_ends | :mark_logged(_) => result is :done
     }
   }
@@ -250,6 +255,7 @@ fn State.execute(edit self, command: Command) -> Answer fails Refusal {
       if @table.release(requester, address) is some(change) { @journal.add(change) }
       :count(@table.count(address))
     }
+    :take_over(takeover) => :count(@table.take_over(takeover))
     :expire(requester, address, cutoff) => {
       if @table.expire(requester, address, cutoff) is some(change) { @journal.add(change) }
       :done
@@ -352,6 +358,16 @@ fn execute_own(take command: Command) {
   _ = state_machine.execute(Engine, command) catch Refusal(_) {
     panic("only a customer's command is refused")
   }
+}
+
+// It's one command, so a crash keeps all of it or none.
+pub fn take_over(takeover: Takeover) -> Size {
+  answer = state_machine.execute(Engine, :take_over(takeover)) catch Refusal(_) {
+    panic("a takeover is never refused")
+  }
+
+  :count(count) = answer else panic("not a count")
+  count
 }
 
 pub fn page(customer: Name, after: Address?) -> Page {

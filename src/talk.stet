@@ -7,7 +7,7 @@ import server/config
 import server/listener
 import server/state_machine
 import ./addresses { Address }
-import ./blackholes { Refusal }
+import ./blackholes { Refusal, Takeover }
 import ./customers { Name, Requester }
 import ./ends { End, RunId }
 import ./protocol { Order, max_line_size }
@@ -44,6 +44,10 @@ pub fn handle_connection(edit connection: listener.Connection, tokens: config.To
     last sign_in returned some(signed_in) and signed_in == actor
   }
 
+  claim before state.take_over(takeover) {
+    last sign_in returned some(signed_in) and signed_in == takeover.heir
+  }
+
   claim before state.page(customer, _) {
     last sign_in returned some(signed_in) and signed_in.customer == customer
   }
@@ -54,10 +58,11 @@ pub fn handle_connection(edit connection: listener.Connection, tokens: config.To
   }
 
   claim before carry_out(_, _, _) { shares.take_seat returned some(_) }
+  claim before state.take_over(_) { shares.take_seat returned some(_) }
   claim before state.page(_, _) { shares.take_seat returned some(_) }
 
   claim before sign_in(_, given) { identical(given, tokens) }
-  claim never uses Engine except [carry_out, state.page]
+  claim never uses Engine except [carry_out, state.take_over, state.page]
 
   // Any other way to reply stops reading, so it would be stuck if the client were still sending.
   claim never uses network except [
@@ -85,9 +90,13 @@ pub fn handle_connection(edit connection: listener.Connection, tokens: config.To
         orders = read_waiting_orders(edit connection, first)
         send(edit connection, carry_out(orders, requester, run))
       }
+      :takeover(system) if system != requester.system => {
+        send(edit connection, take_over(Takeover { heir: requester, system, run }))
+      }
       :list(with_ends) => send_list(edit connection, requester.customer, with_ends)
       :bad_address => send(edit connection, "ERR bad-address\n")
       :bad_duration => send(edit connection, "ERR bad-duration\n")
+      :takeover(_) | :bad_system => send(edit connection, "ERR bad-system\n")
     }
   }
 }
@@ -232,6 +241,12 @@ fn carry_out(orders: [Order], requester: Requester, run: RunId) -> Text {
 fn reserve_room(order_count: Size) -> runtime.Reservation? {
   if not config.has_memory_for_growth() { return none }
   runtime.reserve(order_count * max_bytes_per_order)
+}
+
+// Returns the line of reply.
+fn take_over(takeover: Takeover) -> Text {
+  count = state.take_over(takeover) catch failure { return protocol.failure_reply(failure) }
+  "OK {count}\n"
 }
 
 fn send_list(edit connection: listener.Connection, customer: Name, with_ends: Bool) {

@@ -16,6 +16,7 @@ fn concerns(command: Command, customer: Name) -> Bool {
       | :renew(requester, _, _)
       | :release(requester, _)
       | :expire(requester, _, _) => requester.customer == customer
+    :take_over(takeover) => takeover.heir.customer == customer
     :assign(_) => true
     :forget_new_ends | :mark_logged(_) => false
   }
