@@ -538,51 +538,61 @@ fn Table.hand_over(edit self, takeover: Takeover, address: Address) {
   @request_counts.get_or_insert(takeover.heir.customer, 0) -= 1
 }
 
-// Whether the requester has a request for the address, whose latest end has come.
-pub spec fn Table.is_due(self, requester: Requester, address: Address, cutoff: Cutoff) -> Bool {
-  any request in @requests(address) { request.requester == requester and request.is_due(cutoff) }
+// Who has the first of the customer's requests for the address whose latest end has come.
+pub spec fn Table.first_due(self, customer: Name, address: Address, cutoff: Cutoff) -> Requester? {
+  requests = @requests(address)
+  index = try requests.find_where(
+    request => request.requester.customer == customer and request.is_due(cutoff)
+  )
+  requests[index].requester
 }
 
-// Whether `after` is `before` without this request if it's due, and is otherwise the same.
+// Whether `after` is `before` without that request if there is one, and is otherwise the same.
 pub spec fn is_after_expiry(
   before: Table,
   after: Table,
-  requester: Requester,
+  customer: Name,
   address: Address,
   cutoff: Cutoff,
 ) -> Bool {
-  if before.is_due(requester, address, cutoff) {
+  if before.first_due(customer, address, cutoff) is some(requester) {
     is_after_release(before, after, requester, address)
   } else {
     identical(after, before)
   }
 }
 
-// Releases the request if it's due, which it may no longer be since a search found it. Returns the
+// Releases one of the customer's requests for the address that's due. It names no system, since
+// the request that a search found may since have been taken over, or renewed. Returns the
 // withdrawal, if it was the address's last.
-pub fn Table.expire(edit self, requester: Requester, address: Address, cutoff: Cutoff) -> Change?
+pub fn Table.expire(edit self, customer: Name, address: Address, cutoff: Cutoff) -> Change?
     fails nothing {
-  claim is_after_expiry(old self, self, requester, address, cutoff)
+  spec ended = (old self).first_due(customer, address, cutoff)
+
+  claim is_after_expiry(old self, self, customer, address, cutoff)
   claim result
-    == if (old self).held.has(address) and not @held.has(address) {
+    == if ended is some(requester) and not @held.has(address) {
       some(Change { action: :withdraw, address, requester, is_expiry: true })
     } else {
       none
     }
 
-  // No request goes unless it's this one, and it has an end that the clock has reached.
+  // No request goes unless it's that one, and it has an end that the clock has reached.
   claim every other: Address {
     every request in (old self).requests(other) {
       @requests(other).has(request)
         or (other == address
-          and request.requester == requester
+          and ended == request.requester
           and request.end is some(end)
           and end.time <= cutoff.now)
     }
   }
 
   blackhole = try @held.get(address)
-  if not blackhole.requests[try blackhole.find(requester)].is_due(cutoff) { return none }
+  index = try blackhole.requests.find_where(
+    request => request.requester.customer == customer and request.is_due(cutoff)
+  )
+  requester = blackhole.requests[index].requester
   withdrawal = @release(requester, address) catch _ { panic("a holder can always release") }
   Change { ..try withdrawal, is_expiry: true }
 }

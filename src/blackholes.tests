@@ -146,7 +146,7 @@ test "a request that's renewed after a search has found it doesn't end" {
 
   end = each<End?>(End { time: now + 1us, run: 1 }, none)
   _ = table.request(Request { requester: acme, end }, address, now)
-  expect table.expire(acme, address, Cutoff { now }) is none and table.holds(acme, address)
+  expect table.expire("acme", address, Cutoff { now }) is none and table.holds(acme, address)
 }
 
 fn acmes(system: Name) -> Requester { Requester { ..acme, system } }
@@ -224,4 +224,17 @@ test "two requests that a takeover joins end just when both would have, with or 
       expect joined.is_due(cutoff) == requests.all(request => request.is_due(cutoff))
     }
   }
+}
+
+test "a request that's taken over after a search has found it still ends, and no other does" {
+  var table = table_with(Map.of_pairs([("acme", ["192.0.2.0/24"])]))
+  (address, now) = (at("192.0.2.7"), Moment.from_ms(5))
+  _ = table.request(plain(acmes("noc")), address, now)
+  _ = table.request(Request { requester: acme, end: End { time: now, run: 1 } }, address, now)
+  expect table.find_due(Cutoff { now }, none, 9, 9).due == [(acme, address)]
+
+  expect table.take_over(takeover_of_ids) == 1
+  _ = table.request(plain(acme), address, now)
+  expect table.expire("acme", address, Cutoff { now }) is none
+  expect table.held.get(address)?.requests == [plain(acmes("noc")), plain(acme)]
 }

@@ -246,3 +246,25 @@ test "whatever fails as requests end, a confirmed renewal is kept, and the rest 
       .has(`info: withdraw address="192.0.2.2" requester="acme/ids" change=3 reason="expired"`)
   })
 }
+
+// The slow disk puts a takeover between each search for the request and the command to end it.
+test "a request ends in time while it keeps changing hands" {
+  set_time_limit(120s)
+  with_server(() => {
+    heirs = 60
+    for i in 0..=heirs { expect ask("s{i}", account_line("acme", "s{i}")) == "OK" }
+    expect ask("s0", "REQUEST 192.0.2.1 FOR 1") == "OK 1"
+    since = checkpoint()
+    set_disk_fault(:slow(60ms))
+    replies = tasks.map_index(heirs, i => {
+      _ = tasks.sleep(50ms * i)
+      ask("s{i + 1}", "TAKEOVER s{i}")
+    })
+
+    // The last takeover comes 2 s after the end.
+    taken = replies.count(reply => reply == "OK 1")
+    expect 0 < taken < heirs and replies[taken..].all(reply => reply == "OK 0")
+    expect route_lines(since).last()
+      == "info: withdraw address=\"192.0.2.1\" requester=\"acme/s{taken}\" change=1 reason=\"expired\""
+  })
+}

@@ -71,6 +71,7 @@ pub State is state_machine.InRows {
 }
 
 // `renew` takes the place of both kinds of request while memory is short, since it adds nothing.
+// `expire` goes by just its requester's customer, since the request may have changed hands.
 pub type Command =
   | assign(Assignments)
   | request(Requester, Address, now: Moment)
@@ -124,24 +125,13 @@ pub shared port Engine = state_machine.Machine<State, Command, Query, Answer, Re
 spec fn is_journaled(before: State, after: State, command: Command) -> Bool {
   match command {
     :request(requester, address, _)
-        | :timed_request(requester, address, _, _)
-        | :renew(requester, address, _)
-        | :release(requester, address)
-        | :expire(requester, address, _) => {
-      was_dropped = before.table.held.has(address)
-      is_dropped = after.table.held.has(address)
-      change = Change {
-        action: if is_dropped { :announce } else { :withdraw },
-        address,
-        requester,
-        is_expiry: command is :expire(_, _, _),
-      }
-
-      has_gained(
-        before.journal,
-        after.journal,
-        if was_dropped == is_dropped { [] } else { [change] },
-      )
+      | :timed_request(requester, address, _, _)
+      | :renew(requester, address, _)
+      | :release(requester, address) =>
+        is_route_noted(before, after, address, requester, is_expiry: false)
+    :expire(found, address, cutoff) => {
+      requester = before.table.first_due(found.customer, address, cutoff) else found
+      is_route_noted(before, after, address, requester, is_expiry: true)
     }
     :assign(_) => {
       if after.journal.changes.size < before.journal.changes.size { return false }
@@ -155,6 +145,27 @@ spec fn is_journaled(before: State, after: State, command: Command) -> Bool {
         and is_trimmed(before.journal, after.journal)
     }
   }
+}
+
+// Whether the journal has gained the address's announcement or withdrawal if it has entered or left
+// the table, and nothing else.
+spec fn is_route_noted(
+  before: State,
+  after: State,
+  address: Address,
+  requester: Requester,
+  is_expiry: Bool,
+) -> Bool {
+  was_dropped = before.table.held.has(address)
+  is_dropped = after.table.held.has(address)
+  change = Change {
+    action: if is_dropped { :announce } else { :withdraw },
+    address,
+    requester,
+    is_expiry,
+  }
+
+  has_gained(before.journal, after.journal, if was_dropped == is_dropped { [] } else { [change] })
 }
 
 // Whether the journal has gained just these changes, and lost none.
@@ -198,7 +209,7 @@ spec fn is_carried_out(before: Table, after: Table, command: Command) -> Bool {
       is_after_renewal(before, after, Request { requester, end }, address)
     :release(requester, address) => is_after_release(before, after, requester, address)
     :expire(requester, address, cutoff) =>
-      is_after_expiry(before, after, requester, address, cutoff)
+      is_after_expiry(before, after, requester.customer, address, cutoff)
     :take_over(takeover) => blackholes.is_after_takeover(before, after, takeover)
     :assign(assignments) => is_after_assign(before, after, assignments)
     :forget_new_ends | :mark_logged(_) => identical(after, before)
@@ -257,7 +268,7 @@ fn State.execute(edit self, command: Command) -> Answer fails Refusal {
     }
     :take_over(takeover) => :count(@table.take_over(takeover))
     :expire(requester, address, cutoff) => {
-      if @table.expire(requester, address, cutoff) is some(change) { @journal.add(change) }
+      if @table.expire(requester.customer, address, cutoff) is some(change) { @journal.add(change) }
       :done
     }
     :forget_new_ends => {
@@ -389,7 +400,8 @@ pub fn find_due(cutoff: Cutoff, after: Address?) -> Findings {
   found
 }
 
-// Ends those of the requests that are still due. If it fails, some may have ended.
+// Ends those of the requests that are still due, whoever has them now. If it fails, some may have
+// ended.
 pub fn expire(due: [(Requester, Address)], cutoff: Cutoff) {
   calls: List<state_machine.Call<Command, Query>> =
     due.map(((requester, address)) => :execute(:expire(requester, address, cutoff)))
