@@ -1,5 +1,5 @@
 // Checks the replies, the lists, the announcer's routes and the log against a model of the rules,
-// while requests end, blocks change hands and the server restarts.
+// while requests end, they and blocks change hands, and the server restarts.
 import server/scenarios {
   checkpoint, close, kill, listen_at, move_clock, power_loss, send_sigterm, start, wait,
   write_bytes, write_file,
@@ -49,6 +49,7 @@ table Term | words: Str   | hours: Int? {
 type Step =
   | request(Sender, Target, Term)
   | release(Sender, Target)
+  | takeover(Sender, named: Sender)  // Only the name of the second one's system is sent.
   | restart(Stop, Plan, has_grace: Bool)
 
 type Steps = List<Step> where it.size <= 11  // so that a run ends before midnight
@@ -93,6 +94,38 @@ fn Model.release(edit self, sender: Sender, target: Target, log_ending: Str = ""
   @requests.retain(request => request != (target, sender))
   if @holders(target).is_empty() { @note("withdraw", target, sender, log_ending) }
   "OK {@holders(target).size}"
+}
+
+fn Model.take_over(edit self, sender: Sender, system: Str) -> Text {
+  if system == sender.system { return "ERR bad-system" }
+  given = @requests.filter(
+    ((_, holder)) => holder.customer == sender.customer and holder.system == system
+  )
+  for request in given {
+    taken = (request.0, sender)
+
+    // If the sender holds the address too, its request lasts as long as either would have.
+    is_shared = @requests.has(taken)
+    is_spared = @spared.has(request) or (is_shared and @spared.has(taken))
+    _ = if is_spared { @spared.add(taken) } else { @spared.swap_remove(taken) }
+    own_end = @end_hours.swap_remove(taken)
+    if @end_hours.swap_remove(request) is some(hour) {
+      if not is_shared {
+        @end_hours[taken] = hour
+      } else if own_end is some(own_hour) {
+        @end_hours[taken] = max(hour, own_hour)
+      }
+    }
+
+    var renamed = List<(Target, Sender)>()
+    for held in @requests {
+      _ = renamed.push_unique(if held == request { taken } else { held })
+    }
+
+    @requests = renamed
+  }
+
+  "OK {given.size}"
 }
 
 // A request that has ended is released as if by its own requester.
@@ -206,6 +239,10 @@ test "the server agrees with a model of the rules" (steps: Steps) {
         :release(sender, target) => {
           expect send_as(sender.customer, sender.system, "RELEASE {target.address}")
             == model.release(sender, target)
+        }
+        :takeover(sender, named) => {
+          expect send_as(sender.customer, sender.system, "TAKEOVER {named.system}")
+            == model.take_over(sender, named.system)
         }
         :restart(stop, plan, has_grace) => {
           restart(stop, plan, has_grace)

@@ -20,7 +20,16 @@ table Verb | word: Str {
 // Both customers use the same names for their systems.
 type System = ids | noc
 
-data Step { is_acme: Bool, system: System, verb: Verb, target: Target }
+type Line = order(Verb, Target) | takeover(System)
+
+fn Line.words(self) -> Text {
+  match self {
+    :order(verb, target) => "{verb.word} {target.address}"
+    :takeover(named) => "TAKEOVER {named.name}"
+  }
+}
+
+data Step { is_acme: Bool, system: System, line: Line }
 type Steps = List<Step> where it.size <= 12
 
 // The second server runs at later times than the first.
@@ -46,7 +55,7 @@ fn told_to_bolt(steps: [Step]) -> List<Text> {
   with_server(() => {
     for step in steps {
       customer = if step.is_acme { "acme" } else { "bolt" }
-      reply = send_as(customer, step.system.name, "{step.verb.word} {step.target.address}\nLIST")
+      reply = send_as(customer, step.system.name, "{step.line.words()}\nLIST")
       if not step.is_acme { told.append(without_times(reply)) }
     }
 
@@ -62,6 +71,6 @@ fn told_to_bolt(steps: [Step]) -> List<Text> {
 
 test "what a customer is told doesn't depend on another's requests" (steps: Steps) {
   set_time_limit(120s)
-  secret = Step { is_acme: true, system: :ids, verb: :request, target: :acmes }
+  secret = Step { is_acme: true, system: :ids, line: :order(:request, :acmes) }
   expect told_to_bolt([secret] + steps) == told_to_bolt(steps.filter(step => not step.is_acme))
 }

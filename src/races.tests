@@ -18,7 +18,9 @@ table Target | address: Str {
   foreign    | "198.51.100.1"
 }
 
-type Action = request(Target) | release(Target) | list
+type System = ids | noc | waf
+
+type Action = request(Target) | release(Target) | takeover(System) | list
 data Step { system: Text, action: Action }
 
 // Which system holds which address, in the order in which they asked.
@@ -41,6 +43,17 @@ fn Model.apply(edit self, step: Step) -> Text {
       @requests.retain(request => request != (target, step.system))
       "OK {@holders(target).size}"
     }
+    :takeover(named) if named.name == step.system => "ERR bad-system"
+    :takeover(named) => {
+      count = @requests.count(request => request.1 == named.name)
+      var renamed = List<(Target, Text)>()
+      for (target, system) in @requests {
+        _ = renamed.push_unique((target, if system == named.name { step.system } else { system }))
+      }
+
+      @requests = renamed
+      "OK {count}"
+    }
     :list => {
       held = Target.all.filter(target => not @holders(target).is_empty())
       held.map(target => "{target.address} {@holders(target).join(",")}").join("; ")
@@ -58,6 +71,7 @@ fn perform(connection: Str, action: Action) -> Text? {
   match action {
     :request(target) => ask(connection, "REQUEST {target.address}")
     :release(target) => ask(connection, "RELEASE {target.address}")
+    :takeover(named) => ask(connection, "TAKEOVER {named.name}")
     :list => listing(connection).join("; ")
   }
 }
@@ -105,7 +119,7 @@ fn listed_addresses() -> List<Text> { listing("auditor").map(line => line.cut(' 
 // Two of the connections are the same requester.
 const systems: List<Text> = ["ids", "noc", "waf", "ids"]
 
-test "concurrent requests and releases match one order, and so do the routes" (
+test "concurrent requests, releases and takeovers match one order, and so do the routes" (
   scripts: [[Action; 3]; 4],
 ) {
   set_time_limit(120s)
@@ -160,6 +174,37 @@ test "whatever fails, confirmed changes are kept, and the announcer ends up with
 
     listen_at("announcer", announcer_port)
     expect announced_routes() == listed_addresses()
+  })
+}
+
+test "whatever fails, a takeover happens whole or not at all, and changes no route" {
+  set_time_limit(120s)
+  with_server(() => {
+    addresses = List.filled_by(600, i => "2001:db8:a::{(i + 1).hex(1)}")
+    _ = send_as("acme", "ids", addresses.map(address => "REQUEST {address}").join("\n"))
+    sign_in("acme", "noc")
+    expect ask("noc", "REQUEST {addresses[0]}") == "OK 2"
+    before = listing("noc")
+    wait(1s)
+
+    since = checkpoint()
+    reply = simulate(() => ask("noc", "TAKEOVER ids"))
+    if each(true, false) {
+      power_loss()
+      start([])
+    }
+
+    sign_in("acme", "auditor")
+    (left, whole) = (listing("auditor"), addresses.map(address => "{address} noc"))
+    match reply {
+      some("OK 600") => expect left == whole
+      some("ERR try-later") => expect left == before
+      some("ERR unconfirmed") | none => expect left == whole or left == before
+      else => panic("not a takeover's reply")
+    }
+
+    listen_at("announcer", announcer_port)
+    expect announced_routes() == addresses.sorted() and route_lines(since) == []
   })
 }
 
