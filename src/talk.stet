@@ -5,6 +5,7 @@ import tasks
 import server/auth_throttle
 import server/config
 import server/listener
+import server/slots
 import server/state_machine
 import ./addresses { Address }
 import ./blackholes { Refusal, Takeover }
@@ -245,8 +246,19 @@ fn reserve_room(order_count: Size) -> runtime.Reservation? {
 
 // Returns the line of reply.
 fn take_over(takeover: Takeover) -> Text {
-  count = state.take_over(takeover) catch failure { return protocol.failure_reply(failure) }
-  "OK {count}\n"
+  count = in_turn(takeover.heir.customer, () => state.take_over(takeover)) catch failure {
+    return protocol.failure_reply(failure)
+  }
+
+  if count is some(taken) { "OK {taken}\n" } else { "ERR try-later\n" }
+}
+
+// A takeover can keep the engine for tens of milliseconds, so it's given one at a time, and the
+// customers take turns. Returns none if this is canceled before its turn.
+fn in_turn<E>(customer: Name, work: fn() -> Size fails E) -> Size? fails E {
+  try slots.run_when_free("takeovers of {customer}", () => 1, forever, () => {
+    slots.run_when_free("takeovers", () => 1, forever, work)
+  })
 }
 
 fn send_list(edit connection: listener.Connection, customer: Name, with_ends: Bool) {

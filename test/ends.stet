@@ -4,13 +4,9 @@ import io
 import net
 import settings
 import tasks
-import ./harness { account_line, address, exchange, start_server }
+import ./harness { account_line, address, ask, exchange, keep_serving_bolt, start_server }
 
 const max_requests = 100_000
-
-fn ask(port: net.Port, customer: Str, line: Str) -> Text {
-  exchange(port, ["{account_line(customer, 0)}{line}\n"])[0].trim_prefix("OK\n")
-}
 
 // Requests a quota of addresses, from the one numbered `first`, and returns those that are granted.
 fn request_quota(port: net.Port, customer: Str, first: Int, ending: Str = "") -> List<Text> {
@@ -42,23 +38,6 @@ fn announce_until_withdrawn(announcer: net.Conn) {
 
     if not routes.is_empty() { has_had_routes = true }
     if Net.write(server, "OK\n") is not :sent { panic("couldn't confirm a batch") }
-  }
-}
-
-// Runs until it's canceled.
-fn keep_serving_bolt(port: net.Port) {
-  while tasks.sleep(50ms) is :woke {
-    began = Clock.monotonic()
-    reply = tasks.uncanceled(
-      10s,
-      () => ask(port, "bolt", "REQUEST 192.0.2.7 FOR 60\nLIST"),
-    ) catch _ {
-      panic("another customer couldn't connect")
-    }
-
-    if not reply.starts_with("OK 1\n192.0.2.7 ") or Clock.monotonic() - began > 2s {
-      panic("another customer wasn't served")
-    }
   }
 }
 

@@ -3,6 +3,7 @@ import conns { Conns }
 import exec
 import io
 import net
+import tasks
 
 pub fn start_server(
   port: net.Port,
@@ -61,3 +62,32 @@ pub fn account_line(customer: Str, system: Int) -> Text {
 }
 
 pub fn address(number: Int) -> Text { "10.{number >> 16}.{(number >> 8) & 255}.{number & 255}" }
+
+pub fn ask(port: net.Port, customer: Str, line: Str) -> Text {
+  exchange(port, ["{account_line(customer, 0)}{line}\n"])[0].trim_prefix("OK\n")
+}
+
+// Runs until it's canceled.
+pub fn keep_serving_bolt(port: net.Port) {
+  while tasks.sleep(50ms) is :woke {
+    began = Clock.monotonic()
+    reply = tasks.uncanceled(
+      10s,
+      () => ask(port, "bolt", "TAKEOVER nobody\nREQUEST 192.0.2.7 FOR 60\nLIST"),
+    ) catch _ {
+      panic("another customer couldn't connect")
+    }
+
+    if not reply.starts_with("OK 0\nOK 1\n192.0.2.7 ") or Clock.monotonic() - began > 2s {
+      panic("another customer wasn't served")
+    }
+  }
+}
+
+// Plays the announcer, and returns the first batch that it's sent.
+pub fn first_batch(announcer: net.Conn) -> Text {
+  :ok(server) = announcer.next_client() else panic("the server didn't connect")
+  var batch = List<u8>()
+  while not batch.ends_with("END\n") { batch.extend(server.next() else panic("no whole batch")) }
+  batch.utf8_lossy()
+}

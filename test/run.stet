@@ -4,7 +4,7 @@ import exec
 import io
 import net
 import settings
-import ./harness { account_line, address, exchange, start_server }
+import ./harness { account_line, address, exchange, first_batch, start_server }
 
 const max_requests = 100_000
 const max_requesters = 1000
@@ -29,14 +29,6 @@ fn fill_quota(port: net.Port) {
 
 fn lists(port: net.Port) -> List<Text> {
   exchange(port, ["acme", "bolt"].map(customer => account_line(customer, 0) + "LIST\n"))
-}
-
-// Plays the announcer, and returns the first batch that it's sent.
-fn first_batch(announcer: net.Conn) -> Text {
-  :ok(server) = announcer.next_client() else panic("the server didn't connect")
-  var batch = List<u8>()
-  while not batch.ends_with("END\n") { batch.extend(server.next() else panic("no whole batch")) }
-  batch.utf8_lossy()
 }
 
 // Sends a list, and then an order for each address in the quota, before it reads anything. Each
