@@ -42,14 +42,34 @@ fn take_over_and_kill(port: net.Port) {
   if exec.stop(restarted, :term, 10s) is not :exited(0) { panic("the server didn't stop cleanly") }
 }
 
+fn send_last(socket: net.Conn, lines: Str) -> Text {
+  if Net.write(socket, lines) is not :sent { panic("couldn't send") }
+  Net.shutdown(socket)
+  var replies = List<u8>()
+  while socket.next() is some(more) { replies.extend(more) }
+  replies.utf8_lossy()
+}
+
 // Two of acme's systems take its quota from each other, on many connections at once.
 fn flood_with_takeovers(port: net.Port) {
   server = start_server(port)
-  texts = List.filled_by(150, i => {
-    account_line("acme", i % 2) + "TAKEOVER {(1 - i % 2).zero_pad(63)}\n".repeat(2)
+
+  // They sign in first, since a busy listener would keep bolt in line behind so many newcomers.
+  sockets = List.filled_by(150, i => {
+    socket = net.connect("127.0.0.1", port)
+    if Net.write(socket, account_line("acme", i % 2)) is not :sent or socket.next() is none {
+      panic("couldn't sign in")
+    }
+
+    socket
   })
 
-  all_replies = tasks.cancel_when(() => exchange(port, texts), () => keep_serving_bolt(port))
+  all_replies = tasks.cancel_when(
+    () => tasks.map_index(sockets.size, i => {
+      send_last(sockets[i], "TAKEOVER {(1 - i % 2).zero_pad(63)}\n".repeat(2))
+    }),
+    () => keep_serving_bolt(port),
+  )
   for replies in all_replies {
     if replies.count("OK 0\n") + replies.count("OK {max_requests}\n") != 2 {
       panic("a takeover wasn't whole")
