@@ -104,6 +104,7 @@ pub fn RouteUpdate.is_empty(self) -> Bool { self is :changes(batch) and batch.ch
 pub type Query =
   | assignments
   | page(customer: Name, after: Address?)
+  | request_count(customer: Name)
   | find_due(Cutoff, after: Address?)
   | soonest_new_end
   | unlogged_changes
@@ -113,6 +114,7 @@ pub type Query =
 pub type QueryResult =
   | assignments(Assignments)
   | page(Page)
+  | request_count(Int)
   | findings(Findings)
   | soonest_new_end(Moment?)
   | changes(Batch)
@@ -310,6 +312,7 @@ fn State.look_up(self, query: Query) -> QueryResult {
   match query {
     :assignments => :assignments(@table.assignments)
     :page(customer, after) => :page(@table.page(customer, after, requests_per_page))
+    :request_count(customer) => :request_count(@table.request_count(customer))
     :find_due(cutoff, after) =>
       :findings(@table.find_due(cutoff, after, requests_per_search, expiries_at_once))
     :soonest_new_end => :soonest_new_end(@soonest_new_end)
@@ -327,6 +330,7 @@ fn State.route_update(self, next: Int?) -> RouteUpdate {
 
 // The engine can't tell a renewal from a new request, so it puts off nothing when memory is short.
 // Whoever sends a request checks the memory first, and sends `:renew` instead if there's none.
+// Whoever sends a takeover checks it too.
 fn may_grow(_command: Command) -> Bool { false }
 
 // What this refuses isn't logged, so a flood of requests that are put off takes no more memory.
@@ -384,6 +388,12 @@ pub fn take_over(takeover: Takeover) -> Size {
 pub fn page(customer: Name, after: Address?) -> Page {
   :page(found) = state_machine.look_up(Engine, :page(customer, after)) else panic("not a page")
   found
+}
+
+pub fn request_count(customer: Name) -> Int {
+  :request_count(count) =
+    state_machine.look_up(Engine, :request_count(customer)) else panic("not a count")
+  count
 }
 
 pub fn soonest_new_end() -> Moment? {

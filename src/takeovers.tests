@@ -1,4 +1,5 @@
 // What a customer sees of takeovers.
+import runtime
 import server/scenarios {
   checkpoint, close, kill, power_loss, send_sigterm, set_disk_fault, start, wait, write_bytes,
 }
@@ -186,5 +187,17 @@ test "a takeover that the disk hasn't confirmed isn't reported as done or as und
     wait(1s)
     set_disk_fault(:error)
     expect write_bytes("ids2", "TAKEOVER ids\n", 2m).bytes() == "ERR unconfirmed\n"
+  })
+}
+
+test "when memory is short a takeover is put off, and changes nothing" {
+  with_server(() => {
+    expect send("ids", "REQUEST 10.0.0.1") == "OK 1"
+    runtime.simulate_memory_shortage(true)
+    expect send("ids2", "TAKEOVER ids\nTAKEOVER ids2") == "ERR try-later\nERR bad-system"
+    expect listing("ids2") == ["10.0.0.1 ids"]
+
+    runtime.simulate_memory_shortage(false)
+    expect send("ids2", "TAKEOVER ids") == "OK 1"
   })
 }

@@ -21,6 +21,9 @@ const max_orders_at_once = 256
 // The most that a request adds to the table and the journal, with the copies that are made of it.
 const max_bytes_per_order = 1024
 
+// The most that a takeover needs for each request: a longer name, and a place in its list of them.
+const max_bytes_per_handover = 128
+
 // How much a client may send while it isn't reading. That fits a line for each request in a quota,
 // with the longest address and duration.
 const max_read_ahead = 7 << 20
@@ -63,7 +66,7 @@ pub fn handle_connection(edit connection: listener.Connection, tokens: config.To
   claim before state.page(_, _) { shares.take_seat returned some(_) }
 
   claim before sign_in(_, given) { identical(given, tokens) }
-  claim never uses Engine except [carry_out, state.take_over, state.page]
+  claim never uses Engine except [carry_out, state.request_count, state.take_over, state.page]
 
   // Any other way to reply stops reading, so it would be stuck if the client were still sending.
   claim never uses network except [
@@ -246,18 +249,28 @@ fn reserve_room(order_count: Size) -> runtime.Reservation? {
 
 // Returns the line of reply.
 fn take_over(takeover: Takeover) -> Text {
-  count = in_turn(takeover.heir.customer, () => state.take_over(takeover)) catch failure {
+  count = in_turn(takeover.heir.customer, () => take_over_if_room(takeover)) catch failure {
     return protocol.failure_reply(failure)
   }
 
   if count is some(taken) { "OK {taken}\n" } else { "ERR try-later\n" }
 }
 
+// The engine can't stop partway, so there has to be room for all of the customer's requests to
+// change hands before memory is short. Otherwise this returns none.
+fn take_over_if_room(takeover: Takeover) -> Size? {
+  request_count = state.request_count(takeover.heir.customer) catch _ { return none }
+  bytes = request_count * max_bytes_per_handover
+  if not config.has_memory_for_growth(bytes) { return none }
+  _room = try runtime.reserve(bytes)  // It stays set aside until the engine has answered.
+  state.take_over(takeover)
+}
+
 // A takeover can keep the engine for tens of milliseconds, so it's given one at a time, and the
 // customers take turns. Returns none if this is canceled before its turn.
-fn in_turn<E>(customer: Name, work: fn() -> Size fails E) -> Size? fails E {
+fn in_turn<E>(customer: Name, work: fn() -> Size? fails E) -> Size? fails E {
   try slots.run_when_free("takeovers of {customer}", () => 1, forever, () => {
-    slots.run_when_free("takeovers", () => 1, forever, work)
+    try slots.run_when_free("takeovers", () => 1, forever, work)
   })
 }
 

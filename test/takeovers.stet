@@ -1,4 +1,5 @@
-// Runs the built server while a whole quota changes hands, once and then over and over.
+// Runs the built server while a whole quota changes hands, once and then over and over, and while
+// there's too little memory for that.
 import exec
 import io
 import net
@@ -79,10 +80,40 @@ fn flood_with_takeovers(port: net.Port) {
   if exec.stop(server, :term, 10s) is not :exited(0) { panic("the server didn't stop cleanly") }
 }
 
+const customers: List<Text> = ["a", "b", "c", "d"]
+
+// Each customer fills its quota under a short name, for as long as the memory lasts. The longest
+// name for all of those would take more than is left.
+fn take_over_in_full_memory(port: net.Port) {
+  io.remove_tree("data")
+  io.save(
+    "blocks.json",
+    `{"a": ["10.0.0.0/10"], "b": ["10.64.0.0/10"], "c": ["10.128.0.0/10"], "d": ["10.192.0.0/10"]}`,
+  )
+  io.save("tokens", customers.map(name => "{name} 0 {name}-token-0123456789\n").join(""))
+  server = start_server(port, memory: "64M")
+  held = List.filled_by(customers.size, i => request_quota(port, customers[i], i << 22))
+  if held[0] < max_requests or held[3] == max_requests {
+    panic("the memory didn't fill as planned")
+  }
+
+  replies = tasks.map(customers, customer => ask(port, customer, "TAKEOVER a"))
+  for i, customer in customers {
+    is_taken = replies[i] == "OK {held[i]}\n"
+    if not is_taken and replies[i] != "ERR try-later\n" { panic("a takeover wasn't answered") }
+    if ask(port, customer, "LIST").count(if is_taken { " {heir}\n" } else { " a\n" }) != held[i] {
+      panic("a list doesn't match the takeover's reply")
+    }
+  }
+
+  if exec.stop(server, :term, 10s) is not :exited(0) { panic("the server didn't stop cleanly") }
+}
+
 fn main() {
   port = settings.port("PORT") else panic("PORT isn't set")
   io.save("blocks.json", `{"acme": ["10.0.0.0/8"], "bolt": ["192.0.2.0/24"]}`)
   io.save("tokens", "acme 0 acme-token-0123456789\nbolt 0 bolt-token-0123456789\n")
   take_over_and_kill(port)
   flood_with_takeovers(port)
+  take_over_in_full_memory(port)
 }
