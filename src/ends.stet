@@ -29,6 +29,16 @@ pub fn End.has_come(self, cutoff: Cutoff) -> Bool {
 // The end for one request that takes the place of two, in `this_run`. It comes once both of theirs
 // have, so it may have the time of one and the grace of the other. None stands for never.
 pub fn outlasting(a: End?, b: End?, this_run: RunId) -> End? {
+  claim (result is none) == (a is none or b is none)
+  claim if result is some(end) and a is some(one) and b is some(other) {
+    end.time == max(one.time, other.time) and every now: Moment {
+      every has_grace: Bool {
+        cutoff = Cutoff { now, only_run: if has_grace { this_run } else { none } }
+        end.has_come(cutoff) == (one.has_come(cutoff) and other.has_come(cutoff))
+      }
+    }
+  }
+
   (first, second) = (try a, try b)
   End {
     time: max(first.time, second.time),

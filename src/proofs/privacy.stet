@@ -41,6 +41,10 @@ pub fn others_make_no_difference(
 
     spec (busy_before, quiet_before) = (busy.table, quiet.table)
     proof blackholes.same_view(busy.table, quiet.table, customer, none)
+    if command is :take_over(takeover) and takeover.heir.customer == customer {
+      proof blackholes.same_held(busy.table, quiet.table, takeover.giver())
+    }
+
     outcome = outcome_of(edit busy, command)
     if concerns(command, customer) {
       if outcome_of(edit quiet, command) != outcome { return false }
