@@ -530,11 +530,6 @@ pub proof fn takeover_loses_nothing(
   }
 
   requests = before.requests(address)
-  prove is_handed_over(before, after, takeover, address)
-  prove every request in requests {
-    requests.count(other => other.requester == request.requester) == 1
-  }
-
   giver_is_gone(requests, takeover)
   prove every i in 0..requests.size {
     lives_on(requests[i], after.requests(address), takeover, cutoff)

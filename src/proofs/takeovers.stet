@@ -67,18 +67,4 @@ proof fn request_lives_on(requests: [Request], at: Int, takeover: Takeover, cuto
   claim lives_on(requests[at], handed_over(requests, takeover), takeover, cutoff)
 
   requesters_differ(requests)
-  left = handed_over(requests, takeover)
-  if requests.find_where(request => request.requester == takeover.giver()) is some(given) {
-    if requests.find_where(request => request.requester == takeover.heir) is some(own) {
-      if at == given or at == own {
-        kept = left[min(given, own)]
-        prove kept.requester == takeover.heir
-        prove requests[at].is_due(cutoff) or not kept.is_due(cutoff)
-      } else {
-        prove left[if at < max(given, own) { at } else { at - 1 }] == requests[at]
-      }
-    } else {
-      prove left[at].end == requests[at].end
-    }
-  }
 }
