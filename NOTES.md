@@ -22,7 +22,8 @@
 - A requester is one of a customer's systems, by the name that it gives in its account line. A customer's systems share its token, so one of them can sign in under another's name, or take over its requests, without its consent.
 - A takeover only ever means a system of the sender's own customer. It isn't a renewal: a request that changes hands keeps its end, any grace and its place, and its address keeps its time.
 - A takeover isn't logged. A later withdrawal names the new requester, and an announcement that's still waiting to be logged names the old one.
-- A takeover works at either quota. On a full disk it gets `ERR try-later`, even if there's nothing to take, as it may when memory is short. `bad-system` is checked first.
+- A takeover works at either quota. On a full disk it gets `ERR try-later`, even if there's nothing to take, and so it does if memory is short, or would be with 128 more bytes for each of the customer's requests. `bad-system` is checked first.
+- Takeovers are carried out one at a time, and customers take turns, so one customer's flood of them mostly delays its own.
 - The announcer is sent the lines that README.md gives, and has 30 s to confirm each batch. A customer's `OK` means that the change is saved, and doesn't wait for the announcer.
 - Taking a block away releases the requests in it, when the server starts with the new blocks. So a block that's left out by mistake loses its blackholes too.
 - Blocks that overlap between customers stop the start, since one customer could otherwise cut off another.

@@ -31,6 +31,7 @@ That prints `OK`, `OK 1`, a line such as `192.0.2.7 2027-01-07T09:30:00.123456Z 
 | `ACCOUNT customer system token`, first | `OK`. The *requester* is that system of that customer. A name has 1 to 63 letters, digits, `.`, `_` or `-` |
 | `REQUEST address`, `RELEASE address` | `OK n` once it's saved, where n is how many requesters now hold the address |
 | `REQUEST address FOR seconds` | The same, and the request ends that many seconds later. `seconds` is from 1 to 2592000 (30 days), in digits with no sign or leading zero |
+| `TAKEOVER system` | `OK n` once it's saved, where n is how many requests that system of the same customer held. The sender now has them all |
 | `LIST` | `address first-asked system,system,…` for each of the customer's addresses, in order, and then `END` |
 | `LIST ENDS` | The same, with each system as `system=end`. The end is a time in the form of first-asked, or `never` |
 
@@ -42,6 +43,7 @@ A script may send many lines without waiting, and gets the replies in order. It 
 | `not-held` | This requester has no request for the address |
 | `bad-address` | It isn't a single IPv4 or IPv6 address |
 | `bad-duration` | The word after `FOR` isn't such a number of seconds |
+| `bad-system` | The word after `TAKEOVER` is the sender's own name, or can't be a name |
 | `too-many` | The customer has 100,000 requests, or the address has 1,000 requesters |
 | `try-later` | Nothing was done, as when the disk is full. In a list it takes the place of `END`. Before sign-in it means that there's no room, and closes the connection |
 | `unconfirmed` | It may or may not have been saved. Send it again, as you would after no reply |
@@ -65,6 +67,20 @@ Once its end has come, a request is released as if by its own requester. If that
 Time runs on while the server is down. But a timed request from before a start lasts until the later of its end and `--grace` seconds after the server begins listening, unless it's renewed or released. Every start gives that afresh. `LIST ENDS` shows the saved end, even if it has passed.
 
 Ends go by the machine's clock. Setting it forward brings every end closer by that much, and requests whose ends it passes are ended at once, before their owners can renew. Setting it back makes them last that much longer. The grace is elapsed time, which the clock doesn't affect, so to set the clock far forward, stop the server first.
+
+## Replacing a detector
+To replace or rename the detector `ids`, stop it without releasing anything. Then sign in as the new one, and take over:
+
+    exec 3<>/dev/tcp/127.0.0.1/7000
+    printf '%s\n' 'ACCOUNT acme ids2 example-token-0123456789' 'TAKEOVER ids' 'LIST ENDS' >&3
+
+That's answered with `OK`, then `OK n` for the n requests that `ids` held, and then the list, in which `ids2` has them all. No route is announced or withdrawn, and nothing is logged. It works at either quota, and happens whole or not at all.
+
+- It isn't a renewal. Each request keeps its end, any grace and its place, so the new detector should start renewing the timed ones at once.
+- If both systems hold an address, their two requests become one, in the earlier place. It lasts as long as either would have, and one release undoes it.
+- If the old detector is still running, it stays connected, and its next renewal is a new request under its own name. Stop it, and send the `TAKEOVER` again.
+- A system that holds nothing gives `OK 0`. So does a misspelled name, and so may a repeat after `ERR unconfirmed`, so check the list.
+- On a full disk, or when memory is short, the reply is `ERR try-later` and nothing has changed.
 
 ## Connections
 The server holds as many connections as its limits on open files and memory allow, such as 704 with 1,024 files. A customer's *share* is a quarter of them, rounded down, and at least one, so there it's 176. All of its systems' signed-in connections count.
@@ -97,7 +113,8 @@ Of the table of requests and the commands that change it (src/blackholes.stet, s
 - A request adds its requester last, and a release removes its own. Neither touches anyone else's request, and each is answered with the number of requesters that the address then has.
 - A new address gets the time in the request that announced it, and keeps that until it's withdrawn. Reading the clock is only tested.
 - A repeated request replaces its own requester's end, and changes no other request, count, order or time. Anything that's refused changes nothing.
-- Ending a request releases it exactly when the end that it was last given has come and the grace doesn't cover it, by the time and the grace that the command carries. It takes away no other request, and none that has no end.
+- A takeover always succeeds once it reaches the table, and is answered with the number of requests that the named system held. That system is left with none, and each is now the sender's, with its end, grace and place. Two for one address become one in the earlier place, which is due just when both would have been. It changes no other request, no route and no address's time, and adds nothing to the journal. That it's saved whole or not at all is only tested.
+- An ending releases the first of an address's requests whose end has come and that the grace doesn't cover, by the time and the grace that the command carries, whichever system has it by then. It takes away no other request, and none that has no end.
 - Each step of the search for requests that are due moves on, and misses none in the addresses that it covers. Starting a search in time, joining its steps, reading the clock and timing the grace are only tested, so it's only tested that every timed request does end.
 - A change of blocks keeps exactly the requests that are still inside their customer's blocks, with their order, times and ends. An address's new owner gets none of the old one's requests.
 - The journal gains one announcement or withdrawal, with its requester, each time that an address enters or leaves the table, and nothing else. A withdrawal is marked as expired exactly when a request's ending caused it. It drops no change that hasn't been marked as logged.
@@ -117,12 +134,12 @@ Of a start (src/data_folder.stet):
 - The check of the data folder only passes if it found saved state and there's no `--new`, or found none and there is. Looking for that state, and making the check before anything else touches the folder, are only tested.
 
 Of a connection (src/talk.stet):
-- A client is only let in as the customer that the token check names. Its requests, releases and lists are made as that customer. The token check itself, and gathering the lines of a burst, are only tested.
+- A client is only let in as the customer that the token check names. Its requests, releases, takeovers and lists are made as that customer. The token check itself, and gathering the lines of a burst, are only tested.
 - A request's end is the clock's time plus the duration that was asked for, or none if none was. While the check of memory says that it's short, a request can only renew.
-- A client only uses the share of the customer that it has signed in as, and can't request, release or list until it's been counted.
+- A client only uses the share of the customer that it has signed in as, and can't request, release, take over or list until it's been counted.
 
-The rest is only tested: parsing lines, writing replies, reading data from before there were ends, putting the blocks in force at startup, and writing the log. The whole server is compared with a model through endings, changes of blocks and restarts, and with a second server that another customer isn't using. Simulations check that concurrent clients match one sequential order, and that confirmed changes, including last-moment renewals, survive crashes, power failures and a bad disk. test/run.stet runs the built server at its quotas, test/ends.stet as a whole quota ends and with its memory full, test/log.stet with a slow reader of its log, and test/shares.stet with a customer that tries to take every connection.
+The rest is only tested: parsing lines, writing replies, passing on a takeover's name and run, making it wait its turn and checking its memory, reading data from earlier builds, putting the blocks in force at startup, and writing the log. The whole server is compared with a model through takeovers, endings, changes of blocks and restarts, and with a second server that another customer isn't using. Simulations check that concurrent clients match one sequential order, and that confirmed changes, including last-moment renewals and takeovers, survive crashes, power failures and a bad disk. test/run.stet runs the built server at its quotas, test/ends.stet as a whole quota ends and with its memory full, test/takeovers.stet as a whole quota changes hands, test/log.stet with a slow reader of its log, and test/shares.stet with a customer that tries to take every connection.
 
 Two things are checked at run time, whenever saved data is loaded: that no two customers' blocks overlap, and that a snapshot's requests are inside its blocks.
 
-Measured once by hand, ten customers made a million requests in about 6 s, in 240 MB of memory, and a restart with them took under 1 s. Ending them all took about 5 s. Room for an end adds about 32 bytes to every request, timed or not, which is up to a quarter more than before.
+Measured once by hand, ten customers made a million requests in about 6 s, in 240 MB of memory, and a restart with them took under 1 s. Ending them all took about 5 s. Taking over one customer's 100,000 took about 40 ms, for which other customers wait. Room for an end adds about 32 bytes to every request, timed or not, which is up to a quarter more than before.

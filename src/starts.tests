@@ -150,6 +150,25 @@ test "data from before requests had ends opens, with its requests and their time
   })
 }
 
+// Written at a clean stop, by a server from before takeovers. A third request had ended by then.
+const files_before_takeovers: [(Str, [u8])] = embed "data_before_takeovers/"
+
+test "data from before takeovers opens, and its requests can be taken over" {
+  with_server(() => {
+    send_sigterm()
+    for (name, contents) in files_before_takeovers { write_file("old/{name}", contents) }
+    listen_at("announcer", announcer_port)
+    check_refused("old", "--new")
+    expect first_batch("old") == "FULL\nANNOUNCE 192.0.2.7\nANNOUNCE 192.0.2.8\nEND\n"
+    expect send_as("acme", "ids2", "TAKEOVER ids\nLIST ENDS").lines() == [
+      "OK 2",
+      "192.0.2.7 2027-01-07T17:21:35.880453Z ids2=never",
+      "192.0.2.8 2027-01-07T17:21:35.880453Z ids2=2027-01-07T17:31:35.880453Z",
+      "END",
+    ]
+  })
+}
+
 test "a grace that isn't from 0 to 3600 stops the start, and changes nothing" {
   with_server(() => {
     send_sigterm()
