@@ -106,28 +106,29 @@ Every connection begins with a `FULL` batch, and an announcer that falls over 10
 These are proved, for every call that returns. Of the blocks (src/customers.stet):
 - A customer may use exactly the addresses in the blocks that are listed for it, and no address is open to two customers. Reading the file, and turning a network into its first and last address, are only tested.
 
-Of the table of requests and the commands that change it (src/blackholes.stet, src/state.stet):
+Of the server's *table* of requests (src/blackholes.stet, src/state.stet). These say what a command does once it reaches the table, and a full disk may put it off before that:
 - Nobody holds an address outside their customer's blocks. A request or release for one is refused as `outside-blocks`, except that a request is put off first if memory is short.
 - An address is in the table exactly when a requester holds it, and no requester is counted twice.
 - A request inside the blocks succeeds unless it's new and either over a quota or short of memory, and a customer's quota counts just the requests that it holds. A release inside the blocks succeeds if the requester holds the address, and is otherwise refused as `not-held`.
 - A request adds its requester last, and a release removes its own. Neither touches anyone else's request, and each is answered with the number of requesters that the address then has.
-- A new address gets the time in the request that announced it, and keeps that until it's withdrawn. Reading the clock is only tested.
+- A new address gets the time in the request that announced it, and keeps that until it's withdrawn.
 - A repeated request replaces its own requester's end, and changes no other request, count, order or time. Anything that's refused changes nothing.
-- A takeover always succeeds once it reaches the table, and is answered with the number of requests that the named system held. That system is left with none, and each is now the sender's, with its end, grace and place. Two for one address become one in the earlier place, which is due just when both would have been. It changes no other request, no route and no address's time, and adds nothing to the journal. That it's saved whole or not at all is only tested.
-- An ending releases the first of an address's requests whose end has come and that the grace doesn't cover, by the time and the grace that the command carries, whichever system has it by then. It takes away no other request, and none that has no end.
-- Each step of the search for requests that are due moves on, and misses none in the addresses that it covers. Starting a search in time, joining its steps, reading the clock and timing the grace are only tested, so it's only tested that every timed request does end.
+- A takeover gives the sender all of the named system's requests, each with its end, grace and place, and is answered with how many there were. If both hold an address, their two requests become one in the earlier place, which lasts as long as either would have.
+- A takeover changes no other request, no route and no address's time, and adds nothing to the log. That it's saved whole or not at all is only tested.
+- A request only ends by itself once it's *due*, which means that its end has come and the grace doesn't cover it. Ending it takes away no other request, and one with no end never ends.
+- The server searches for due requests in steps, and a step misses none in the addresses that it covers. It isn't proved that a search starts in time or ever finishes, so it isn't proved that every timed request ends. Today a busy customer can put off other customers' endings for as long as it keeps sending (see REVIEWS.md).
 - A change of blocks keeps exactly the requests that are still inside their customer's blocks, with their order, times and ends. An address's new owner gets none of the old one's requests.
-- The journal gains one announcement or withdrawal, with its requester, each time that an address enters or leaves the table, and nothing else. A withdrawal is marked as expired exactly when a request's ending caused it. It drops no change that hasn't been marked as logged.
+- The log and the announcer are fed from a saved *journal*. It gains one announcement or withdrawal, with its requester, each time that an address enters or leaves the table, and nothing else. A withdrawal is marked as expired exactly when a request's ending caused it. The journal keeps each change until it's marked as logged.
 - A page of a list has the customer's next addresses in order, skips none, and names no other customer's system. It only ends the list if there are no more. Joining the pages is only tested.
 
 Of runs of commands (src/proofs/):
 - An announcer that applies its next update has exactly the table's routes, whatever commands have run since its last. No update announces a route twice, or withdraws one that's missing. Asking for each update from where the last one ended, and sending it, are only tested.
 - A snapshot's rows bring back the same blocks, requests, times, ends, quotas and journal. Saving and reading the rows is only tested.
-- A customer gets the same counts, refusals and pages whatever other customers hold or do. That leaves out timing, and the `try-later` or `unconfirmed` that anyone may get when the server's disk, memory or connections run out.
+- A customer gets the same counts, refusals and pages whatever other customers hold or do, provided that its timed requests end at the same points. Other customers can delay those endings, and its replies. They can also use up the disk, memory or connections, so that it gets `try-later` or `unconfirmed`.
 
 Of the shares (src/shares.stet):
 - The share is a quarter of the number that the listener says it can hold, rounded down, and at least one. No customer has more connections counted than that.
-- The count refuses a sign-in exactly when that customer is at its share and has no silent connection. A connection is only picked for closing at the share, and is one of that customer's own that has waited for input for 5 s. A sign-in takes no other connection off the count.
+- The share keeps a sign-in out exactly when that customer is at its share and has no silent connection. A connection is only picked to make room at the share, and it's one of that customer's own that has waited for input for 5 s. A full server may also turn away or drop anyone, which no proof covers.
 - Noting when a connection is waiting and what it's owed, closing the one that's picked, taking one that has ended off the count, and leaving room when clients are turned away are only tested.
 
 Of a start (src/data_folder.stet):
@@ -138,7 +139,13 @@ Of a connection (src/talk.stet):
 - A request's end is the clock's time plus the duration that was asked for, or none if none was. While the check of memory says that it's short, a request can only renew.
 - A client only uses the share of the customer that it has signed in as, and can't request, release, take over or list until it's been counted.
 
-The rest is only tested: parsing lines, writing replies, passing on a takeover's name and run, making it wait its turn and checking its memory, reading data from earlier builds, putting the blocks in force at startup, and writing the log. The whole server is compared with a model through takeovers, endings, changes of blocks and restarts, and with a second server that another customer isn't using. Simulations check that concurrent clients match one sequential order, and that confirmed changes, including last-moment renewals and takeovers, survive crashes, power failures and a bad disk. test/run.stet runs the built server at its quotas, test/ends.stet as a whole quota ends and with its memory full, test/takeovers.stet as a whole quota changes hands, test/log.stet with a slow reader of its log, and test/shares.stet with a customer that tries to take every connection.
+The rest is only tested:
+- Parsing lines, passing takeovers and lists on to the table, and writing replies and the log.
+- Reading the clock, timing the grace, and telling which requests are from before the start and so get it.
+- Making a takeover wait its turn, and checking that there's memory for it.
+- Keeping confirmed changes through a crash, reading data from earlier builds, and putting the blocks in force at startup.
+
+The whole server is compared with a model through takeovers, endings, changes of blocks and restarts, and with a second server that another customer isn't using. Simulations check that concurrent clients match one sequential order, and that confirmed changes, including last-moment renewals and takeovers, survive crashes, power failures and a bad disk. test/run.stet runs the built server at its quotas, test/ends.stet as a whole quota ends and with its memory full, test/takeovers.stet as a whole quota changes hands, test/log.stet with a slow reader of its log, and test/shares.stet with a customer that tries to take every connection.
 
 Two things are checked at run time, whenever saved data is loaded: that no two customers' blocks overlap, and that a snapshot's requests are inside its blocks.
 
