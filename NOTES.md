@@ -1,8 +1,5 @@
 # Notes
 
-## Open questions
-- What should a takeover do with an address that both systems hold? The ticket has a request keep its end and its place, but the sender can only have one (rule 4), and neither may end early (rule 9). So for now the two become one request, with the later end, or none if either has none, any grace that either has, and the earlier of their places. It counts in `OK n`, and makes room for one more request in the quota.
-
 ## Rules that must always hold
 1. Nobody can blackhole or release an address outside their own blocks. Trying is refused, and changes nothing.
 2. An address is dropped exactly when at least one requester holds it, so it's withdrawn only after the last one releases it.
@@ -21,6 +18,7 @@
 ## Other rules
 - A requester is one of a customer's systems, by the name that it gives in its account line. A customer's systems share its token, so one of them can sign in under another's name, or take over its requests, without its consent.
 - A takeover only ever means a system of the sender's own customer. It isn't a renewal: a request that changes hands keeps its end, any grace and its place, and its address keeps its time.
+- If both systems in a takeover hold an address, their two requests become one, with the later end, or none if either has none, any grace that either has, and the earlier of their places. It counts in `OK n`, and makes room for one more request in the quota.
 - A takeover isn't logged. A later withdrawal names the new requester, and an announcement that's still waiting to be logged names the old one.
 - A takeover works at either quota. On a full disk it gets `ERR try-later`, even if there's nothing to take, and so it does if memory is short, or would be with 128 more bytes for each of the customer's requests. `bad-system` is checked first.
 - Takeovers are carried out one at a time, and customers take turns, so one customer's flood of them mostly delays its own.
