@@ -3,7 +3,7 @@ import tasks
 import server/scenarios {
   checkpoint, close, kill, listen_at, send_sigterm, set_disk_fault, start, wait, write_bytes,
 }
-import ./scenes { announcer_port, route_lines, send, sign_in, with_server }
+import ./scenes { announcer_port, route_lines, send, send_as, sign_in, with_server }
 
 with scenarios
 
@@ -78,6 +78,36 @@ test "a heartbeat that isn't confirmed ends the connection, with a warning" {
     expect write_bytes("announcer", each("", "NO\n"), reply_timeout + 1s).is_closed()
     expect since.was_logged("the announcer may be out of date")
     expect receive() == "FULL\nEND\n"
+  })
+}
+
+// None of these changes a route, once the address is held.
+table Chatter | line: Str {
+  renewal     | "REQUEST 192.0.2.7 FOR 600"
+  refused     | "REQUEST 203.0.113.1"
+  not_held    | "RELEASE 192.0.2.8"
+  takeover    | "TAKEOVER nobody"
+  list        | "LIST"
+}
+
+// On the slow disk, a command comes in whenever the server looks for changes.
+test "a heartbeat follows 5 s of quiet, whatever customers send" (chatter: [Chatter; 3]) {
+  set_time_limit(120s)
+  with_server(() => {
+    expect send_as("acme", "ids", "REQUEST 192.0.2.7") == "OK 1"
+    for i in 0..chatter.size { sign_in("acme", "system-{i}") }
+    accept_and_confirm("FULL\nANNOUNCE 192.0.2.7\nEND\n")
+    set_disk_fault(:slow(300ms))
+    end = Clock.monotonic() + 7s
+    _ = tasks.all(
+      () => expect receive(4500ms) == "" and receive(2s) == "END\n",
+      () => tasks.each_index(chatter.size, i => {
+        while Clock.monotonic() < end {
+          wait(70ms * i)
+          _ = send("system-{i}", chatter[i].line)
+        }
+      }),
+    )
   })
 }
 
