@@ -63,10 +63,10 @@ fn wait_for_update(next: Int?) -> RouteUpdate {
   loop {
     found = state_machine.on_change().watch(watch => {
       update = state.route_update(next)
-      if update.is_empty() and watch.wait(heartbeat_due - Clock.monotonic()) is :woke {
-        return none
-      }
 
+      // After any command, a watch says that it woke, even if it had no time left to wait.
+      time_left = heartbeat_due - Clock.monotonic()
+      if update.is_empty() and time_left > 0s and watch.wait(time_left) is :woke { return none }
       some(update)
     })
 
