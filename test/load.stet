@@ -94,9 +94,20 @@ pub fn sign_in(port: net.Port, customer: Str, system: Int = 0) -> net.Conn {
   socket
 }
 
+pub fn read_list(socket: net.Conn) {
+  socket.add("LIST\n")
+  var tail = List<u8>()
+  while not tail.ends_with("END\n") {
+    tail = concat([tail.last_items(20), socket.next() else panic("a list was cut off")])
+    if tail.ends_with("ERR try-later\n") { panic("a list was put off") }
+  }
+}
+
 pub fn acmes(count: Size, first: Int = 0) -> List<Text> {
   List.filled_by(count, i => address(first + i))
 }
+
+pub fn cores_quota() -> List<Text> { List.filled_by(100_000, i => address((16 << 16) + i)) }
 
 pub fn request_lines(addresses: [Text], ending: Str = "") -> Text {
   addresses.map(text => "REQUEST {text}{ending}\n").join("")
@@ -124,6 +135,24 @@ pub fn keep_sending(port: net.Port, lines: Str, system: Int = 0) {
   loop { _ = send(socket, lines) }
 }
 
+type Counter { last: Int = 0 }
+
+fn Counter.next_address(edit self) -> Text {
+  @last += 1
+  "2001:db8:a::{(@last >> 16).hex(1)}:{(@last & 0xffff).hex(1)}"
+}
+
+shared port Scan = Counter { next_address }
+default Scan = Counter {}
+
+// Plays a detector that follows a scan of its block, so its addresses are new and ascending.
+pub fn keep_scanning(port: net.Port) {
+  socket = sign_in(port, "acme")
+  loop {
+    _ = send(socket, request_lines(List.filled_by(256, _ => Scan.next_address()), " FOR 1"))
+  }
+}
+
 pub fn pause(duration: Duration) {
   if tasks.sleep(duration) is not :woke { fail NoAnswer {} }
 }
@@ -135,5 +164,38 @@ pub fn check_announced(addresses: [Text], allowed: Duration) {
       if Clock.monotonic() > deadline { panic("{route} wasn't announced within {allowed}") }
       pause(20ms)
     }
+  }
+}
+
+// Requests whose ends are all between the two times.
+pub type Timed { addresses: List<Text>, earliest: MonotonicTime, latest: MonotonicTime }
+
+pub fn request_for(port: net.Port, customer: Str, addresses: [Text], duration: Duration) -> Timed {
+  earliest = Clock.monotonic() + duration
+  request(port, customer, addresses, " FOR {duration.seconds()}")
+  latest = Clock.monotonic() + duration
+  check_announced(addresses, duration)
+  Timed { addresses, earliest, latest }
+}
+
+pub fn Timed.check_withdrawn(self, allowed: Duration) {
+  for route in @addresses {
+    while Announcer.has(route) {
+      if Clock.monotonic() > @latest + allowed { panic("{route} ended over {allowed} late") }
+      pause(20ms)
+    }
+
+    if Clock.monotonic() < @earliest { panic("{route} ended early") }
+  }
+}
+
+// bolt signs in afresh up to ten times a second, for that long.
+pub fn check_sign_ins(port: net.Port, duration: Duration) {
+  end = Clock.monotonic() + duration
+  while Clock.monotonic() < end {
+    began = Clock.monotonic()
+    _ = sign_in(port, "bolt")
+    if Clock.monotonic() - began > 5s { panic("bolt waited over 5 s to sign in") }
+    pause(100ms)
   }
 }
