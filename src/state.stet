@@ -17,7 +17,7 @@ import ./ends { Cutoff, End }
 import ./journal { Batch, Change, Journal, replay }
 
 // A long list is read a page at a time, so that it doesn't hold up other customers.
-const requests_per_page = 500
+pub const requests_per_page = 500
 
 // So is the search for requests that are due. Those that one step finds share a wait for the disk,
 // but each takes about 1 KB meanwhile, which has to fit when memory is short.

@@ -14,6 +14,7 @@ import ./ends { End, RunId }
 import ./protocol { Order, max_line_size }
 import ./shares { Seat }
 import ./state { Answer, Command, Engine, Query, QueryResult, State }
+import ./turns
 
 const signed_in_idle_timeout = 10m
 const max_orders_at_once = 256
@@ -92,15 +93,17 @@ pub fn handle_connection(edit connection: listener.Connection, tokens: config.To
     match line {
       :order(first) => {
         orders = read_waiting_orders(edit connection, first)
-        send(edit connection, carry_out(orders, requester, run))
+        replies =
+          turns.run(requester.customer, orders.size, () => carry_out(orders, requester, run))
+        send(edit connection, replies else "ERR try-later\n".repeat(orders.size))
       }
       :takeover(system) if system != requester.system => {
         send(edit connection, take_over(Takeover { heir: requester, system, run }))
       }
       :list(with_ends) => send_list(edit connection, requester.customer, with_ends)
-      :bad_address => send(edit connection, "ERR bad-address\n")
-      :bad_duration => send(edit connection, "ERR bad-duration\n")
-      :takeover(_) | :bad_system => send(edit connection, "ERR bad-system\n")
+      :bad_address => refuse(edit connection, requester.customer, "ERR bad-address\n")
+      :bad_duration => refuse(edit connection, requester.customer, "ERR bad-duration\n")
+      :takeover(_) | :bad_system => refuse(edit connection, requester.customer, "ERR bad-system\n")
     }
   }
 }
@@ -270,19 +273,32 @@ fn take_over_if_room(takeover: Takeover) -> Size? {
 // customers take turns. Returns none if this is canceled before its turn.
 fn in_turn<E>(customer: Name, work: fn() -> Size? fails E) -> Size? fails E {
   try slots.run_when_free("takeovers of {customer}", () => 1, forever, () => {
-    try slots.run_when_free("takeovers", () => 1, forever, work)
+    try turns.run_alone(work)
   })
 }
 
 fn send_list(edit connection: listener.Connection, customer: Name, with_ends: Bool) {
   var after: Address? = none
   loop {
-    page = state.page(customer, after) catch _ { return send(edit connection, "ERR try-later\n") }
+    found = turns.run(
+      customer,
+      state.requests_per_page,
+      () => state.page(customer, after),
+    ) catch _ {
+      none
+    }
+
+    page = found else return send(edit connection, "ERR try-later\n")
     lines =
       page.entries.map(((address, blackhole)) => protocol.list_line(address, blackhole, with_ends))
     send(edit connection, lines.join(""))
     after = page.resume_after else return send(edit connection, "END\n")
   }
+}
+
+fn refuse(edit connection: listener.Connection, customer: Name, reply: Str) {
+  turns.pass(customer)
+  send(edit connection, reply)
 }
 
 // A simple script sends all of its lines before it reads a reply, so this reads on while it waits.
