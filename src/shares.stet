@@ -6,6 +6,8 @@ import ./customers { Name }
 
 const silence = 5s
 const delivery_check_interval = 250ms
+const hang_up_checks = 5
+const hang_up_check_interval = 100us
 
 // A reply that a client has stopped taking is owed for as long as the listener waits on a write.
 const stuck_reply_timeout = listener.Options {}.write_timeout
@@ -150,10 +152,21 @@ pub unique type Seat { customer: Name, number: Int } cleanup Shares.leave(custom
 
 // If the customer is at its share, this closes one of its silent connections, or else returns none.
 pub fn take_seat(customer: Name, socket: net.ConnId) -> Seat? {
-  admission = try Shares.admit(customer, socket, Clock.monotonic())
+  admission = try admit_after_hang_ups(customer, socket)
   seat = Seat { customer, number: admission.number }
   if admission.displaced is some(silent) { Net.close(silent) }
   seat
+}
+
+// A client that hangs up and signs in again may be heard before its old connection is seen to have
+// ended, so this lets the server catch up before it gives up.
+fn admit_after_hang_ups(customer: Name, socket: net.ConnId) -> Admission? {
+  for _ in 0..hang_up_checks {
+    if Shares.admit(customer, socket, Clock.monotonic()) is some(admission) { return admission }
+    if tasks.sleep(hang_up_check_interval) is not :woke { return none }
+  }
+
+  Shares.admit(customer, socket, Clock.monotonic())
 }
 
 // Runs `wait`, which waits for input once every reply is written. Only then can the seat be given

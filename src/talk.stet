@@ -38,6 +38,11 @@ pub const options: listener.Options = listener.Options {
 
   // Requests outlive their connection, so an idle client loses nothing by making room.
   evict_when_full: :any_idle,
+
+  // The listener can't tell customers apart, so it would hold up or reject one's new clients for
+  // another's. A sign-in is cheap, and all that follows it waits for a turn.
+  queues_new_callers: false,
+  accept_queue_timeout: forever,
 }
 
 // The longest that the listener keeps a connection after its last reply.
