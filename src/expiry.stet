@@ -5,6 +5,7 @@ import server/listener
 import ./addresses { Address }
 import ./ends { Cutoff, RunId }
 import ./state
+import ./turns
 
 // The clock is read this often, since it may be set at any time.
 const check_interval = 500ms
@@ -38,19 +39,39 @@ fn Sweeper.sweep_if_due(edit self) {
 
 fn has_passed(time: Moment?) -> Bool { time is some(moment) and moment <= Clock.now() }
 
-// Ends each request that's due, and returns the earliest end that it saw.
-fn Sweeper.sweep(self) -> Moment? {
-  var soonest: Moment? = none, after: Address? = none
-  while not listener.is_stopping() {
-    found = state.find_due(@cutoff(), after)
-    if not found.due.is_empty() { state.expire(found.due, @cutoff()) }
-    soonest = ends.earlier(soonest, found.soonest)
-    after = found.resume_after else break
-  }
+// A pass through the table, which has got as far as `after`. It only ends what was due at `now`,
+// when it began, or a customer could keep it going with requests that end just ahead of it.
+data Sweep { now: Moment, after: Address? = none, soonest: Moment? = none }
 
-  soonest
+// Ends each request that's due, and returns the earliest end that it saw.
+//
+// It has the engine to itself for as long as it waited for it. So it gets half of the time, however
+// long customers' turns take.
+fn Sweeper.sweep(self) -> Moment? {
+  var sweep = Sweep { now: Clock.now() }
+  loop {
+    asked = Clock.monotonic()
+    has_more = turns.run_alone(() => @advance(edit sweep, Clock.monotonic() - asked))
+    if has_more != true { return sweep.soonest }
+  }
 }
 
-fn Sweeper.cutoff(self) -> Cutoff {
-  Cutoff { now: Clock.now(), only_run: if Clock.monotonic() < @grace_end { @run } else { none } }
+// Takes one step, and more until the time is up. Returns false once the sweep is over.
+fn Sweeper.advance(self, edit sweep: Sweep, time: Duration) -> Bool {
+  deadline = Clock.monotonic() + time
+  while not listener.is_stopping() {
+    sweep.now = min(sweep.now, Clock.now())  // The clock may have been set back.
+    cutoff = @cutoff(sweep.now)
+    found = state.find_due(cutoff, sweep.after)
+    if not found.due.is_empty() { state.expire(found.due, cutoff) }
+    sweep.soonest = ends.earlier(sweep.soonest, found.soonest)
+    sweep.after = found.resume_after else break
+    if Clock.monotonic() >= deadline { return true }
+  }
+
+  false
+}
+
+fn Sweeper.cutoff(self, now: Moment) -> Cutoff {
+  Cutoff { now, only_run: if Clock.monotonic() < @grace_end { @run } else { none } }
 }

@@ -16,27 +16,16 @@ const lines_per_turn = 4
 // More turns than there can ever be at once.
 const all_turns = 1 << 30
 
-fn among_own<R, E>(customer: Name, lines: Size, work: fn() -> R fails E) -> R? fails E {
-  slots.run_when_free_by_size(
-    "turns of {customer}",
-    lines + lines_per_turn,
-    lines_at_once,
-    forever,
-    work,
-  )
-}
-
 // Runs `work`, which has the engine carry out or list so many of the customer's lines.
 pub fn run<R, E>(customer: Name, lines: Size, work: fn() -> R fails E) -> R? fails E {
-  try among_own(
-    customer,
-    lines,
-    () => slots.run_when_free_by_size("turns", 1, all_turns, forever, work),
-  )
+  size = lines + lines_per_turn
+  try slots.run_when_free_by_size("turns of {customer}", size, lines_at_once, forever, () => {
+    slots.run_when_free_by_size("turns", 1, all_turns, forever, work)
+  })
 }
 
 // Takes the turn of a line that's answered without the engine.
-pub fn pass(customer: Name) { _ = among_own(customer, 1, () => tasks.sleep(0s)) }
+pub fn pass(customer: Name) { _ = run(customer, 1, () => tasks.sleep(0s)) }
 
 // Runs `work` while nobody else has a turn.
 pub fn run_alone<R, E>(work: fn() -> R fails E) -> R? fails E {
