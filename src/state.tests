@@ -1,3 +1,4 @@
+import runtime
 import tasks
 
 test "an announcer that's further behind than the journal goes gets every route again" {
@@ -101,4 +102,70 @@ test "any customer's blocks can be changed when requests have filled the memory"
   })
 
   expect counts == (100_000 - lost, lost)
+}
+
+type Departure = released | ended | merged
+
+table Crowd | addresses: Int | systems: Int {
+  deep      | 4              | 200
+  medium    | 40             | 20
+  wide      | 400            | 2
+}
+
+// A crowd requests new addresses, and then all but the first few of its systems leave them.
+data Visit { crowd: Crowd, stayers: Stayers, departure: Departure }
+type Stayers = Int where 0 <= it <= 5
+type Visits = List<Visit> where it.size <= 3
+
+fn State.play(edit self, visit: Visit, network: Int) {
+  hosts = List.filled_by(visit.crowd.addresses, host => {
+    addresses.parse("10.{network}.{host >> 8}.{host & 255}") else panic("bad address")
+  })
+
+  systems = List.filled_by(visit.crowd.systems, i => Requester { customer: "c0", system: "s{i}" })
+  now = Moment.epoch()
+  for requester in systems {
+    for host in hosts {
+      _ = @execute(:timed_request(requester, host, now, End { time: now + 1s, run: 0 }))
+    }
+  }
+
+  for requester in systems[min(visit.stayers, systems.size)..] {
+    match visit.departure {
+      :released => for host in hosts { _ = @execute(:release(requester, host)) }
+      :ended => for host in hosts {
+        _ = @execute(:renew(requester, host, End { time: now, run: 0 }))
+        _ = @execute(:expire(requester, host, Cutoff { now }))
+      }
+      :merged => if requester != systems[0] {
+        _ = @execute(:take_over(Takeover { heir: systems[0], system: requester.system, run: 0 }))
+      }
+    }
+  }
+
+  @journal.mark_logged(@journal.end(), 1)
+}
+
+fn memory_left() -> Int { runtime.read(:memory_left) else panic("there's no limit") }
+
+test "whatever has come and gone, the state takes about as much memory as after a restart" (
+  visits: Visits,
+) {
+  set_time_limit(120s)
+  (used, needed) = tasks.isolated(limits: crowded_limits, () => {
+    at_first = memory_left()
+    var state = State {}
+    _ = state.execute(:assign(assignments_of(["10.0.0.0/8"])))
+    for i, visit in visits { state.play(visit, i) }
+
+    before_restart = memory_left()
+    var restored = State {}
+    state.each_row(row => restored.restore(row))
+    after_restart = memory_left()
+    expect restored.table.held.size == state.table.held.size
+    (at_first - before_restart, before_restart - after_restart)
+  })
+
+  // The table's map may keep one node of about 14 KB, however few addresses are left in it.
+  expect used <= needed * 3 / 2 + 16_000
 }
