@@ -37,6 +37,15 @@ fn Blackhole.find(self, requester: Requester) -> Size? {
   @requests.find_where(request => request.requester == requester)
 }
 
+// A list keeps its room as it empties. It grows by doubling, so this frees the room as it halves.
+fn remove_request(edit requests: List<Request>, index: Size) {
+  require index < requests.size
+  claim identical(requests, (old requests).without(index))
+
+  _ = requests.remove(index)
+  if requests.size.is_power_of_two() { requests.shrink_to_fit() }
+}
+
 pub type Table {
   pub readonly assignments: Assignments = Assignments.empty(),
   pub readonly held: SortedMap<Address, Blackhole> = SortedMap.new(),
@@ -445,7 +454,7 @@ pub fn Table.release(edit self, requester: Requester, address: Address) -> Chang
   if not @assignments.allows(requester.customer, address) { fail Refusal.outside_blocks }
   edit blackhole = @held.get(address) else fail Refusal.not_held
   index = blackhole.find(requester) else fail Refusal.not_held
-  _ = blackhole.requests.remove(index)
+  remove_request(edit blackhole.requests, index)
   @request_counts.get_or_insert(requester.customer, 0) -= 1
   prove every customer: Name {
     (@request_counts.get(customer) else 0) == requests_of(@held, customer)
@@ -608,7 +617,7 @@ fn Table.hand_over(edit self, takeover: Takeover, address: Address) {
   // The heir can only have one request, and neither of the two may end early.
   end = ends.outlasting(blackhole.requests[given].end, blackhole.requests[own].end, takeover.run)
   blackhole.requests[min(given, own)] = Request { requester: takeover.heir, end }
-  _ = blackhole.requests.remove(max(given, own))
+  remove_request(edit blackhole.requests, max(given, own))
   @request_counts.get_or_insert(takeover.heir.customer, 0) -= 1
 }
 

@@ -97,6 +97,7 @@ pub fn Journal.mark_logged(edit self, end: Int, keep: Size) {
   surplus = @first_unlogged - @first - keep
   if surplus >= keep {
     @changes.remove_range(0, surplus)
+    @changes.shrink_to_fit()
     @first += surplus
   }
 }
