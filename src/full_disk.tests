@@ -1,4 +1,5 @@
 // The grace that timed requests get after a spell in which they couldn't be renewed.
+import tasks
 import server/scenarios { checkpoint, set_disk_fault, wait }
 import ./scenes { first_asked, listing, route_lines, send, sign_in, start_with_grace, with_server }
 
@@ -38,5 +39,41 @@ test "after a full disk, a request that's renewed stays, and one that isn't gets
     expect first_asked(send("ids", "LIST")) == first_asked(before)
     expect route_lines(since)
       == [`info: withdraw address="198.51.100.2" requester="bolt/ids" change=2 reason="expired"`]
+  })
+}
+
+// The disk has room for so many steps of 30 ms, and is then full for so many.
+type Spells = List<(u8, u8)> where it.size <= 3
+type Seconds = Int where 1 <= it <= 3
+
+test "however the disk fills, a detector that renews within its duration and the grace keeps its route" (
+  spells: Spells,
+  duration: Seconds,
+  grace: Seconds,
+) {
+  set_time_limit(120s)
+  with_grace(grace, () => {
+    renewal = "REQUEST 198.51.100.1 FOR {duration}"
+    interval = Duration.from_seconds(min(duration, grace)) - 300ms
+    expect send("ids", renewal) == "OK 1"
+    since = checkpoint()
+    end = Clock.monotonic() + 30ms * spells.sum(((room, full)) => Int(room) + full) + 4s
+    _ = tasks.all(
+      () => while Clock.monotonic() < end {
+        wait(interval)
+        expect send("ids", renewal) is "OK 1" | "ERR try-later"
+      },
+      () => for (room, full) in spells {
+        wait(30ms * Int(room))
+        set_disk_fault(:full)
+        wait(30ms * Int(full))
+        set_disk_fault(:ok)
+      },
+    )
+    expect route_lines(since) == []
+
+    // Once it stops, its request does end.
+    wait(Duration.from_seconds(duration + 2))
+    expect listing("ids") == []
   })
 }
