@@ -1,7 +1,7 @@
 // When a timed request ends.
 import bytes { Bytes }
 
-// Tells one run of the server from the others. It's random, since a start may be unable to save a
+// Tells one run (see runs.stet) from the others. It's random, since a start may be unable to save a
 // counter, and the clock may have been set back.
 pub type RunId = Int
 
@@ -10,8 +10,7 @@ pub fn new_run_id() -> RunId { Random.below(Int.max_value()) }
 // `run` is the run in which the request was made or last renewed, which decides its grace.
 pub data End is Bytes { time: Moment, run: RunId }
 
-// Which ends have come. During the grace after a start, only those that were given in `only_run`
-// do.
+// Which ends have come. During a grace, only those that were given in `only_run` do.
 pub data Cutoff is Bytes { now: Moment, only_run: RunId? = none }
 
 pub fn End.has_come(self, cutoff: Cutoff) -> Bool {

@@ -140,7 +140,8 @@ test "ends follow the clock when it's set" {
   })
 }
 
-test "on a full disk a request stays past its end, and it ends once there's room" {
+test "on a full disk a request stays past its end, and it ends once there's been room for the grace" {
+  set_time_limit(120s)
   with_wide_block(() => {
     expect send("ids", "REQUEST 10.0.0.7 FOR 2") == "OK 1"
     expect announced() == "ANNOUNCE 10.0.0.7\n"
@@ -150,6 +151,12 @@ test "on a full disk a request stays past its end, and it ends once there's room
     expect listing("ids") == ["10.0.0.7 ids"] and announced() == "" and route_lines(since) == []
 
     set_disk_fault(:ok)
+    grace_end = Clock.monotonic() + 60s
+    for left in [40s, 20s, 500ms] {
+      wait(grace_end - left - Clock.monotonic())
+      expect listing("ids") == ["10.0.0.7 ids"] and announced() == ""
+    }
+
     wait(2s)
     expect listing("ids") == [] and announced() == "WITHDRAW 10.0.0.7\n"
   })

@@ -3,7 +3,8 @@
 import tasks
 import server/listener
 import ./addresses { Address }
-import ./ends { Cutoff, RunId }
+import ./ends
+import ./runs { CurrentRun }
 import ./state
 import ./turns
 
@@ -12,29 +13,46 @@ const check_interval = 500ms
 
 const at_once: Moment = Moment.epoch()
 
-// Nobody could renew while the server was down, so earlier runs' requests are spared until
-// `grace_end`. Every request's end is at or after either `next_sweep` or the state's soonest new
-// end, so with nothing known of the saved ends, the first sweep is at once.
-data Sweeper { run: RunId, grace_end: MonotonicTime, next_sweep: Moment? = at_once }
+// Every request's end is at or after either `next_sweep` or the state's soonest new end, so with
+// nothing known of the saved ends, the first sweep is at once.
+data Sweeper { next_sweep: Moment? = at_once }
 
 // Call this once the server is listening. It runs until a shutdown begins, after which nobody could
 // connect to renew.
-pub fn run(run_id: RunId, grace: Duration) {
-  var sweeper = Sweeper { run: run_id, grace_end: Clock.monotonic() + grace }
+pub fn run() {
+  var sweeper = Sweeper {}
   while not tasks.is_canceled() and not listener.is_stopping() {
-    // If this fails, it's a shutdown or the disk is full or failing, which the engine reports.
-    sweeper.sweep_if_due() catch _ {}
+    // The engine reports a disk that's full or failing.
+    sweeper.sweep_if_due() catch failure {
+      if runs.is_disk_failure(failure) { CurrentRun.interrupt() }
+    }
+
     _ = tasks.sleep(check_interval)
   }
 }
 
 fn Sweeper.sweep_if_due(edit self) {
+  // With no other turn under way, each renewal is wholly before the new run or wholly in it.
+  if CurrentRun.is_over() { _ = turns.run_alone(begin_run_if_saving) }
+
+  // If this fails, only a sweep can tell whether there's an ending to save.
+  @note_new_ends() catch _ { @next_sweep = at_once }
+  if has_passed(@next_sweep) { @next_sweep = sweep_table() }
+}
+
+fn begin_run_if_saving() {
+  // The grace doesn't begin to run out until customers can renew.
+  claim before runs.begin() { state.try_saving returned _ }
+
+  state.try_saving()
+  runs.begin()
+}
+
+fn Sweeper.note_new_ends(edit self) {
   if has_passed(state.soonest_new_end()) {
-    @next_sweep = at_once  // This comes first, since a command that fails may still take effect.
+    @next_sweep = at_once
     state.forget_new_ends()
   }
-
-  if has_passed(@next_sweep) { @next_sweep = @sweep() }
 }
 
 fn has_passed(time: Moment?) -> Bool { time is some(moment) and moment <= Clock.now() }
@@ -43,35 +61,41 @@ fn has_passed(time: Moment?) -> Bool { time is some(moment) and moment <= Clock.
 // when it began, or a customer could keep it going with requests that end just ahead of it.
 data Sweep { now: Moment, after: Address? = none, soonest: Moment? = none }
 
-// Ends each request that's due, and returns the earliest end that it saw.
+type Progress = unfinished | finished | abandoned
+
+// Ends each request that's due, and returns when the next sweep is needed.
 //
 // It has the engine to itself for as long as it waited for it. So it gets half of the time, however
-// long customers' turns take.
-fn Sweeper.sweep(self) -> Moment? {
+// long customers' turns take. And a renewal that has failed has interrupted the run by then.
+fn sweep_table() -> Moment? {
   var sweep = Sweep { now: Clock.now() }
   loop {
     asked = Clock.monotonic()
-    has_more = turns.run_alone(() => @advance(edit sweep, Clock.monotonic() - asked))
-    if has_more != true { return sweep.soonest }
+    match turns.run_alone(() => sweep.advance(Clock.monotonic() - asked)) {
+      some(:unfinished) => {}
+      some(:finished) => return sweep.soonest
+      some(:abandoned) | none => return at_once
+    }
   }
 }
 
-// Takes one step, and more until the time is up. Returns false once the sweep is over.
-fn Sweeper.advance(self, edit sweep: Sweep, time: Duration) -> Bool {
+// Takes one step, and more until the time is up.
+fn Sweep.advance(edit self, time: Duration) -> Progress {
+  // Nothing ends between runs, or in spite of a grace.
+  claim before state.expire(_, used) {
+    last CurrentRun.cutoff returned some(given) and given == used
+  }
+
   deadline = Clock.monotonic() + time
   while not listener.is_stopping() {
-    sweep.now = min(sweep.now, Clock.now())  // The clock may have been set back.
-    cutoff = @cutoff(sweep.now)
-    found = state.find_due(cutoff, sweep.after)
+    @now = min(@now, Clock.now())  // The clock may have been set back.
+    cutoff = CurrentRun.cutoff(@now, Clock.monotonic()) else break
+    found = state.find_due(cutoff, @after)
     if not found.due.is_empty() { state.expire(found.due, cutoff) }
-    sweep.soonest = ends.earlier(sweep.soonest, found.soonest)
-    sweep.after = found.resume_after else break
-    if Clock.monotonic() >= deadline { return true }
+    @soonest = ends.earlier(@soonest, found.soonest)
+    @after = found.resume_after else return :finished
+    if Clock.monotonic() >= deadline { return :unfinished }
   }
 
-  false
-}
-
-fn Sweeper.cutoff(self, now: Moment) -> Cutoff {
-  Cutoff { now, only_run: if Clock.monotonic() < @grace_end { @run } else { none } }
+  :abandoned
 }

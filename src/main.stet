@@ -10,9 +10,9 @@ import server/listener
 import server/state_machine
 import ./announcer
 import ./customers
-import ./ends
 import ./expiry
 import ./route_log
+import ./runs { CurrentRun, Run }
 import ./shares { Seating, Shares }
 import ./state { Engine }
 import ./talk
@@ -30,7 +30,8 @@ data Options is cli.Cli {
   tokens: cli.File,          // the file of customers' tokens
   data: cli.File,            // the folder that the state is saved in
   new: Bool,                 // start with no saved state, which is only for the very first start
-  grace: GraceSeconds = 60,  // how many seconds customers have to renew after a start
+  // how many seconds customers have to renew after a start or a full disk
+  grace: GraceSeconds = 60,
 }
 
 type Startup { is_listening: Bool = false }
@@ -46,24 +47,19 @@ shared port Progress = Startup { mark_listening, has_listened }
 
 const began_listening: tasks.Notify = tasks.Notify.new()
 
-fn serve_customers(
-  address: net.Address,
-  listening: listener.Options,
-  tokens: config.Tokens,
-  grace: Duration,
-) {
-  run_id = ends.new_run_id()
+fn serve_customers(address: net.Address, listening: listener.Options, tokens: config.Tokens) {
   has_listened = listener.serve(
     address.host,
     address.port,
     listening,
     port => {
       Console.line("listening on {address.line_with_port(port)}")
+      runs.begin()
       Progress.mark_listening()
     },
-    connection => talk.handle_connection(edit connection, tokens, run_id),
+    connection => talk.handle_connection(edit connection, tokens),
     talk.send_goodbye,
-    background: () => _ = tasks.all(shares.watch_deliveries, () => expiry.run(run_id, grace)),
+    background: () => _ = tasks.all(shares.watch_deliveries, expiry.run),
   )
   if not has_listened { fail config.exit_error(1, "couldn't listen for customers") }
 }
@@ -82,12 +78,16 @@ pub fn run(listening: listener.Options) {
   assignments = customers.read_assignments(options.blocks.path())
   tokens = config.tokens_from_file(options.tokens.path())
   seating = Seating.new(listening.effective_max_connections())
-  with Engine = state_machine.new(), Progress = Startup {}, Shares = take seating {
+  grace = Duration.from_seconds(options.grace)
+  with Engine = state_machine.new(),
+      Progress = Startup {},
+      Shares = take seating,
+      CurrentRun = Run.new(grace) {
     state.run(options.data.path(), options.new, () => {
       state.assign(assignments)
       tasks.cancel_when(
         () => {
-          serve_customers(options.listen, listening, tokens, Duration.from_seconds(options.grace))
+          serve_customers(options.listen, listening, tokens)
           _ = tasks.sleep(catch_up_time)
         },
         () => _ = tasks.all(route_log.run, () => update_announcer(options.announcer)),

@@ -105,6 +105,7 @@ pub type Query =
   | assignments
   | page(customer: Name, after: Address?)
   | request_count(customer: Name)
+  | holds_any(Requester, List<Address>)
   | find_due(Cutoff, after: Address?)
   | soonest_new_end
   | unlogged_changes
@@ -115,6 +116,7 @@ pub type QueryResult =
   | assignments(Assignments)
   | page(Page)
   | request_count(Int)
+  | holds_any(Bool)
   | findings(Findings)
   | soonest_new_end(Moment?)
   | changes(Batch)
@@ -313,6 +315,8 @@ fn State.look_up(self, query: Query) -> QueryResult {
     :assignments => :assignments(@table.assignments)
     :page(customer, after) => :page(@table.page(customer, after, requests_per_page))
     :request_count(customer) => :request_count(@table.request_count(customer))
+    :holds_any(requester, wanted) =>
+      :holds_any(wanted.any(address => @table.holds(requester, address)))
     :find_due(cutoff, after) =>
       :findings(@table.find_due(cutoff, after, requests_per_search, expiries_at_once))
     :soonest_new_end => :soonest_new_end(@soonest_new_end)
@@ -369,6 +373,9 @@ pub fn assign(assignments: Assignments) {
 
 pub fn mark_logged(end: Int) { execute_own(:mark_logged(end)) }
 
+// Saves a command that changes nothing, and so fails unless saving works.
+pub fn try_saving() { mark_logged(0) }
+
 fn execute_own(take command: Command) {
   _ = state_machine.execute(Engine, command) catch Refusal(_) {
     panic("only a customer's command is refused")
@@ -394,6 +401,12 @@ pub fn request_count(customer: Name) -> Int {
   :request_count(count) =
     state_machine.look_up(Engine, :request_count(customer)) else panic("not a count")
   count
+}
+
+pub fn holds_any(requester: Requester, take wanted: List<Address>) -> Bool {
+  :holds_any(is_held) =
+    state_machine.look_up(Engine, :holds_any(requester, wanted)) else panic("not a Bool")
+  is_held
 }
 
 pub fn soonest_new_end() -> Moment? {

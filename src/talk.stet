@@ -12,6 +12,7 @@ import ./blackholes { Refusal, Takeover }
 import ./customers { Name, Requester }
 import ./ends { End, RunId }
 import ./protocol { Order, max_line_size }
+import ./runs { CurrentRun }
 import ./shares { Seat }
 import ./state { Answer, Command, Engine, Query, QueryResult, State }
 import ./turns
@@ -48,7 +49,7 @@ pub const options: listener.Options = listener.Options {
 // The longest that the listener keeps a connection after its last reply.
 const max_linger = options.close_wait * 4
 
-pub fn handle_connection(edit connection: listener.Connection, tokens: config.Tokens, run: RunId) {
+pub fn handle_connection(edit connection: listener.Connection, tokens: config.Tokens) {
   // A client acts, and lists, only as the requester that it has signed in as.
   claim before carry_out(_, actor, _) {
     last sign_in returned some(signed_in) and signed_in == actor
@@ -98,12 +99,15 @@ pub fn handle_connection(edit connection: listener.Connection, tokens: config.To
     match line {
       :order(first) => {
         orders = read_waiting_orders(edit connection, first)
-        replies =
-          turns.run(requester.customer, orders.size, () => carry_out(orders, requester, run))
+        replies = turns.run(
+          requester.customer,
+          orders.size,
+          () => carry_out(orders, requester, CurrentRun.id()),
+        )
         send(edit connection, replies else "ERR try-later\n".repeat(orders.size))
       }
       :takeover(system) if system != requester.system => {
-        send(edit connection, take_over(Takeover { heir: requester, system, run }))
+        send(edit connection, take_over(requester, system))
       }
       :list(with_ends) => send_list(edit connection, requester.customer, with_ends)
       :bad_address => refuse(edit connection, requester.customer, "ERR bad-address\n")
@@ -235,17 +239,28 @@ fn carry_out(orders: [Order], requester: Requester, run: RunId) -> Text {
     :release(address) => :execute(:release(requester, address))
   })
 
-  var lines = ""
-  for reply in state_machine.call_all(Engine, calls) {
+  var lines = "", unsaved = List<Address>()
+  for i, reply in state_machine.call_all(Engine, calls) {
     match reply {
       :answered(:count(count)) => lines.add("OK {count}\n")
       :refused(refusal) => lines.add(protocol.refusal_reply(refusal))
-      :failed(failure) => lines.add(protocol.failure_reply(failure))
+      :failed(failure) => {
+        lines.add(protocol.failure_reply(failure))
+        if orders[i] is :request(address, _) and runs.is_disk_failure(failure) {
+          unsaved.push(address)
+        }
+      }
       :answered(:done) | :looked_up(_) => panic("an order is answered with a count")
     }
   }
 
+  if not unsaved.is_empty() and has_renewal(requester, unsaved) { CurrentRun.interrupt() }
   lines
+}
+
+// If the disk is failing too badly to tell, they may be renewals.
+fn has_renewal(requester: Requester, take requested: List<Address>) -> Bool {
+  state.holds_any(requester, requested) catch failure { runs.is_disk_failure(failure) }
 }
 
 // Returns none if memory is short. Many connections may pass the first check before the engine has
@@ -256,8 +271,12 @@ fn reserve_room(order_count: Size) -> runtime.Reservation? {
 }
 
 // Returns the line of reply.
-fn take_over(takeover: Takeover) -> Text {
-  count = in_turn(takeover.heir.customer, () => take_over_if_room(takeover)) catch failure {
+fn take_over(heir: Requester, system: Name) -> Text {
+  require system != heir.system
+
+  count = in_turn(heir.customer, () => {
+    take_over_if_room(Takeover { heir, system, run: CurrentRun.id() })
+  }) catch failure {
     return protocol.failure_reply(failure)
   }
 
