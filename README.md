@@ -19,10 +19,10 @@ And as a customer, in another shell:
 
 That prints `OK`, `OK 1`, a line such as `192.0.2.7 2027-01-07T09:30:00.123456Z ids`, and `END`. The server logs `info: announce address="192.0.2.7" requester="acme/ids" change=0` to standard error, and warns until an announcer is listening.
 
-- Each line of the tokens file has a customer, a `0` and a token. Make each token from 16 random bytes. It may be written as `sha256:` and its hash in hex. Both files are read at startup.
+- Each line of the tokens file has a customer, a `0` and a token. Make each token from 16 random bytes, since a shorter one can be guessed, or locked out by wrong tries from the same public address. It may be written as `sha256:` and its hash in hex. Both files are read at startup.
 - Nothing is encrypted, so keep customers and the announcer on a network that you trust, or behind a TLS tunnel.
 - `--new` is for the very first start, so leave it out after that. Without it, a folder that's missing or has no saved state stops the start, since an empty server would withdraw every route. With it, a folder that has saved state does. Both exit with 2 and change nothing. The first start's log suggests `DATA_THERE=1`, which you don't need.
-- `--grace seconds`, from 0 to 3600 and 60 by default, is how long customers have to renew after a start. Any other value exits with 2 and changes nothing.
+- `--grace seconds`, from 0 to 3600 and 60 by default, is how long customers have to renew after a start or a full disk. Any other value exits with 2 and changes nothing.
 - Stop it with SIGTERM before you upgrade, since another build refuses the data that a crash leaves. Requests that were saved before there were ends have none. A build from before then can't read what this one saves, so copy the folder first if you may go back.
 
 ## What customers send
@@ -66,6 +66,8 @@ Once its end has come, a request is released as if by its own requester. If that
 
 Time runs on while the server is down. But a timed request from before a start lasts until the later of its end and `--grace` seconds after the server begins listening, unless it's renewed or released. Every start gives that afresh. `LIST ENDS` shows the saved end, even if it has passed.
 
+A full disk gives the same grace, once a renewal or an ending has failed to be saved. Nothing ends until saving works again, and every timed request from before that moment then lasts until the later of its end and `--grace` seconds after it, unless it's renewed or released. So a detector that renews more often than both its duration and the grace keeps its route. For one that renews every 60 s, as above, set `--grace` higher than the default. Each such spell gives the grace afresh, and the server may take up to 2 s to notice that it's over. Short memory and other refusals give none.
+
 Ends go by the machine's clock. Setting it forward brings every end closer by that much, and requests whose ends it passes are ended at once, before their owners can renew. Setting it back makes them last that much longer. The grace is elapsed time, which the clock doesn't affect, so to set the clock far forward, stop the server first.
 
 ## Replacing a detector
@@ -87,7 +89,9 @@ The server holds as many connections as its limits on open files and memory allo
 
 When a customer that's at its share signs in again, one of its own silent connections is closed to make room. A connection is silent once nothing has passed either way for 5 s and no reply is owed. If none is, the sign-in gets `ERR try-later`. Closing a connection never releases a request.
 
-Several customers together may still fill the server. If four keep their whole shares busy, a fifth gets `ERR try-later`.
+A customer's lines wait their turn behind its own, so a busy customer slows its own replies. It doesn't hold up other customers' sign-ins, their requests' endings or the announcer.
+
+Several customers together may still fill the server. If four keep their whole shares busy, a fifth gets `ERR try-later`. A flood of connections that have yet to sign in can fill it too.
 
 ## What the announcer is sent
 The server connects to `--announcer`, and sends batches of lines. Each ends with `END`, and the announcer replies `OK` once it has applied the batch.
@@ -116,7 +120,7 @@ Of the server's *table* of requests (src/blackholes.stet, src/state.stet). These
 - A takeover gives the sender all of the named system's requests, each with its end, grace and place, and is answered with how many there were. If both hold an address, their two requests become one in the earlier place, which lasts as long as either would have.
 - A takeover changes no other request, no route and no address's time, and adds nothing to the log. That it's saved whole or not at all is only tested.
 - A request only ends by itself once it's *due*, which means that its end has come and the grace doesn't cover it. Ending it takes away no other request, and one with no end never ends.
-- The server searches for due requests in steps, and a step misses none in the addresses that it covers. It isn't proved that a search starts in time or ever finishes, so it isn't proved that every timed request ends. Today a busy customer can put off other customers' endings for as long as it keeps sending (see REVIEWS.md).
+- The server searches for due requests in steps, and a step misses none in the addresses that it covers. It isn't proved that a search starts in time or ever finishes, so it isn't proved that every timed request ends.
 - A change of blocks keeps exactly the requests that are still inside their customer's blocks, with their order, times and ends. An address's new owner gets none of the old one's requests.
 - The log and the announcer are fed from a saved *journal*. It gains one announcement or withdrawal, with its requester, each time that an address enters or leaves the table, and nothing else. A withdrawal is marked as expired exactly when a request's ending caused it. The journal keeps each change until it's marked as logged.
 - A page of a list has the customer's next addresses in order, skips none, and names no other customer's system. It only ends the list if there are no more. Joining the pages is only tested.
@@ -124,12 +128,16 @@ Of the server's *table* of requests (src/blackholes.stet, src/state.stet). These
 Of runs of commands (src/proofs/):
 - An announcer that applies its next update has exactly the table's routes, whatever commands have run since its last. No update announces a route twice, or withdraws one that's missing. Asking for each update from where the last one ended, and sending it, are only tested.
 - A snapshot's rows bring back the same blocks, requests, times, ends, quotas and journal. Saving and reading the rows is only tested.
-- A customer gets the same counts, refusals and pages whatever other customers hold or do, provided that its timed requests end at the same points. Other customers can delay those endings, and its replies. They can also use up the disk, memory or connections, so that it gets `try-later` or `unconfirmed`.
+- A customer gets the same counts, refusals and pages whatever other customers hold or do, provided that its timed requests end at the same points. How soon those endings and its replies come is only tested. Other customers can use up the disk, memory or connections, so that it gets `try-later` or `unconfirmed`.
 
 Of the shares (src/shares.stet):
 - The share is a quarter of the number that the listener says it can hold, rounded down, and at least one. No customer has more connections counted than that.
 - The share keeps a sign-in out exactly when that customer is at its share and has no silent connection. A connection is only picked to make room at the share, and it's one of that customer's own that has waited for input for 5 s. A full server may also turn away or drop anyone, which no proof covers.
 - Noting when a connection is waiting and what it's owed, closing the one that's picked, taking one that has ended off the count, and leaving room when clients are turned away are only tested.
+
+Of the grace (src/runs.stet, src/expiry.stet):
+- Once a grace has begun, a request that's marked as from before it is due at the later of its end and the grace's, and any other at its end.
+- Once a failure to save has been noted, no request is due, and the server only begins the new grace after it has saved something. Noting that failure in time, and for nothing but a renewal or an ending, is only tested.
 
 Of a start (src/data_folder.stet):
 - The check of the data folder only passes if it found saved state and there's no `--new`, or found none and there is. Looking for that state, and making the check before anything else touches the folder, are only tested.
@@ -141,11 +149,17 @@ Of a connection (src/talk.stet):
 
 The rest is only tested:
 - Parsing lines, passing takeovers and lists on to the table, and writing replies and the log.
-- Reading the clock, timing the grace, and telling which requests are from before the start and so get it.
-- Making a takeover wait its turn, and checking that there's memory for it.
+- Reading the clock, and marking which requests are from before a grace and so get it.
+- Making lines and takeovers wait their turn, and sending heartbeats on time.
+- Checking that there's memory for a takeover, and freeing that of requests that have gone.
 - Keeping confirmed changes through a crash, reading data from earlier builds, and putting the blocks in force at startup.
 
-The whole server is compared with a model through takeovers, endings, changes of blocks and restarts, and with a second server that another customer isn't using. Simulations check that concurrent clients match one sequential order, and that confirmed changes, including last-moment renewals and takeovers, survive crashes, power failures and a bad disk. test/run.stet runs the built server at its quotas, test/ends.stet as a whole quota ends and with its memory full, test/takeovers.stet as a whole quota changes hands, test/log.stet with a slow reader of its log, and test/shares.stet with a customer that tries to take every connection.
+The whole server is compared with a model through takeovers, endings, changes of blocks and restarts, and with a second server that another customer isn't using. Simulations check that concurrent clients match one sequential order, and that confirmed changes, including last-moment renewals and takeovers, survive crashes, power failures and a bad disk. test/run.stet runs the built server at its quotas, test/ends.stet as a whole quota ends and with its memory full, test/takeovers.stet as a whole quota changes hands, test/log.stet with a slow reader of its log, test/shares.stet with a customer that tries to take every connection, and test/floods.stet with one that keeps sending each kind of line.
+
+The scripts in slow/ try longer floods, 3,000 connections, and millions of requests coming and going. They take about six minutes in all, and need 20,000 open files, so `stet test` leaves them out. To run one after `stet build`:
+
+    stet build slow/endings.stet -o tmp/script
+    (cd "$(mktemp -d)" && PROGRAM=$OLDPWD/tmp/main PORT=7100 $OLDPWD/tmp/script)
 
 Two things are checked at run time, whenever saved data is loaded: that no two customers' blocks overlap, and that a snapshot's requests are inside its blocks.
 

@@ -30,8 +30,7 @@ data Options is cli.Cli {
   tokens: cli.File,          // the file of customers' tokens
   data: cli.File,            // the folder that the state is saved in
   new: Bool,                 // start with no saved state, which is only for the very first start
-  // how many seconds customers have to renew after a start or a full disk
-  grace: GraceSeconds = 60,
+  grace: GraceSeconds = 60,  // customers' seconds to renew after a start or a full disk
 }
 
 type Startup { is_listening: Bool = false }
