@@ -98,7 +98,7 @@ fn fill_memory_at_once(port: net.Port) {
 
 // The requests have no ends until the memory is full, so there's no room for anything about those.
 fn renew_in_full_memory(port: net.Port) {
-  server = start_empty(port, memory: "96M")
+  server = start_empty(port, memory: "80M")
   held = List.filled_by(customers.size, i => request_quota(port, customers[i], i << 22))
   if held[0].size < max_requests or held[2].size == max_requests {
     panic("the memory didn't fill as planned")
