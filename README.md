@@ -137,7 +137,7 @@ Of the shares (src/shares.stet):
 
 Of the grace (src/runs.stet, src/expiry.stet):
 - Once a grace has begun, a request that's marked as from before it is due at the later of its end and the grace's, and any other at its end.
-- Once a failure to save has been noted, no request is due, and the server only begins the new grace after it has saved something. Noting that failure in time, and for nothing but a renewal or an ending, is only tested.
+- Once a failure to save has been noted, no request is due until the next grace begins. Noting just the right failures, and beginning that grace when saving works again, are only tested.
 
 Of a start (src/data_folder.stet):
 - The check of the data folder only passes if it found saved state and there's no `--new`, or found none and there is. Looking for that state, and making the check before anything else touches the folder, are only tested.

@@ -7,6 +7,7 @@ import ./ends { Cutoff, RunId }
 
 // `grace_end` is none between runs.
 pub type Run { grace: Duration, run_id: RunId = 0, grace_end: MonotonicTime? = none }
+  claim every method { @grace == old @grace }
 
 pub fn Run.new(grace: Duration) -> Run { Run { grace } }
 
@@ -30,7 +31,7 @@ fn Run.begin(edit self, run_id: RunId, began: MonotonicTime) {
     every now: Moment {
       every steady_now: MonotonicTime {
         @ends(end, now, steady_now)
-          == (end.time <= now and (end.run == run_id or steady_now >= began + old @grace))
+          == (end.time <= now and (end.run == run_id or steady_now >= began + @grace))
       }
     }
   }
