@@ -20,6 +20,7 @@ And as a customer, in another shell:
 That prints `OK`, `OK 1`, a line such as `192.0.2.7 2027-01-07T09:30:00.123456Z ids`, and `END`. The server logs `info: announce address="192.0.2.7" requester="acme/ids" change=0` to standard error, and warns until an announcer is listening.
 
 - Each line of the tokens file has a customer, a `0` and a token. Make each token from 16 random bytes, since a shorter one can be guessed, or locked out by wrong tries from the same public address. It may be written as `sha256:` and its hash in hex. Both files are read at startup.
+- Taking a block away releases the requests in it at the next start. Taking a token away leaves the customer's requests in place, though it can't then renew the timed ones.
 - Nothing is encrypted, so keep customers and the announcer on a network that you trust, or behind a TLS tunnel.
 - `--new` is for the very first start, so leave it out after that. Without it, a folder that's missing or has no saved state stops the start, since an empty server would withdraw every route. With it, a folder that has saved state does. Both exit with 2 and change nothing. The first start's log suggests `DATA_THERE=1`, which you don't need.
 - `--grace seconds`, from 0 to 3600 and 60 by default, is how long customers have to renew after a start or a full disk. Any other value exits with 2 and changes nothing.
@@ -46,7 +47,7 @@ A script may send many lines without waiting, and gets the replies in order. It 
 | `bad-system` | The word after `TAKEOVER` is the sender's own name, or can't be a name |
 | `too-many` | The customer has 100,000 requests, or the address has 1,000 requesters |
 | `try-later` | Nothing was done, as when the disk is full. In a list it takes the place of `END`. Before sign-in it means that there's no room, and closes the connection |
-| `unconfirmed` | It may or may not have been saved. Send it again, as you would after no reply |
+| `unconfirmed` | It may or may not have been saved. Send it again, as you would after no reply. If a release then gets `not-held`, take that as success |
 | `sign-in-first`, `denied`, `bad-line` | The first line isn't an account line, the token isn't that customer's, or the line isn't a command. The connection is closed |
 
 ## Timed requests
