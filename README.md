@@ -26,6 +26,12 @@ That prints `OK`, `OK 1`, a line such as `192.0.2.7 2027-01-07T09:30:00.123456Z 
 - `--grace seconds`, from 0 to 3600 and 60 by default, is how long customers have to renew after a start or a full disk. Any other value exits with 2 and changes nothing.
 - Stop it with SIGTERM before you upgrade, since another build refuses the data that a crash leaves. Requests that were saved before there were ends have none. A build from before then can't read what this one saves, so copy the folder first if you may go back.
 
+### Limits that an operator should know
+- A data file that's cut short after a crash, as by a bad copy, doesn't stop the start. The server starts with what's left, and the routes of the requests that were lost are withdrawn.
+- If the smaller of the two data files is missing, the server says that there's no saved state. Yet `--new` then brings the old requests back, so don't take that message to mean that the folder is empty.
+- A start with a wrong blocks file releases the requests in the blocks that it leaves out, even if it then fails to listen. Putting the file right doesn't bring them back.
+- SIGHUP kills the server, with no clean stop. It doesn't reload the tokens or the blocks.
+
 ## What customers send
 | Line | Reply |
 |-|-|
