@@ -1,10 +1,9 @@
 // Checks the replies, the lists, the announcer's routes and the log against a model of the rules,
 // while requests end, they and blocks change hands, and the server restarts.
 import server/scenarios {
-  checkpoint, close, kill, listen_at, move_clock, power_loss, send_sigterm, start, wait,
-  write_bytes, write_file,
+  checkpoint, kill, listen_at, move_clock, power_loss, send_sigterm, start, wait, write_file,
 }
-import ./scenes { announcer_port, route_lines, send_as, with_server }
+import ./scenes { announced, announcer_port, apply_lines, route_lines, send_as, with_server }
 
 with scenarios
 
@@ -181,25 +180,6 @@ fn list(customer: Str, with_ends: Bool) -> List<Text> {
   })
 }
 
-// Plays the announcer until it has confirmed all that it's been sent.
-fn catch_up(edit routes: Set<Text>) {
-  var reply = ""
-  loop {
-    batch = write_bytes("announcer", reply, 200ms).bytes().utf8_lossy()
-    if batch.is_empty() { return }
-    for line in batch.lines() {
-      match line.words().list() {
-        ["FULL"] => routes.clear()
-        ["ANNOUNCE", address] => expect routes.add(address)
-        ["WITHDRAW", address] => expect routes.swap_remove(address)
-        else => expect line == "END"
-      }
-    }
-
-    reply = "OK\n"
-  }
-}
-
 // A grace outlasts the test, since moving the clock doesn't use it up.
 fn restart(stop: Stop, plan: Plan, has_grace: Bool) {
   match stop {
@@ -258,7 +238,7 @@ test "the server agrees with a model of the rules" (steps: Steps) {
         }
       }
 
-      catch_up(edit routes)
+      apply_lines(edit routes, announced())
       expect routes == Set.of(model.held().map(target => "{target.address}"))
       expect route_lines(since) == model.log
     }

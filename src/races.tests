@@ -3,10 +3,10 @@ import concurrency_check { Call, Timing }
 import tasks
 import server/scenarios {
   checkpoint, listen_at, move_clock, power_loss, send_sigterm, set_disk_fault, start, wait,
-  write_bytes, write_bytes_until, write_file,
+  write_bytes_until, write_file,
 }
 import ./scenes {
-  account_line, announcer_port, listing, route_lines, send_as, sign_in, with_server,
+  account_line, announcer_port, listing, route_lines, send_as, settled_routes, sign_in, with_server,
 }
 
 with scenarios
@@ -91,29 +91,6 @@ fn final_list() -> Call<Step, Text> {
   concurrency_check.call_or_unknown(step, Timing {}, _ => perform("auditor", :list))
 }
 
-// Plays the announcer until it has been quiet for a while, and returns the routes that it's left
-// with. It mustn't be told to announce a route twice, or to withdraw one that it doesn't have.
-fn announced_routes() -> List<Text> {
-  var routes = Set<Text>(), reply = "", has_had_full = false
-  loop {
-    batch = write_bytes("announcer", reply, 6s).bytes().utf8_lossy()
-    if batch == "END\n" and has_had_full { return routes.keys().sorted() }
-    for line in batch.lines() {
-      match line.words().list() {
-        ["FULL"] => {
-          routes.clear()
-          has_had_full = true
-        }
-        ["ANNOUNCE", address] => expect routes.add(address)
-        ["WITHDRAW", address] => expect routes.swap_remove(address)
-        else => expect line == "END"
-      }
-    }
-
-    reply = if batch.ends_with("END\n") { "OK\n" } else { "" }
-  }
-}
-
 fn listed_addresses() -> List<Text> { listing("auditor").map(line => line.cut(' ').0) }
 
 // Two of the connections are the same requester.
@@ -135,7 +112,7 @@ test "concurrent requests, releases and takeovers match one order, and so do the
         pace = Timing { gaps: [0s, 1ms, 5ms] }
         concurrency_check.call_or_unknown(step, pace, _ => perform("client-{i}", action))
       })),
-      announced_routes,
+      settled_routes,
     )
 
     calls = concurrency_check.merge(histories) + [final_list()]
@@ -173,7 +150,7 @@ test "whatever fails, confirmed changes are kept, and the announcer ends up with
     expect is_explained(calls.filter(call => call.result != "ERR try-later"))
 
     listen_at("announcer", announcer_port)
-    expect announced_routes() == listed_addresses()
+    expect settled_routes() == listed_addresses()
   })
 }
 
@@ -204,7 +181,7 @@ test "whatever fails, a takeover happens whole or not at all, and changes no rou
     }
 
     listen_at("announcer", announcer_port)
-    expect announced_routes() == addresses.sorted() and route_lines(since) == []
+    expect settled_routes() == addresses.sorted() and route_lines(since) == []
   })
 }
 
@@ -225,7 +202,7 @@ test "whatever fails during a change of blocks, just the lost address is withdra
     expect listing("auditor") == ["192.0.2.1 ids"]
     expect send_as("bolt", "edge", "LIST") == "END"
     listen_at("announcer", announcer_port)
-    expect announced_routes() == ["192.0.2.1"]
+    expect settled_routes() == ["192.0.2.1"]
 
     var lines = route_lines(since)
     lines.dedup()  // A crash just after a line is written repeats it.
@@ -286,7 +263,7 @@ test "whatever fails as requests end, a confirmed renewal is kept, and the rest 
     expect left == if is_renewed { ["192.0.2.1 noc", "192.0.2.3 ids"] } else { ["192.0.2.1 noc"] }
 
     listen_at("announcer", announcer_port)
-    expect announced_routes() == listed_addresses()
+    expect settled_routes() == listed_addresses()
     expect route_lines(since)
       .has(`info: withdraw address="192.0.2.2" requester="acme/ids" change=3 reason="expired"`)
   })

@@ -88,15 +88,38 @@ pub fn with_wide_block(scene: fn()) {
   })
 }
 
-// Plays the announcer until it has confirmed all that it's been sent, and returns that without
-// ENDs.
-pub fn announced() -> Text {
-  var sent = "", reply = ""
+// Plays the announcer, and returns the lines that it has confirmed, without ENDs. It waits up to
+// `patience` for each batch, and `is_done` is given the lines so far and what has come next.
+fn play_announcer(patience: Duration, is_done: fn(Str, Str) -> Bool) -> Text {
+  var lines = "", reply = ""
   loop {
-    batch = write_bytes("announcer", reply, 100ms).bytes().utf8_lossy()
-    if batch.is_empty() { return sent.replace("END\n", "") }
-    sent.add(batch)
-    reply = "OK\n"
+    batch = write_bytes("announcer", reply, patience).bytes().utf8_lossy()
+    if is_done(lines, batch) { return lines.replace("END\n", "") }
+    lines.add(batch)
+    reply = if batch.ends_with("END\n") { "OK\n" } else { "" }
+  }
+}
+
+// The lines that the announcer has been sent since it was last played.
+pub fn announced() -> Text { play_announcer(100ms, (_, batch) => batch.is_empty()) }
+
+// The routes that a new announcer has by its first heartbeat.
+pub fn settled_routes() -> List<Text> {
+  sent = play_announcer(6s, (lines, batch) => lines.contains("FULL\n") and batch == "END\n")
+  var routes = Set<Text>()
+  apply_lines(edit routes, sent)
+  routes.keys().sorted()
+}
+
+// An announcer mustn't be told to announce a route twice, or to withdraw one that it doesn't have.
+pub fn apply_lines(edit routes: Set<Text>, lines: Str) {
+  for line in lines.lines() {
+    match line.words().list() {
+      ["FULL"] => routes.clear()
+      ["ANNOUNCE", address] => expect routes.add(address)
+      ["WITHDRAW", address] => expect routes.swap_remove(address)
+      else => panic("not a line for the announcer")
+    }
   }
 }
 
