@@ -1,12 +1,12 @@
 // What a customer sees of timed requests.
 import runtime
 import server/scenarios {
-  checkpoint, close, kill, move_clock, power_loss, send_sigterm, set_disk_fault, start, wait,
-  write_bytes, write_file,
+  checkpoint, close, kill, move_clock, send_sigterm, set_disk_fault, start, wait, write_bytes,
+  write_file,
 }
 import ./scenes {
-  announced, first_asked, list_ends, listing, route_lines, send, send_as, start_with_grace,
-  with_wide_block,
+  Stop, announced, first_asked, list_ends, listing, route_lines, send, send_as, start_with_grace,
+  stop_by, with_wide_block,
 }
 
 with scenarios
@@ -54,11 +54,7 @@ test "a renewal's end counts from the renewal, and survives any kind of stop" {
     expect send("ids", "REQUEST 10.0.0.7 FOR 600\nREQUEST 10.0.0.1") == "OK 2\nOK 1"
     expect send("noc", "REQUEST 10.0.0.7") == "OK 2"
     renewed = first_asked(list_ends())
-    match each(0..3) {
-      0 => send_sigterm()
-      1 => kill()
-      else => power_loss()
-    }
+    stop_by(each(Stop.all))
 
     start([])
     expect list_ends().lines()[1] == "10.0.0.7 {asked} ids={renewed + 600s},noc=never"

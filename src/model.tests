@@ -1,9 +1,10 @@
 // Checks the replies, the lists, the announcer's routes and the log against a model of the rules,
 // while requests end, they and blocks change hands, and the server restarts.
-import server/scenarios {
-  checkpoint, kill, listen_at, move_clock, power_loss, send_sigterm, start, wait, write_file,
+import server/scenarios { checkpoint, listen_at, move_clock, wait, write_file }
+import ./scenes {
+  Stop, announced, announcer_port, apply_lines, route_lines, send_as, start_with_grace, stop_by,
+  with_server,
 }
-import ./scenes { announced, announcer_port, apply_lines, route_lines, send_as, with_server }
 
 with scenarios
 
@@ -34,8 +35,6 @@ table Sender | customer: Str | system: Str {
   acme_noc   | "acme"        | "noc"
   bolt_ids   | "bolt"        | "ids"
 }
-
-type Stop = shutdown | kill | power_loss
 
 // Each step is an hour after the last, so an end always falls between two steps.
 table Term | words: Str   | hours: Int? {
@@ -182,15 +181,10 @@ fn list(customer: Str, with_ends: Bool) -> List<Text> {
 
 // A grace outlasts the test, since moving the clock doesn't use it up.
 fn restart(stop: Stop, plan: Plan, has_grace: Bool) {
-  match stop {
-    :shutdown => send_sigterm()
-    :kill => kill()
-    :power_loss => power_loss()
-  }
-
+  stop_by(stop)
   listen_at("announcer", announcer_port)
   write_file("blocks.json", plan.blocks)
-  start("{scenes.flags} --grace {if has_grace { 3600 } else { 0 }}".words().map(word => "{word}"))
+  start_with_grace(if has_grace { 3600 } else { 0 })
 }
 
 // Few generated steps would otherwise find anything to release or to lose.

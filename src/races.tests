@@ -6,7 +6,8 @@ import server/scenarios {
   write_bytes_until, write_file,
 }
 import ./scenes {
-  account_line, announcer_port, listing, route_lines, send_as, settled_routes, sign_in, with_server,
+  account_line, announcer_port, listing, route_lines, send_as, settled_routes, sign_in,
+  start_with_grace, with_server,
 }
 
 with scenarios
@@ -237,7 +238,7 @@ test "renewals that race with their ends either come in time or ask afresh" (del
 test "whatever fails as requests end, a confirmed renewal is kept, and the rest do end" {
   set_time_limit(120s)
   with_server(() => {
-    start("{scenes.flags} --grace 0".words().map(word => "{word}"))
+    start_with_grace(0)
     sign_in("acme", "ids")
     expect send_as("acme", "noc", "REQUEST 192.0.2.1") == "OK 1"
     lines = [1, 2, 3].map(host => "REQUEST 192.0.2.{host} FOR 60")
@@ -253,7 +254,7 @@ test "whatever fails as requests end, a confirmed renewal is kept, and the rest 
 
     if each(true, false) {
       power_loss()
-      start("{scenes.flags} --grace 0".words().map(word => "{word}"))
+      start_with_grace(0)
     }
 
     wait(2s)

@@ -2,7 +2,7 @@
 import time
 import server/listener
 import server/scenarios {
-  Checkpoint, close, listen_at, send_sigterm, start, write_bytes, write_file,
+  Checkpoint, close, kill, listen_at, power_loss, send_sigterm, start, write_bytes, write_file,
 }
 import ./main
 import ./talk
@@ -20,7 +20,7 @@ fn play(program: concurrent fn() -> u8, scene: fn()) {
     settings: "{flags} --new".words().list(),
     files: [("blocks.json", blocks), ("tokens", tokens)],
     () => {
-      start(flags.words().map(word => "{word}"))
+      start_with(flags)
       scene()
     },
   )
@@ -130,6 +130,17 @@ pub fn first_asked(list: Str) -> Moment {
   time.parse(list.words().get(1) else panic("an empty list")) else panic("not a time")
 }
 
-pub fn start_with_grace(seconds: Int) {
-  start("{flags} --grace {seconds}".words().map(word => "{word}"))
+pub type Stop = shutdown | kill | power_loss
+
+pub fn stop_by(stop: Stop) {
+  match stop {
+    :shutdown => send_sigterm()
+    :kill => kill()
+    :power_loss => power_loss()
+  }
 }
+
+// This shuts the server down first if it's running. A later `start([])` has the same flags.
+pub fn start_with(all_flags: Str) { start(all_flags.words().map(word => "{word}")) }
+
+pub fn start_with_grace(seconds: Int) { start_with("{flags} --grace {seconds}") }

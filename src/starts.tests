@@ -1,19 +1,23 @@
 // Which starts are refused, and what they leave behind.
 import io
 import server/scenarios {
-  close, kill, listen_at, main_host, power_loss, send_sigterm, start, start_command, wait,
-  write_bytes, write_file,
+  close, listen_at, main_host, power_loss, send_sigterm, start, start_command, wait, write_bytes,
+  write_file,
 }
-import ./scenes { announcer_port, send_as, with_server }
+import ./scenes { Stop, announcer_port, send_as, start_with, stop_by, with_server }
 
 with scenarios
+
+fn flags_for(folder: Str, more_flags: Str = "") -> Text {
+  scenes.flags.replace("--data=data", "--data={folder} {more_flags}")
+}
 
 test "a mistyped data folder stops the start, and withdraws nothing" {
   with_server(() => {
     expect send_as("acme", "ids", "REQUEST 192.0.2.7") == "OK 1"
     send_sigterm()
     listen_at("announcer", announcer_port)
-    server = start_command(scenes.flags.replace("--data=data", "--data=dat"))
+    server = start_command(flags_for("dat"))
     expect write_bytes("announcer", "", 1s).bytes() == ""
     expect server.exit_code() == 2
   })
@@ -28,7 +32,7 @@ fn disk_contents() -> (Map<Text, List<u8>>, List<Text>) {
 fn check_refused(folder: Str, more_flags: Str = "") {
   before = disk_contents()
   for _ in 0..2 {
-    server = start_command(scenes.flags.replace("--data=data", "--data={folder} {more_flags}"))
+    server = start_command(flags_for(folder, more_flags))
     sent = write_bytes("announcer", "", 1s)
     expect sent.bytes() == "" and not sent.is_closed()
     expect server.exit_code() == 2
@@ -63,9 +67,7 @@ test "no folder without saved state is started on, or changed" {
   })
 }
 
-fn start_in(folder: Str, more_flags: Str = "") {
-  start(scenes.flags.replace("--data=data", "--data={folder} {more_flags}").words().map(w => "{w}"))
-}
+fn start_in(folder: Str, more_flags: Str = "") { start_with(flags_for(folder, more_flags)) }
 
 // Starts without --new, and returns the first batch that the announcer is sent.
 fn first_batch(folder: Str) -> Text {
@@ -85,11 +87,7 @@ test "--new starts a folder once, however soon and in whatever way that server s
 
     has_request = has_blocks and each(true, false)
     if has_request { expect send_as("acme", "ids", "REQUEST 192.0.2.7") == "OK 1" }
-    match each(0..3) {
-      0 => send_sigterm()
-      1 => kill()
-      else => power_loss()
-    }
+    stop_by(each(Stop.all))
 
     listen_at("announcer", announcer_port)
     check_refused(folder, "--new")
@@ -101,7 +99,7 @@ test "--new starts a folder once, however soon and in whatever way that server s
 test "whatever fails in a first start, just one of the two kinds of start works afterward" {
   with_server(() => {
     send_sigterm()
-    command = scenes.flags.replace("--data=data", "--data=first")
+    command = flags_for("first")
     simulate(() => {
       _ = start_command("{command} --new")
       wait(1s)
@@ -176,7 +174,7 @@ test "a grace that isn't from 0 to 3600 stops the start, and changes nothing" {
     listen_at("announcer", announcer_port)
     before = disk_contents()
     for value in ["3601", "-1", "1.5", "5s", "soon", "99999999999999999999", ""] {
-      server = start_command(scenes.flags.replace("--data=data", "--data=old") + " --grace {value}")
+      server = start_command(flags_for("old", "--grace {value}"))
       sent = write_bytes("announcer", "", 1s)
       expect sent.bytes() == "" and not sent.is_closed()
       expect server.exit_code() == 2 and server.stderr().contains("--grace")

@@ -1,17 +1,15 @@
 // What a customer sees of takeovers.
 import runtime
-import server/scenarios {
-  checkpoint, close, kill, power_loss, send_sigterm, set_disk_fault, start, wait, write_bytes,
-}
+import server/scenarios { checkpoint, close, kill, set_disk_fault, start, wait, write_bytes }
 import ./scenes {
-  account_line, announced, first_asked, list_ends, listing, route_lines, send, send_as, sign_in,
-  start_with_grace, with_wide_block,
+  Stop, account_line, announced, first_asked, list_ends, listing, route_lines, send, send_as,
+  sign_in, start_with_grace, stop_by, with_wide_block,
 }
 
 with scenarios
 
 // acme's ids, ids2 and noc have signed in.
-fn with_server(scene: fn()) {
+fn with_three_systems(scene: fn()) {
   with_wide_block(() => {
     sign_in("acme", "ids2")
     scene()
@@ -19,7 +17,7 @@ fn with_server(scene: fn()) {
 }
 
 test "a takeover changes just the requester's name, which the log then uses" {
-  with_server(() => {
+  with_three_systems(() => {
     since = checkpoint()
     expect send("ids", "REQUEST 10.0.0.1\nREQUEST 10.0.0.2 FOR 600") == "OK 1\nOK 1"
     before = list_ends()
@@ -39,7 +37,7 @@ test "a takeover changes just the requester's name, which the log then uses" {
 }
 
 test "a request that's taken over keeps its place, and the named system may ask again" {
-  with_server(() => {
+  with_three_systems(() => {
     expect send("ids", "REQUEST 10.0.0.7") == "OK 1"
     expect send("noc", "REQUEST 10.0.0.7") == "OK 2"
     expect send("ids2", "REQUEST 10.0.0.8") == "OK 1"
@@ -53,7 +51,7 @@ test "a request that's taken over keeps its place, and the named system may ask 
 }
 
 test "a takeover takes its turn in a burst, and isn't a renewal" {
-  with_server(() => {
+  with_three_systems(() => {
     expect send("ids", "REQUEST 10.0.0.1 FOR 3\nREQUEST 10.0.0.2 FOR 3") == "OK 1\nOK 1"
     close("ids")
     since = checkpoint()
@@ -68,7 +66,7 @@ test "a takeover takes its turn in a burst, and isn't a renewal" {
 }
 
 test "a takeover leaves another customer's system of the same name alone" {
-  with_server(() => {
+  with_three_systems(() => {
     expect send_as("bolt", "ids", "REQUEST 198.51.100.1") == "OK 1"
     expect send("ids", "REQUEST 10.0.0.1") == "OK 1"
     before = send_as("bolt", "ids", "LIST")
@@ -78,7 +76,7 @@ test "a takeover leaves another customer's system of the same name alone" {
 }
 
 test "a takeover has to name one other system" {
-  with_server(() => {
+  with_three_systems(() => {
     expect send("ids", "REQUEST 10.0.0.1") == "OK 1"
     for word in ["ids2", "acme/ids", "s".repeat(64), "ids,noc", "ïds"] {
       expect send("ids2", "TAKEOVER {word}") == "ERR bad-system"
@@ -99,7 +97,7 @@ test "a takeover has to name one other system" {
 }
 
 test "a request that's taken over keeps its grace" {
-  with_server(() => {
+  with_three_systems(() => {
     expect send("ids", "REQUEST 10.0.0.1 FOR 1") == "OK 1"
     before = list_ends()
     kill()
@@ -115,7 +113,7 @@ test "a request that's taken over keeps its grace" {
 }
 
 test "where both systems hold an address, the later end counts, and one release undoes it" {
-  with_server(() => {
+  with_three_systems(() => {
     (longer, shorter) = each(("ids", "ids2"), ("ids2", "ids"))
     expect send(longer, "REQUEST 10.0.0.1\nREQUEST 10.0.0.2 FOR 8") == "OK 1\nOK 1"
     before = list_ends()
@@ -131,7 +129,7 @@ test "where both systems hold an address, the later end counts, and one release 
 }
 
 test "where both systems hold an address, either one's grace counts, even if its end is sooner" {
-  with_server(() => {
+  with_three_systems(() => {
     (earlier, later) = each(("ids", "ids2"), ("ids2", "ids"))
     expect send(earlier, "REQUEST 10.0.0.1 FOR 1\nREQUEST 10.0.0.2 FOR 1") == "OK 1\nOK 1"
     kill()
@@ -150,15 +148,11 @@ test "where both systems hold an address, either one's grace counts, even if its
 }
 
 test "a confirmed takeover survives any kind of stop" {
-  with_server(() => {
+  with_three_systems(() => {
     expect send("ids", "REQUEST 10.0.0.1\nREQUEST 10.0.0.2 FOR 600") == "OK 1\nOK 1"
     before = list_ends()
     expect send("ids2", "REQUEST 10.0.0.2 FOR 60\nTAKEOVER ids") == "OK 2\nOK 2"
-    match each(0..3) {
-      0 => send_sigterm()
-      1 => kill()
-      else => power_loss()
-    }
+    stop_by(each(Stop.all))
 
     start([])
     expect list_ends() == before.replace("ids=", "ids2=")
@@ -166,7 +160,7 @@ test "a confirmed takeover survives any kind of stop" {
 }
 
 test "on a full disk a takeover is put off, and changes nothing" {
-  with_server(() => {
+  with_three_systems(() => {
     expect send("ids", "REQUEST 10.0.0.1\nREQUEST 10.0.0.2") == "OK 1\nOK 1"
     wait(1s)
     set_disk_fault(:full)
@@ -182,7 +176,7 @@ test "on a full disk a takeover is put off, and changes nothing" {
 }
 
 test "a takeover that the disk hasn't confirmed isn't reported as done or as undone" {
-  with_server(() => {
+  with_three_systems(() => {
     expect send("ids", "REQUEST 10.0.0.1") == "OK 1"
     wait(1s)
     set_disk_fault(:error)
@@ -191,7 +185,7 @@ test "a takeover that the disk hasn't confirmed isn't reported as done or as und
 }
 
 test "when memory is short a takeover is put off, and changes nothing" {
-  with_server(() => {
+  with_three_systems(() => {
     expect send("ids", "REQUEST 10.0.0.1") == "OK 1"
     runtime.simulate_memory_shortage(true)
     expect send("ids2", "TAKEOVER ids\nTAKEOVER ids2") == "ERR try-later\nERR bad-system"
