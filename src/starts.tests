@@ -116,27 +116,31 @@ test "whatever fails in a first start, just one of the two kinds of start works 
   })
 }
 
-// Written by a server from before --new, which had no blocks and no requests.
-const old_files: [(Str, [u8])] = embed "old_data/"
-
-test "data from before there was a --new opens without it" {
+// The server is stopped, the folder "old" has the files, and the announcer is listening.
+fn with_saved_data(files: [(Str, [u8])], scene: fn()) {
   with_server(() => {
     send_sigterm()
-    for (name, contents) in old_files { write_file("old/{name}", contents) }
+    for (name, contents) in files { write_file("old/{name}", contents) }
     listen_at("announcer", announcer_port)
+    scene()
+  })
+}
+
+// Written by a server from before --new, which had no blocks and no requests.
+const files_before_new_flag: [(Str, [u8])] = embed "../test/saved_data/before_new_flag/"
+
+test "data from before there was a --new opens without it" {
+  with_saved_data(files_before_new_flag, () => {
     check_refused("old", "--new")
     expect first_batch("old") == "FULL\nEND\n"
   })
 }
 
 // Written at a clean stop, by a server from before requests had ends.
-const files_without_ends: [(Str, [u8])] = embed "data_without_ends/"
+const files_before_ends: [(Str, [u8])] = embed "../test/saved_data/before_ends/"
 
 test "data from before requests had ends opens, with its requests and their time" {
-  with_server(() => {
-    send_sigterm()
-    for (name, contents) in files_without_ends { write_file("old/{name}", contents) }
-    listen_at("announcer", announcer_port)
+  with_saved_data(files_before_ends, () => {
     check_refused("old", "--new")
     expect first_batch("old") == "FULL\nANNOUNCE 192.0.2.7\nEND\n"
     expect send_as("acme", "ids", "LIST") == "192.0.2.7 2027-01-07T15:29:32.556960Z ids,noc\nEND"
@@ -149,13 +153,10 @@ test "data from before requests had ends opens, with its requests and their time
 }
 
 // Written at a clean stop, by a server from before takeovers. A third request had ended by then.
-const files_before_takeovers: [(Str, [u8])] = embed "data_before_takeovers/"
+const files_before_takeovers: [(Str, [u8])] = embed "../test/saved_data/before_takeovers/"
 
 test "data from before takeovers opens, and its requests can be taken over" {
-  with_server(() => {
-    send_sigterm()
-    for (name, contents) in files_before_takeovers { write_file("old/{name}", contents) }
-    listen_at("announcer", announcer_port)
+  with_saved_data(files_before_takeovers, () => {
     check_refused("old", "--new")
     expect first_batch("old") == "FULL\nANNOUNCE 192.0.2.7\nANNOUNCE 192.0.2.8\nEND\n"
     expect send_as("acme", "ids2", "TAKEOVER ids\nLIST ENDS").lines() == [
@@ -168,10 +169,7 @@ test "data from before takeovers opens, and its requests can be taken over" {
 }
 
 test "a grace that isn't from 0 to 3600 stops the start, and changes nothing" {
-  with_server(() => {
-    send_sigterm()
-    for (name, contents) in files_without_ends { write_file("old/{name}", contents) }
-    listen_at("announcer", announcer_port)
+  with_saved_data(files_before_ends, () => {
     before = disk_contents()
     for value in ["3601", "-1", "1.5", "5s", "soon", "99999999999999999999", ""] {
       server = start_command(flags_for("old", "--grace {value}"))
