@@ -5,8 +5,8 @@ import server/scenarios {
   write_file,
 }
 import ./scenes {
-  Stop, announced, first_asked, list_ends, listing, route_lines, send, send_as, start_with_grace,
-  stop_by, with_wide_block,
+  Stop, account_line, announced, first_asked, list_ends, listing, route_lines, send, send_as,
+  start_with_grace, stop_by, with_wide_block,
 }
 
 with scenarios
@@ -229,6 +229,27 @@ test "the grace doesn't delay a release, a renewal's end or the loss of a block"
     expect send_as("acme", "ids", "RELEASE 10.0.0.1\nREQUEST 10.0.0.2 FOR 1") == "OK 0\nOK 1"
     wait(3s)
     expect held() == "3"
+  })
+}
+
+test "without its token a customer keeps its requests, and the timed ones end after the grace" {
+  with_wide_block(() => {
+    expect send("ids", "REQUEST 10.0.0.1\nREQUEST 10.0.0.2 FOR 2") == "OK 1\nOK 1"
+    send_sigterm()
+    close("announcer")
+    write_file("tokens", "bolt 0 bolt-token-0123456789\n")
+    since = checkpoint()
+    start_with_grace(5)
+    started = Clock.monotonic()
+    expect send("late", account_line("acme", "ids")) == "ERR denied"
+    expect announced() == "FULL\nANNOUNCE 10.0.0.1\nANNOUNCE 10.0.0.2\n"
+
+    wait(started + 4s - Clock.monotonic())
+    expect announced() == ""
+    wait(started + 7s - Clock.monotonic())
+    expect announced() == "WITHDRAW 10.0.0.2\n"
+    expect route_lines(since)
+      == [`info: withdraw address="10.0.0.2" requester="acme/ids" change=2 reason="expired"`]
   })
 }
 

@@ -4,6 +4,7 @@ import tasks
 import server/scenarios { checkpoint, close, set_disk_fault, wait, write_bytes }
 import ./scenes {
   first_asked, listing, route_lines, send, send_as, sign_in, start_with_grace, with_server,
+  with_wide_block,
 }
 
 with scenarios
@@ -113,6 +114,23 @@ test "a full disk gives no grace unless it puts off a renewal or an ending" {
 
     set_disk_fault(:ok)
     wait(3s)
+    expect listing("ids") == []
+  })
+}
+
+test "on a full disk, a faulty line or another system's first request isn't a renewal" {
+  with_wide_block(() => {
+    sent = Clock.monotonic()
+    expect send("ids", "REQUEST 10.0.0.7 FOR 4") == "OK 1"
+    wait(sent + 500ms - Clock.monotonic())
+    set_disk_fault(:full)
+    expect send("ids", "REQUEST x") == "ERR bad-address"
+    expect send("ids", "REQUEST 10.0.0.7 FOR 0") == "ERR bad-duration"
+    expect send("noc", "REQUEST 10.0.0.7") == "ERR try-later"
+    wait(sent + 1500ms - Clock.monotonic())
+    set_disk_fault(:ok)
+
+    wait(sent + 6s - Clock.monotonic())
     expect listing("ids") == []
   })
 }

@@ -6,7 +6,9 @@ import server/scenarios {
   checkpoint, close, kill, move_clock, power_loss, run_command, send_sigterm, set_disk_fault, start,
   wait, write_bytes, write_file,
 }
-import ./scenes { account_line, listing, route_lines, send, send_as, sign_in, with_server }
+import ./scenes {
+  account_line, listing, route_lines, send, send_as, sign_in, with_server, with_wide_block,
+}
 
 with scenarios
 
@@ -138,6 +140,24 @@ test "a line that isn't a command closes the connection" {
     )
     reply = write_bytes("ids", "{line}\nREQUEST 192.0.2.7\n", 1s)
     expect reply.bytes() == "ERR bad-line\n" and reply.is_closed()
+  })
+}
+
+test "a line that isn't UTF-8 closes the connection, after the lines before it are answered" {
+  with_wide_block(() => {
+    beginning = each("REQUEST ", "REQUEST 10.0.0.7 FOR ", "TAKEOVER ")
+    lines = concat(["REQUEST 10.0.0.1\n{beginning}", [0xff], "\nREQUEST 10.0.0.2\n"])
+    reply = write_bytes("ids", lines, 1s)
+    expect reply.bytes() == "OK 1\nERR bad-line\n" and reply.is_closed()
+    expect listing("noc") == ["10.0.0.1 ids"]
+  })
+}
+
+test "tabs and spaces may come before, between and after words" {
+  with_wide_block(() => {
+    expect send("spaced", " ACCOUNT\tacme  ids acme-token-0123456789 ") == "OK"
+    expect send("spaced", "\tREQUEST  10.0.0.7\tFOR   600 ") == "OK 1"
+    expect send("spaced", " RELEASE\t10.0.0.7") == "OK 0"
   })
 }
 

@@ -8,6 +8,7 @@ import ./main
 import ./talk
 
 const blocks = `{"acme": ["192.0.2.0/24", "2001:db8:a::/48"], "bolt": ["198.51.100.0/24"]}`
+pub const wide_blocks = `{"acme": ["10.0.0.0/12"], "bolt": ["198.51.100.0/24"]}`
 const tokens = "acme 0 acme-token-0123456789\nbolt 0 bolt-token-0123456789\n"
 
 pub const announcer_port = 9000
@@ -78,7 +79,7 @@ pub fn route_lines(since: Checkpoint) -> List<Text> {
 pub fn with_wide_block(scene: fn()) {
   with_server(() => {
     send_sigterm()
-    write_file("blocks.json", `{"acme": ["10.0.0.0/8"], "bolt": ["198.51.100.0/24"]}`)
+    write_file("blocks.json", wide_blocks)
     listen_at("announcer", announcer_port)
     start([])
     expect announced() == "FULL\n"

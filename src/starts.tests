@@ -1,10 +1,13 @@
 // Which starts are refused, and what they leave behind.
 import io
 import server/scenarios {
-  close, listen_at, main_host, power_loss, send_sigterm, start, start_command, wait, write_bytes,
-  write_file,
+  checkpoint, close, listen_at, main_host, power_loss, send_sigterm, start, start_command, wait,
+  write_bytes, write_file,
 }
-import ./scenes { Stop, announcer_port, send_as, start_with, stop_by, with_server }
+import ./scenes {
+  Stop, announcer_port, route_lines, send, send_as, start_with, stop_by, with_server,
+  with_wide_block,
+}
 
 with scenarios
 
@@ -28,13 +31,18 @@ fn disk_contents() -> (Map<Text, List<u8>>, List<Text>) {
   main_host().edit_disk(disk => (disk.files, disk.folders.keys().sorted()))
 }
 
+// Nothing connects to the announcer for a second.
+fn check_announcer_unreached() {
+  sent = write_bytes("announcer", "", 1s)
+  expect sent.bytes() == "" and not sent.is_closed()
+}
+
 // Tries twice, as a service manager would. Something has to be listening as the announcer.
 fn check_refused(folder: Str, more_flags: Str = "") {
   before = disk_contents()
   for _ in 0..2 {
     server = start_command(flags_for(folder, more_flags))
-    sent = write_bytes("announcer", "", 1s)
-    expect sent.bytes() == "" and not sent.is_closed()
+    check_announcer_unreached()
     expect server.exit_code() == 2
     expect server.stderr().contains(folder) and server.stderr().contains("--new")
     expect disk_contents() == before
@@ -116,6 +124,38 @@ test "whatever fails in a first start, just one of the two kinds of start works 
   })
 }
 
+fn start_on_taken_port(all_flags: Str) {
+  listen_at("squatter", scenarios.port)
+  listen_at("announcer", announcer_port)
+  server = start_command(all_flags)
+  check_announcer_unreached()
+  expect server.exit_code() == 1 and server.stderr().contains("already in use")
+  close("squatter")
+}
+
+test "a first start that finds its port taken has used up --new" {
+  with_server(() => {
+    send_sigterm()
+    start_on_taken_port(flags_for("first", "--new"))
+    check_refused("first", "--new")
+    expect first_batch("first") == "FULL\nEND\n"
+  })
+}
+
+test "a start that leaves a customer's blocks out releases its requests, even if it can't listen" {
+  with_wide_block(() => {
+    expect send("ids", "REQUEST 10.0.0.7") == "OK 1"
+    expect send_as("bolt", "ids", "REQUEST 198.51.100.1") == "OK 1"
+    send_sigterm()
+    write_file("blocks.json", `{"acme": ["10.0.0.0/12"]}`)
+    start_on_taken_port(scenes.flags)
+
+    write_file("blocks.json", scenes.wide_blocks)
+    expect first_batch("data") == "FULL\nANNOUNCE 10.0.0.7\nEND\n"
+    expect send_as("bolt", "ids", "LIST") == "END"
+  })
+}
+
 // The server is stopped, the folder "old" has the files, and the announcer is listening.
 fn with_saved_data(files: [(Str, [u8])], scene: fn()) {
   with_server(() => {
@@ -168,13 +208,31 @@ test "data from before takeovers opens, and its requests can be taken over" {
   })
 }
 
+// Written at a clean stop, after a renewal, an ending and a takeover.
+const files_after_takeover: [(Str, [u8])] = embed "../test/saved_data/after_takeover/"
+
+test "data from after a takeover opens, with its ends and the numbers of its changes" {
+  with_saved_data(files_after_takeover, () => {
+    write_file("blocks.json", scenes.wide_blocks)
+    since = checkpoint()
+    start_in("old")
+    expect send_as("acme", "ids2", "LIST ENDS").lines() == [
+      "10.0.0.1 2027-01-07T23:17:00.450546Z ids2=never",
+      "10.0.0.2 2027-01-07T23:17:00.451131Z ids2=2027-01-07T23:27:00.452578Z",
+      "END",
+    ]
+    expect send_as("acme", "ids2", "RELEASE 10.0.0.1") == "OK 0"
+    expect route_lines(since)
+      == [`info: withdraw address="10.0.0.1" requester="acme/ids2" change=4`]
+  })
+}
+
 test "a grace that isn't from 0 to 3600 stops the start, and changes nothing" {
   with_saved_data(files_before_ends, () => {
     before = disk_contents()
     for value in ["3601", "-1", "1.5", "5s", "soon", "99999999999999999999", ""] {
       server = start_command(flags_for("old", "--grace {value}"))
-      sent = write_bytes("announcer", "", 1s)
-      expect sent.bytes() == "" and not sent.is_closed()
+      check_announcer_unreached()
       expect server.exit_code() == 2 and server.stderr().contains("--grace")
       expect disk_contents() == before
     }
@@ -206,8 +264,7 @@ test "saved state that's cut short anywhere is never started on as empty" {
     for size in 0..whole.size {
       write_file(path, whole[..size])
       server = start_command(scenes.flags)
-      sent = write_bytes("announcer", "", 1s)
-      expect sent.bytes() == "" and not sent.is_closed()
+      check_announcer_unreached()
       expect server.exit_code() is some(code) and code != 0 and server.stderr().contains("data")
     }
   })
