@@ -1,26 +1,24 @@
 // Restarts the announcer while acme keeps the built server busy with lines that change no route.
-import net
-import settings
 import ../test/load
+import ../test/rig/server { addresses_of }
 
-fn restart_during(port: net.Port, lines: Str) {
-  load.with_server(port, () => {
-    load.request(port, "bolt", ["198.51.100.1"])
-    load.request(port, "acme", load.acmes(1000), " FOR 600")
+fn restart_during(lines: Str) {
+  load.with_server(() => {
+    load.request("bolt", ["198.51.100.1"])
+    load.request("acme", addresses_of("acme", 1000), " FOR 600")
     load.while_busy(
       64,
-      _ => load.keep_sending(port, lines),
+      _ => load.keep_sending(lines),
       () => {
         load.pause(10s)
         load.restart_announcer()
-        load.check_announced(load.acmes(1000) + ["198.51.100.1"], 10s)
+        load.check_announced(addresses_of("acme", 1000) + ["198.51.100.1"], 10s)
       },
     )
   })
 }
 
 fn main() {
-  port = settings.port("PORT") else panic("PORT isn't set")
-  restart_during(port, load.request_lines(load.acmes(1000), " FOR 600"))
-  restart_during(port, "REQUEST 203.0.113.1\n".repeat(1000))
+  restart_during(load.request_lines(addresses_of("acme", 1000), " FOR 600"))
+  restart_during("REQUEST 203.0.113.1\n".repeat(1000))
 }

@@ -1,9 +1,8 @@
 // Whatever acme keeps sending to the built server, other customers' requests end in time, the
 // announcer hears of it, and other customers can sign in. acme itself is never put off.
-import net
-import settings
 import tasks
 import ./load
+import ./rig/server { addresses_of }
 
 const clients = 600
 const open_files = 4096  // so that the clients are within acme's share
@@ -18,52 +17,50 @@ type Flood =
   | fresh_lists
   | takeovers
 
-fn prepare(port: net.Port, flood: Flood) {
+fn prepare(flood: Flood) {
   match flood {
-    :lists | :fresh_lists | :takeovers => load.request(port, "acme", load.acmes(100_000))
+    :lists | :fresh_lists | :takeovers => load.request("acme", addresses_of("acme", 100_000))
     :crowded_renewals => for system in reverse 0..1000 {
-      _ = load.send(load.sign_in(port, "acme", system), load.request_lines(load.acmes(1)))
+      _ = load.send(load.sign_in("acme", system), load.request_lines(addresses_of("acme", 1)))
     }
     :renewals | :scan | :refused | :bad_addresses => {}
   }
 }
 
-fn play_client(port: net.Port, flood: Flood, number: Int) {
+fn play_client(flood: Flood, number: Int) {
   match flood {
-    :renewals | :crowded_renewals =>
-      load.keep_sending(port, "REQUEST 10.0.0.0 FOR 600\n".repeat(1000))
-    :scan => load.keep_scanning(port)
-    :refused => load.keep_sending(port, "REQUEST 203.0.113.1\nRELEASE 10.0.0.1\n".repeat(500))
-    :bad_addresses => load.keep_sending(port, "REQUEST x\n".repeat(1000))
+    :renewals | :crowded_renewals => load.keep_sending("REQUEST 10.0.0.0 FOR 600\n".repeat(1000))
+    :scan => load.keep_scanning()
+    :refused => load.keep_sending("REQUEST 203.0.113.1\nRELEASE 10.0.0.1\n".repeat(500))
+    :bad_addresses => load.keep_sending("REQUEST x\n".repeat(1000))
     :lists => {
-      socket = load.sign_in(port, "acme")
+      socket = load.sign_in("acme")
       loop { load.read_list(socket) }
     }
-    :fresh_lists => load.read_list(load.sign_in(port, "acme"))
-    :takeovers => load.keep_sending(port, "TAKEOVER {(1 - number % 2).zero_pad(63)}\n", number % 2)
+    :fresh_lists => load.read_list(load.sign_in("acme"))
+    :takeovers => load.keep_sending("TAKEOVER {(1 - number % 2).zero_pad(63)}\n", number % 2)
   }
 }
 
-fn check(port: net.Port, flood: Flood) {
+fn check(flood: Flood) {
   Log.line("trying a flood of {flood}")
-  load.with_server(port, open_files, () => {
-    prepare(port, flood)
-    quota = load.request_for(port, "core", load.cores_quota(), 2s)
+  load.with_server(open_files, () => {
+    prepare(flood)
+    quota = load.request_for("core", addresses_of("core", 100_000), 2s)
     load.while_busy(
       clients,
-      i => play_client(port, flood, i),
+      i => play_client(flood, i),
       () => {
-        _ = tasks.all(() => quota.check_withdrawn(10s), () => load.check_sign_ins(port, 2s))
+        _ = tasks.all(() => quota.check_withdrawn(10s), () => load.check_sign_ins(2s))
 
         // The scan's own requests end by the thousand.
         allowed = if flood is :scan { 10s } else { 2s }
-        load.request_for(port, "bolt", ["198.51.100.1"], 1s).check_withdrawn(allowed)
+        load.request_for("bolt", ["198.51.100.1"], 1s).check_withdrawn(allowed)
       },
     )
   })
 }
 
 fn main() {
-  port = settings.port("PORT") else panic("PORT isn't set")
-  for flood in Flood.all { check(port, flood) }
+  for flood in Flood.all { check(flood) }
 }

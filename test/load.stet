@@ -1,9 +1,8 @@
 // What scripts use to keep the built server busy as acme, and to see how other customers fare.
-import exec
-import io
 import net
 import tasks
-import ./harness { account_line, address, start_server }
+import ./harness { account_line }
+import ./rig/server
 
 // The routes that the announcer has.
 type Routes { addresses: Set<Text> = Set() }
@@ -28,19 +27,19 @@ default Announcer = Routes {}
 
 const restarted: tasks.Notify = tasks.Notify.new()
 
-fn confirm_batches(server: net.Conn) {
+fn confirm_batches(peer: net.Conn) {
   loop {
     var batch = List<u8>()
-    while not batch.ends_with("END\n") { batch.extend(server.next() else return) }
+    while not batch.ends_with("END\n") { batch.extend(peer.next() else return) }
     Announcer.apply(batch.utf8_lossy())
-    _ = Net.write(server, "OK\n")
+    _ = Net.write(peer, "OK\n")
   }
 }
 
 // Runs until it's canceled.
 fn play_announcer(socket: net.Conn) {
-  while socket.next_client() is :ok(server) {
-    tasks.cancel_on_wake(restarted, () => confirm_batches(server)) catch _ {}
+  while socket.next_client() is :ok(peer) {
+    tasks.cancel_on_wake(restarted, () => confirm_batches(peer)) catch _ {}
   }
 }
 
@@ -51,27 +50,13 @@ pub fn restart_announcer() {
 }
 
 // Runs `scene` against an empty server that has an announcer.
-pub fn with_server<E>(
-  port: net.Port,
-  open_files: Int = 1024,
-  memory: Literal = "8G",
-  scene: fn() fails E,
-) {
-  io.remove_tree("data")
-  io.save(
-    "blocks.json",
-    `{"acme": ["10.0.0.0/12", "2001:db8:a::/48"], "core": ["10.16.0.0/12"], "bolt": ["198.51.100.0/24"]}`,
-  )
-  io.save(
-    "tokens",
-    ["acme", "core", "bolt"].map(name => "{name} 0 {name}-token-0123456789\n").join(""),
-  )
+pub fn with_server<E>(open_files: Int = 1024, memory: Literal = "8G", scene: fn() fails E) {
+  server.reset()
   Announcer.forget()
-  announcer = net.listen("127.0.0.1", port + 1)
-  limit = exec.ResourceLimit { resource: :files, soft: open_files, hard: open_files }
-  server = start_server(port, memory: memory, limits: [limit])
+  announcer = net.listen("127.0.0.1", server.announcer_port())
+  process = server.start(memory: memory, open_files: open_files)
   tasks.cancel_when(scene, () => play_announcer(announcer))
-  if exec.stop(server, :term, 10s) is not :exited(0) { panic("the server didn't stop cleanly") }
+  server.stop(process)
 }
 
 // Sends the lines, and returns a line of reply for each.
@@ -88,8 +73,8 @@ pub fn send(socket: net.Conn, lines: Str) -> Text {
   replies.utf8_lossy()
 }
 
-pub fn sign_in(port: net.Port, customer: Str, system: Int = 0) -> net.Conn {
-  socket = net.connect("127.0.0.1", port)
+pub fn sign_in(customer: Str, system: Int = 0) -> net.Conn {
+  socket = net.connect("127.0.0.1", server.customer_port())
   if send(socket, account_line(customer, system)) != "OK\n" { panic("{customer} was denied") }
   socket
 }
@@ -103,19 +88,13 @@ pub fn read_list(socket: net.Conn) {
   }
 }
 
-pub fn acmes(count: Size, first: Int = 0) -> List<Text> {
-  List.filled_by(count, i => address(first + i))
-}
-
-pub fn cores_quota() -> List<Text> { List.filled_by(100_000, i => address((16 << 16) + i)) }
-
 pub fn request_lines(addresses: [Text], ending: Str = "") -> Text {
   addresses.map(text => "REQUEST {text}{ending}\n").join("")
 }
 
 // Requests addresses that nobody else holds.
-pub fn request(port: net.Port, customer: Str, addresses: [Text], ending: Str = "") {
-  replies = send(sign_in(port, customer), request_lines(addresses, ending))
+pub fn request(customer: Str, addresses: [Text], ending: Str = "") {
+  replies = send(sign_in(customer), request_lines(addresses, ending))
   if replies != "OK 1\n".repeat(addresses.size) { panic("{customer}'s request was refused") }
 }
 
@@ -130,8 +109,8 @@ pub fn while_busy<E>(clients: Int, work: concurrent fn(Int) fails E, scene: fn()
   }))
 }
 
-pub fn keep_sending(port: net.Port, lines: Str, system: Int = 0) {
-  socket = sign_in(port, "acme", system)
+pub fn keep_sending(lines: Str, system: Int = 0) {
+  socket = sign_in("acme", system)
   loop { _ = send(socket, lines) }
 }
 
@@ -146,8 +125,8 @@ shared port Scan = Counter { next_address }
 default Scan = Counter {}
 
 // Plays a detector that follows a scan of its block, so its addresses are new and ascending.
-pub fn keep_scanning(port: net.Port) {
-  socket = sign_in(port, "acme")
+pub fn keep_scanning() {
+  socket = sign_in("acme")
   loop {
     _ = send(socket, request_lines(List.filled_by(256, _ => Scan.next_address()), " FOR 1"))
   }
@@ -170,9 +149,9 @@ pub fn check_announced(addresses: [Text], allowed: Duration) {
 // Requests whose ends are all between the two times.
 pub type Timed { addresses: List<Text>, earliest: MonotonicTime, latest: MonotonicTime }
 
-pub fn request_for(port: net.Port, customer: Str, addresses: [Text], duration: Duration) -> Timed {
+pub fn request_for(customer: Str, addresses: [Text], duration: Duration) -> Timed {
   earliest = Clock.monotonic() + duration
-  request(port, customer, addresses, " FOR {duration.seconds()}")
+  request(customer, addresses, " FOR {duration.seconds()}")
   latest = Clock.monotonic() + duration
   check_announced(addresses, duration)
   Timed { addresses, earliest, latest }
@@ -190,11 +169,11 @@ pub fn Timed.check_withdrawn(self, allowed: Duration) {
 }
 
 // bolt signs in afresh up to ten times a second, for that long.
-pub fn check_sign_ins(port: net.Port, duration: Duration) {
+pub fn check_sign_ins(duration: Duration) {
   end = Clock.monotonic() + duration
   while Clock.monotonic() < end {
     began = Clock.monotonic()
-    _ = sign_in(port, "bolt")
+    _ = sign_in("bolt")
     if Clock.monotonic() - began > 5s { panic("bolt waited over 5 s to sign in") }
     pause(100ms)
   }

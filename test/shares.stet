@@ -1,11 +1,9 @@
 // Runs the built server with a limit of 1,024 open files, under which it holds 704 connections, and
 // has acme try to take them all.
-import exec
-import io
 import net
-import settings
 import tasks
-import ./harness { account_line, start_server }
+import ./harness { account_line }
+import ./rig/server
 
 const open_files = 1024
 const capacity = 704
@@ -23,15 +21,15 @@ fn ask(socket: net.Conn, line: Str) -> Text {
   reply.utf8_lossy().trim_suffix("\n")
 }
 
-fn sign_in(port: net.Port, customer: Str, system: Int) -> net.Conn {
-  socket = net.connect("127.0.0.1", port)
+fn sign_in(customer: Str, system: Int) -> net.Conn {
+  socket = net.connect("127.0.0.1", server.customer_port())
   reply = ask(socket, account_line(customer, system))
   if reply != "OK" { panic("{customer}'s sign-in got {reply}") }
   socket
 }
 
-fn check_turned_away(port: net.Port, line: Str, expected: Str) {
-  socket = net.connect("127.0.0.1", port)
+fn check_turned_away(line: Str, expected: Str) {
+  socket = net.connect("127.0.0.1", server.customer_port())
   reply = ask(socket, line)
   if reply != expected { panic("a sign-in got {reply}, and not {expected}") }
   if socket.next() is not none { panic("a client that was turned away wasn't closed") }
@@ -44,32 +42,30 @@ fn check_all_answer(sockets: [net.Conn]) {
 }
 
 // acme signs in as often as it can, and keeps every connection busy.
-fn take_all(port: net.Port) -> List<net.Conn> {
+fn take_all() -> List<net.Conn> {
   var sockets = List<net.Conn>()
   for i in 0..capacity {
-    socket = net.connect("127.0.0.1", port)
+    socket = net.connect("127.0.0.1", server.customer_port())
     if ask(socket, account_line("acme", i % 5)) == "OK" { sockets.push(socket) }
   }
 
   check_all_answer(sockets)
-  if ask(sign_in(port, "bolt", 0), "REQUEST 198.51.100.1\n") != "OK 1" {
-    panic("bolt wasn't served")
-  }
+  if ask(sign_in("bolt", 0), "REQUEST 198.51.100.1\n") != "OK 1" { panic("bolt wasn't served") }
 
   if sockets.size != share { panic("acme got {sockets.size} connections") }
-  check_turned_away(port, account_line("acme", 0), "ERR try-later")
+  check_turned_away(account_line("acme", 0), "ERR try-later")
   check_all_answer(sockets)
   sockets
 }
 
-fn replace_closed(port: net.Port, edit sockets: List<net.Conn>) {
+fn replace_closed(edit sockets: List<net.Conn>) {
   _ = sockets.pop()
   _ = tasks.sleep(500ms)
-  sockets.push(sign_in(port, "acme", 7))
-  check_turned_away(port, account_line("acme", 0), "ERR try-later")
+  sockets.push(sign_in("acme", 7))
+  check_turned_away(account_line("acme", 0), "ERR try-later")
 }
 
-fn replace_silent(port: net.Port, edit sockets: List<net.Conn>) {
+fn replace_silent(edit sockets: List<net.Conn>) {
   silent = sockets.pop() else panic("acme has no connection")
   if ask(silent, "REQUEST 10.0.0.7\n") != "OK 1" { panic("acme wasn't served") }
   for _ in 0..6 {
@@ -77,7 +73,7 @@ fn replace_silent(port: net.Port, edit sockets: List<net.Conn>) {
     check_all_answer(sockets)
   }
 
-  sockets.push(sign_in(port, "acme", 0))
+  sockets.push(sign_in("acme", 0))
   if tasks.limit_waits(5s, () => silent.next()) is not none { panic("the silent one is open") }
   check_all_answer(sockets)
 
@@ -87,9 +83,9 @@ fn replace_silent(port: net.Port, edit sockets: List<net.Conn>) {
   }
 }
 
-fn try_wrong_token(port: net.Port, sockets: [net.Conn]) {
+fn try_wrong_token(sockets: [net.Conn]) {
   _ = tasks.sleep(6s)
-  check_turned_away(port, "ACCOUNT acme ids bolt-token-0123456789\n", "ERR denied")
+  check_turned_away("ACCOUNT acme ids bolt-token-0123456789\n", "ERR denied")
   check_all_answer(sockets)
 }
 
@@ -103,10 +99,12 @@ const refusals: List<(Bool, Text, Text)> = [
 ]
 
 // acme's script is turned away again and again, and goes on sending on each of those connections.
-fn ignore_refusals(port: net.Port, busy: [net.Conn], signs_in: Bool, line: Str, expected: Str) {
+fn ignore_refusals(busy: [net.Conn], signs_in: Bool, line: Str, expected: Str) {
   var refused = List<net.Conn>()
   for i in 0..capacity {
-    refused.push(if signs_in { sign_in(port, "acme", 0) } else { net.connect("127.0.0.1", port) })
+    refused.push(
+      if signs_in { sign_in("acme", 0) } else { net.connect("127.0.0.1", server.customer_port()) }
+    )
     reply = ask(refused[i], line)
     if reply != expected { panic("a client got {reply}, and not {expected}") }
     if i % 20 == 0 {
@@ -116,23 +114,20 @@ fn ignore_refusals(port: net.Port, busy: [net.Conn], signs_in: Bool, line: Str, 
   }
 
   for socket in refused { _ = Net.write(socket, "LIST\n") }
-  _ = sign_in(port, "bolt", 0)
+  _ = sign_in("bolt", 0)
 }
 
 fn main() {
-  port = settings.port("PORT") else panic("PORT isn't set")
-  io.save("blocks.json", `{"acme": ["10.0.0.0/8"], "bolt": ["198.51.100.0/24"]}`)
-  io.save("tokens", "acme 0 acme-token-0123456789\nbolt 0 bolt-token-0123456789\n")
-  limit = exec.ResourceLimit { resource: :files, soft: open_files, hard: open_files }
-  server = start_server(port, limits: [limit])
+  server.reset()
+  process = server.start(open_files: open_files)
 
-  var sockets = take_all(port)
-  replace_closed(port, edit sockets)
-  replace_silent(port, edit sockets)
-  try_wrong_token(port, sockets)
-  ignore_refusals(port, sockets, false, account_line("acme", 0), "ERR try-later")
+  var sockets = take_all()
+  replace_closed(edit sockets)
+  replace_silent(edit sockets)
+  try_wrong_token(sockets)
+  ignore_refusals(sockets, false, account_line("acme", 0), "ERR try-later")
 
   sockets.truncate(share / 2)
-  for (signs_in, line, reply) in refusals { ignore_refusals(port, sockets, signs_in, line, reply) }
-  if exec.stop(server, :term, 10s) is not :exited(0) { panic("the server didn't stop cleanly") }
+  for (signs_in, line, reply) in refusals { ignore_refusals(sockets, signs_in, line, reply) }
+  server.stop(process)
 }
