@@ -1,5 +1,6 @@
 // Restarts the announcer while acme keeps the built server busy with lines that change no route.
 import ../test/load
+import ../test/rig/announcer
 import ../test/rig/server { addresses_of }
 
 fn restart_during(lines: Str) {
@@ -11,8 +12,8 @@ fn restart_during(lines: Str) {
       _ => load.keep_sending(lines),
       () => {
         load.pause(10s)
-        load.restart_announcer()
-        load.check_announced(addresses_of("acme", 1000) + ["198.51.100.1"], 10s)
+        announcer.restart()
+        announcer.check_announced(addresses_of("acme", 1000) + ["198.51.100.1"], 10s)
       },
     )
   })

@@ -1,7 +1,8 @@
 // Runs the built server while a whole quota of requests ends, and while its memory is really full.
-import net
 import tasks
 import ./harness { account_line, ask, exchange, keep_serving_bolt }
+import ./load
+import ./rig/announcer
 import ./rig/server { addresses_of }
 
 const max_requests = 100_000
@@ -18,50 +19,25 @@ fn request_quota(customer: Str, ending: Str = "") -> List<Text> {
   granted
 }
 
-// Plays the announcer until it has had some of acme's routes, and has then lost them all.
-fn announce_until_withdrawn(announcer: net.Conn) {
-  :ok(peer) = announcer.next_client() else panic("the server didn't connect")
-  var routes = Set<Text>(), has_had_routes = false
-  while not has_had_routes or not routes.is_empty() {
-    var batch = List<u8>()
-    while not batch.ends_with("END\n") { batch.extend(peer.next() else panic("no whole batch")) }
-    for line in batch.utf8_lossy().lines() {
-      match line.words().list() {
-        ["FULL"] => routes.clear()
-        ["ANNOUNCE", route] if route.starts_with("10.") => routes.add(route)
-        ["WITHDRAW", route] => routes.swap_remove(route)
-        else => {}
-      }
-    }
-
-    if not routes.is_empty() { has_had_routes = true }
-    if Net.write(peer, "OK\n") is not :sent { panic("couldn't confirm a batch") }
-  }
-}
-
 // Returns a time just after the last end.
-fn fill_quota_and_shorten() -> MonotonicTime {
+fn fill_quota_and_let_it_end() -> MonotonicTime {
   if request_quota("acme", " FOR 600").size != max_requests
       or ask("acme", "REQUEST 10.9.0.1 FOR 600") != "ERR too-many\n" {
     panic("the quota wasn't granted exactly")
   }
 
-  if request_quota("acme", " FOR 3").size != max_requests { panic("a renewal failed") }
-  Clock.monotonic() + 3s
+  renewed = load.request_for("acme", addresses_of("acme", max_requests), 3s)
+  renewed.check_withdrawn(10s)
+  renewed.latest
 }
 
 fn end_whole_quota() {
-  server.reset()
-  announcer = net.listen("127.0.0.1", server.announcer_port())
-  process = server.start()
-  (last_end, _) = tasks.cancel_when(
-    () => tasks.all(() => fill_quota_and_shorten(), () => announce_until_withdrawn(announcer)),
-    () => keep_serving_bolt(),
-  )
-
-  if ask("acme", "LIST\nREQUEST 10.9.0.1") != "END\nOK 1\n" { panic("a request is left") }
-  if Clock.monotonic() > last_end + 10s { panic("the requests took too long to end") }
-  server.stop(process)
+  load.with_server(memory: "2G", () => {
+    last_end = tasks.cancel_when(fill_quota_and_let_it_end, keep_serving_bolt)
+    if ask("acme", "LIST\nREQUEST 10.9.0.1") != "END\nOK 1\n" { panic("a request is left") }
+    if Clock.monotonic() > last_end + 10s { panic("the requests took too long to end") }
+    if announcer.connection_count() != 1 { panic("the announcer's connection was dropped") }
+  })
 }
 
 const customers: List<Text> = ["a", "b", "c"]

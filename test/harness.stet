@@ -58,11 +58,3 @@ pub fn keep_serving_bolt() {
     }
   }
 }
-
-// Plays the announcer, and returns the first batch that it's sent.
-pub fn first_batch(announcer: net.Conn) -> Text {
-  :ok(peer) = announcer.next_client() else panic("the server didn't connect")
-  var batch = List<u8>()
-  while not batch.ends_with("END\n") { batch.extend(peer.next() else panic("no whole batch")) }
-  batch.utf8_lossy()
-}

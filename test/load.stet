@@ -2,61 +2,17 @@
 import net
 import tasks
 import ./harness { account_line }
+import ./rig/announcer
 import ./rig/server
-
-// The routes that the announcer has.
-type Routes { addresses: Set<Text> = Set() }
-
-fn Routes.apply(edit self, batch: Str) {
-  for line in batch.lines() {
-    match line.cut(' ') {
-      ("FULL", none) => @addresses.clear()
-      ("ANNOUNCE", some(route)) => @addresses.add(route)
-      ("WITHDRAW", some(route)) => @addresses.swap_remove(route)
-      else => {}
-    }
-  }
-}
-
-fn Routes.has(self, route: Str) -> Bool { @addresses.has(route) }
-
-fn Routes.forget(edit self) { @addresses.clear() }
-
-shared port Announcer = Routes { apply, has, forget }
-default Announcer = Routes {}
-
-const restarted: tasks.Notify = tasks.Notify.new()
-
-fn confirm_batches(peer: net.Conn) {
-  loop {
-    var batch = List<u8>()
-    while not batch.ends_with("END\n") { batch.extend(peer.next() else return) }
-    Announcer.apply(batch.utf8_lossy())
-    _ = Net.write(peer, "OK\n")
-  }
-}
-
-// Runs until it's canceled.
-fn play_announcer(socket: net.Conn) {
-  while socket.next_client() is :ok(peer) {
-    tasks.cancel_on_wake(restarted, () => confirm_batches(peer)) catch _ {}
-  }
-}
-
-// The announcer forgets its routes and drops its connection, but goes on listening.
-pub fn restart_announcer() {
-  Announcer.forget()
-  restarted.wake_all()
-}
 
 // Runs `scene` against an empty server that has an announcer.
 pub fn with_server<E>(open_files: Int = 1024, memory: Literal = "8G", scene: fn() fails E) {
   server.reset()
-  Announcer.forget()
-  announcer = net.listen("127.0.0.1", server.announcer_port())
-  process = server.start(memory: memory, open_files: open_files)
-  tasks.cancel_when(scene, () => play_announcer(announcer))
-  server.stop(process)
+  announcer.play_during(() => {
+    process = server.start(memory: memory, open_files: open_files)
+    scene()
+    server.stop(process)
+  })
 }
 
 // Sends the lines, and returns a line of reply for each.
@@ -136,36 +92,19 @@ pub fn pause(duration: Duration) {
   if tasks.sleep(duration) is not :woke { fail NoAnswer {} }
 }
 
-pub fn check_announced(addresses: [Text], allowed: Duration) {
-  deadline = Clock.monotonic() + allowed
-  for route in addresses {
-    while not Announcer.has(route) {
-      if Clock.monotonic() > deadline { panic("{route} wasn't announced within {allowed}") }
-      pause(20ms)
-    }
-  }
-}
-
 // Requests whose ends are all between the two times.
-pub type Timed { addresses: List<Text>, earliest: MonotonicTime, latest: MonotonicTime }
+pub data Timed { addresses: List<Text>, earliest: MonotonicTime, latest: MonotonicTime }
 
 pub fn request_for(customer: Str, addresses: [Text], duration: Duration) -> Timed {
   earliest = Clock.monotonic() + duration
   request(customer, addresses, " FOR {duration.seconds()}")
   latest = Clock.monotonic() + duration
-  check_announced(addresses, duration)
+  announcer.check_announced(addresses, duration)
   Timed { addresses, earliest, latest }
 }
 
 pub fn Timed.check_withdrawn(self, allowed: Duration) {
-  for route in @addresses {
-    while Announcer.has(route) {
-      if Clock.monotonic() > @latest + allowed { panic("{route} ended over {allowed} late") }
-      pause(20ms)
-    }
-
-    if Clock.monotonic() < @earliest { panic("{route} ended early") }
-  }
+  announcer.check_withdrawn(@addresses, @earliest, @latest + allowed)
 }
 
 // bolt signs in afresh up to ten times a second, for that long.

@@ -1,7 +1,8 @@
 // Runs the built server at its limits, on real sockets and a real disk: a thousand systems share
 // one address, a customer fills its quota, and both are still there after a kill.
 import net
-import ./harness { account_line, exchange, first_batch }
+import ./harness { account_line, exchange }
+import ./rig/announcer
 import ./rig/server { addresses_of }
 
 const max_requests = 100_000
@@ -59,16 +60,17 @@ fn main() {
 
   server.kill(first)
 
-  announcer = net.listen("127.0.0.1", server.announcer_port())
-  second = server.start()
-  if lists() != before { panic("the lists changed in a restart") }
+  announcer.play_during(() => {
+    second = server.start()
+    if lists() != before { panic("the lists changed in a restart") }
 
-  routes = addresses_of("acme", max_requests).map(address => "ANNOUNCE {address}\n").join("")
-  if first_batch(announcer) != "FULL\n{routes}ANNOUNCE 198.51.100.7\nEND\n" {
-    panic("the announcer wasn't sent every route")
-  }
+    routes = addresses_of("acme", max_requests).map(address => "ANNOUNCE {address}\n").join("")
+    if announcer.first_batch() != "FULL\n{routes}ANNOUNCE 198.51.100.7\nEND\n" {
+      panic("the announcer wasn't sent every route")
+    }
 
-  order_without_reading(before[0], "REQUEST", " FOR 2592000", "OK 1\n")
-  order_without_reading(before[0], "RELEASE", "", "OK 0\n")
-  server.stop(second)
+    order_without_reading(before[0], "REQUEST", " FOR 2592000", "OK 1\n")
+    order_without_reading(before[0], "RELEASE", "", "OK 0\n")
+    server.stop(second)
+  })
 }

@@ -2,7 +2,8 @@
 // there's too little memory for that.
 import net
 import tasks
-import ./harness { account_line, ask, exchange, first_batch, keep_serving_bolt }
+import ./harness { account_line, ask, exchange, keep_serving_bolt }
+import ./rig/announcer
 import ./rig/server { addresses_of }
 
 const max_requests = 100_000
@@ -25,18 +26,19 @@ fn take_over_and_kill() {
   if reply != "OK {max_requests}\n" { panic("the quota wasn't taken over") }
   server.kill(process)
 
-  announcer = net.listen("127.0.0.1", server.announcer_port())
-  restarted = server.start()
-  if first_batch(announcer).count("ANNOUNCE 10.") != max_requests { panic("a route is missing") }
-  if ask("acme", "LIST ENDS") != before.replace(" a=", " {heir}=") {
-    panic("more changed than the name")
-  }
+  announcer.play_during(() => {
+    restarted = server.start()
+    if announcer.first_batch().count("ANNOUNCE 10.") != max_requests { panic("a route is missing") }
+    if ask("acme", "LIST ENDS") != before.replace(" a=", " {heir}=") {
+      panic("more changed than the name")
+    }
 
-  if ask("acme", "REQUEST 10.0.0.7 FOR 600\nREQUEST 10.9.0.1") != "OK 1\nERR too-many\n" {
-    panic("the quota isn't exactly full")
-  }
+    if ask("acme", "REQUEST 10.0.0.7 FOR 600\nREQUEST 10.9.0.1") != "OK 1\nERR too-many\n" {
+      panic("the quota isn't exactly full")
+    }
 
-  server.stop(restarted)
+    server.stop(restarted)
+  })
 }
 
 fn send_last(socket: net.Conn, lines: Str) -> Text {
