@@ -1,6 +1,7 @@
 // Has other customers' requests end while acme keeps the built server busy.
 import tasks
-import ../test/load { Timed }
+import ../test/rig/client { quota, request_lines }
+import ../test/rig/load { Timed }
 import ../test/rig/server { addresses_of }
 
 fn end_during_scan() {
@@ -19,7 +20,7 @@ fn bolts_three() -> List<Timed> {
 }
 
 fn end_during_renewals(connections: Int, requests: [Timed], allowed: Duration) {
-  lines = load.request_lines(addresses_of("acme", 1000), " FOR 600")
+  lines = request_lines(addresses_of("acme", 1000), " FOR 600")
   load.while_busy(
     connections,
     _ => load.keep_sending(lines),
@@ -32,8 +33,8 @@ fn end_during_renewals(connections: Int, requests: [Timed], allowed: Duration) {
 fn main() {
   load.with_server(() => end_during_scan())
   load.with_server(() => {
-    quota = load.request_for("core", addresses_of("core", 100_000), 5s)
-    end_during_renewals(176, bolts_three() + [quota], 10s)
+    cores_quota = load.request_for("core", addresses_of("core", quota), 5s)
+    end_during_renewals(176, bolts_three() + [cores_quota], 10s)
   })
 
   load.with_server(open_files: 20_000, () => { end_during_renewals(3000, bolts_three(), 2s) })

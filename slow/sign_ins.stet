@@ -1,15 +1,12 @@
 // Has bolt sign in to the built server while acme's clients keep signing in for its longest list.
-import ../test/load
+import ../test/rig/client { quota, read_list, request, sign_in }
+import ../test/rig/load
 import ../test/rig/server { addresses_of }
 
 fn sign_in_during_lists(open_files: Int, clients: Int) {
   load.with_server(open_files, () => {
-    load.request("acme", addresses_of("acme", 100_000))
-    load.while_busy(
-      clients,
-      _ => load.read_list(load.sign_in("acme")),
-      () => load.check_sign_ins(25s),
-    )
+    request("acme", addresses_of("acme", quota))
+    load.while_busy(clients, _ => _ = read_list(sign_in("acme")), () => load.check_sign_ins(25s))
   })
 }
 

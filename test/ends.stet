@@ -1,40 +1,28 @@
 // Runs the built server while a whole quota of requests ends, and while its memory is really full.
 import tasks
-import ./harness { account_line, ask, exchange, keep_serving_bolt }
-import ./load
 import ./rig/announcer
-import ./rig/server { addresses_of }
-
-const max_requests = 100_000
-
-// Requests a quota of addresses, and returns those that are granted.
-fn request_quota(customer: Str, ending: Str = "") -> List<Text> {
-  wanted = addresses_of(customer, max_requests)
-  replies = ask(customer, wanted.map(text => "REQUEST {text}{ending}").join("\n"))
-  var granted = List<Text>()
-  for i, reply in replies.lines() {
-    if reply == "OK 1" { granted.push(wanted[i]) }
-  }
-
-  granted
+import ./rig/client {
+  account_line, exchange, quota, request, request_lines, request_quota, send_as, system_name,
 }
+import ./rig/load
+import ./rig/server { addresses_of }
 
 // Returns a time just after the last end.
 fn fill_quota_and_let_it_end() -> MonotonicTime {
-  if request_quota("acme", " FOR 600").size != max_requests
-      or ask("acme", "REQUEST 10.9.0.1 FOR 600") != "ERR too-many\n" {
+  if request_quota("acme", system_name(0), " FOR 600").size != quota
+      or send_as("acme", "REQUEST 10.9.0.1 FOR 600") != "ERR too-many\n" {
     panic("the quota wasn't granted exactly")
   }
 
-  renewed = load.request_for("acme", addresses_of("acme", max_requests), 3s)
+  renewed = load.request_for("acme", addresses_of("acme", quota), 3s)
   renewed.check_withdrawn(10s)
   renewed.latest
 }
 
 fn end_whole_quota() {
   load.with_server(memory: "2G", () => {
-    last_end = tasks.cancel_when(fill_quota_and_let_it_end, keep_serving_bolt)
-    if ask("acme", "LIST\nREQUEST 10.9.0.1") != "END\nOK 1\n" { panic("a request is left") }
+    last_end = tasks.cancel_when(fill_quota_and_let_it_end, load.keep_serving_bolt)
+    if send_as("acme", "LIST\nREQUEST 10.9.0.1") != "END\nOK 1\n" { panic("a request is left") }
     if Clock.monotonic() > last_end + 10s { panic("the requests took too long to end") }
     if announcer.connection_count() != 1 { panic("the announcer's connection was dropped") }
   })
@@ -50,7 +38,7 @@ fn fill_memory_at_once() {
   texts = List.filled_by(customers.size * connections_each, i => {
     customer = customers[i / connections_each]
     wanted = addresses_of(customer, lines_each, skipped: i * lines_each)
-    account_line(customer, 0) + wanted.map(address => "REQUEST {address}\n").join("")
+    account_line(customer, 0) + request_lines(wanted)
   })
 
   for replies in exchange(texts) {
@@ -66,23 +54,18 @@ fn fill_memory_at_once() {
 fn renew_in_full_memory() {
   server.reset()
   process = server.start(memory: "80M")
-  held = List.filled_by(customers.size, i => request_quota(customers[i]))
-  if held[0].size < max_requests or held[2].size == max_requests {
-    panic("the memory didn't fill as planned")
-  }
+  held = List.filled_by(customers.size, i => request_quota(customers[i], system_name(0)))
+  if held[0].size < quota or held[2].size == quota { panic("the memory didn't fill as planned") }
 
   // The second renewal lets them end.
   for seconds in [600, 2] {
     for i, customer in customers {
-      for chunk in held[i].chunks(5000) {
-        renewals = chunk.map(text => "REQUEST {text} FOR {seconds}").join("\n")
-        if ask(customer, renewals) != "OK 1\n".repeat(chunk.size) { panic("a renewal failed") }
-      }
+      for chunk in held[i].chunks(5000) { request(customer, chunk, " FOR {seconds}") }
     }
   }
 
   deadline = Clock.monotonic() + 12s
-  while customers.any(customer => ask(customer, "LIST") != "END\n") {
+  while customers.any(customer => send_as(customer, "LIST") != "END\n") {
     if Clock.monotonic() > deadline { panic("the requests didn't end in a full memory") }
     _ = tasks.sleep(500ms)
   }

@@ -1,7 +1,8 @@
 // Whatever acme keeps sending to the built server, other customers' requests end in time, the
 // announcer hears of it, and other customers can sign in. acme itself is never put off.
 import tasks
-import ./load
+import ./rig/client { quota, read_list, request, request_lines, send, sign_in, system_name }
+import ./rig/load
 import ./rig/server { addresses_of }
 
 const clients = 600
@@ -19,9 +20,9 @@ type Flood =
 
 fn prepare(flood: Flood) {
   match flood {
-    :lists | :fresh_lists | :takeovers => load.request("acme", addresses_of("acme", 100_000))
+    :lists | :fresh_lists | :takeovers => request("acme", addresses_of("acme", quota))
     :crowded_renewals => for system in reverse 0..1000 {
-      _ = load.send(load.sign_in("acme", system), load.request_lines(addresses_of("acme", 1)))
+      _ = send(sign_in("acme", system), request_lines(addresses_of("acme", 1)))
     }
     :renewals | :scan | :refused | :bad_addresses => {}
   }
@@ -34,11 +35,11 @@ fn play_client(flood: Flood, number: Int) {
     :refused => load.keep_sending("REQUEST 203.0.113.1\nRELEASE 10.0.0.1\n".repeat(500))
     :bad_addresses => load.keep_sending("REQUEST x\n".repeat(1000))
     :lists => {
-      socket = load.sign_in("acme")
-      loop { load.read_list(socket) }
+      socket = sign_in("acme")
+      loop { _ = read_list(socket) }
     }
-    :fresh_lists => load.read_list(load.sign_in("acme"))
-    :takeovers => load.keep_sending("TAKEOVER {(1 - number % 2).zero_pad(63)}\n", number % 2)
+    :fresh_lists => _ = read_list(sign_in("acme"))
+    :takeovers => load.keep_sending("TAKEOVER {system_name(1 - number % 2)}\n", number % 2)
   }
 }
 
@@ -46,12 +47,12 @@ fn check(flood: Flood) {
   Log.line("trying a flood of {flood}")
   load.with_server(open_files, () => {
     prepare(flood)
-    quota = load.request_for("core", addresses_of("core", 100_000), 2s)
+    cores_quota = load.request_for("core", addresses_of("core", quota), 2s)
     load.while_busy(
       clients,
       i => play_client(flood, i),
       () => {
-        _ = tasks.all(() => quota.check_withdrawn(10s), () => load.check_sign_ins(2s))
+        _ = tasks.all(() => cores_quota.check_withdrawn(10s), () => load.check_sign_ins(2s))
 
         // The scan's own requests end by the thousand.
         allowed = if flood is :scan { 10s } else { 2s }

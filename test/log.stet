@@ -3,7 +3,7 @@
 import exec
 import tasks
 import unix
-import ./harness { account_line, exchange }
+import ./rig/client { account_line, exchange, system_name }
 import ./rig/server { addresses_of }
 
 // Their lines are far more than the pipe and the server's buffer can hold.
@@ -61,7 +61,7 @@ fn read_run(process: exec.Child, first: Int, interruption: Interruption) -> Text
 }
 
 fn expected_lines(action: Str, first: Int) -> List<Text> {
-  requester = "acme/{0.zero_pad(63)}"
+  requester = "acme/{system_name(0)}"
   addresses = addresses_of("acme", requests)
   List.filled_by(requests, i => {
     "info: {action} address=\"{addresses[i]}\" requester=\"{requester}\" change={first + i}"

@@ -1,11 +1,9 @@
 // Runs the built server at its limits, on real sockets and a real disk: a thousand systems share
 // one address, a customer fills its quota, and both are still there after a kill.
-import net
-import ./harness { account_line, exchange }
 import ./rig/announcer
+import ./rig/client { account_line, connect, exchange, quota, request_lines, send_last }
 import ./rig/server { addresses_of }
 
-const max_requests = 100_000
 const max_requesters = 1000
 const clients_at_once = 200
 
@@ -20,9 +18,9 @@ fn share_one_address() {
 }
 
 fn fill_quota() {
-  requests = addresses_of("acme", max_requests + 1).map(address => "REQUEST {address}\n").join("")
+  requests = request_lines(addresses_of("acme", quota + 1))
   replies = exchange([account_line("acme", 0) + requests])
-  if replies[0] != "OK\n{"OK 1\n".repeat(max_requests)}ERR too-many\n" {
+  if replies[0] != "OK\n{"OK 1\n".repeat(quota)}ERR too-many\n" {
     panic("the quota wasn't granted exactly")
   }
 }
@@ -34,18 +32,10 @@ fn lists() -> List<Text> {
 // Sends a list, and then an order for each address in the quota, before it reads anything. Each
 // line is as long as one with the longest IPv6 address, and CR LF.
 fn order_without_reading(list: Str, verb: Str, ending: Str, reply: Str) {
-  orders = addresses_of("acme", max_requests)
-    .map(address => "{verb} {address.pad_end(45)}{ending}\r\n")
-    .join("")
-  socket = net.connect("127.0.0.1", server.customer_port())
-  if Net.write(socket, "{account_line("acme", 0)}LIST\n{orders}") is not :sent {
-    panic("the server stopped reading")
-  }
-
-  Net.shutdown(socket)
-  var replies = List<u8>()
-  while socket.next() is some(more) { replies.extend(more) }
-  if replies.utf8_lossy() != list + reply.repeat(max_requests) { panic("a reply is missing") }
+  orders =
+    addresses_of("acme", quota).map(address => "{verb} {address.pad_end(45)}{ending}\r\n").join("")
+  replies = send_last(connect(), "{account_line("acme", 0)}LIST\n{orders}")
+  if replies != list + reply.repeat(quota) { panic("a reply is missing") }
 }
 
 fn main() {
@@ -54,7 +44,7 @@ fn main() {
   share_one_address()
   fill_quota()
   before = lists()
-  if before[0].lines().size != max_requests + 2 or before[1].count(",") != max_requesters - 1 {
+  if before[0].lines().size != quota + 2 or before[1].count(",") != max_requesters - 1 {
     panic("a list is incomplete")
   }
 
@@ -64,7 +54,7 @@ fn main() {
     second = server.start()
     if lists() != before { panic("the lists changed in a restart") }
 
-    routes = addresses_of("acme", max_requests).map(address => "ANNOUNCE {address}\n").join("")
+    routes = addresses_of("acme", quota).map(address => "ANNOUNCE {address}\n").join("")
     if announcer.first_batch() != "FULL\n{routes}ANNOUNCE 198.51.100.7\nEND\n" {
       panic("the announcer wasn't sent every route")
     }

@@ -2,55 +2,36 @@
 // has acme try to take them all.
 import net
 import tasks
-import ./harness { account_line }
+import ./rig/client { account_line, connect, read_list, reply_to, sign_in, system_name }
 import ./rig/server
 
 const open_files = 1024
 const capacity = 704
 const share = 176
 
-// Returns the reply without its last line break, or "closed".
-fn ask(socket: net.Conn, line: Str) -> Text {
-  if Net.write(socket, line) is not :sent { return "closed" }
-  ending = if line == "LIST\n" { "END\n" } else { "\n" }
-  var reply = List<u8>()
-  while not reply.ends_with(ending) {
-    reply.extend((socket.next() catch _ { none }) else return "closed")
-  }
-
-  reply.utf8_lossy().trim_suffix("\n")
-}
-
-fn sign_in(customer: Str, system: Int) -> net.Conn {
-  socket = net.connect("127.0.0.1", server.customer_port())
-  reply = ask(socket, account_line(customer, system))
-  if reply != "OK" { panic("{customer}'s sign-in got {reply}") }
-  socket
-}
-
 fn check_turned_away(line: Str, expected: Str) {
-  socket = net.connect("127.0.0.1", server.customer_port())
-  reply = ask(socket, line)
+  socket = connect()
+  reply = reply_to(socket, line)
   if reply != expected { panic("a sign-in got {reply}, and not {expected}") }
   if socket.next() is not none { panic("a client that was turned away wasn't closed") }
 }
 
 fn check_all_answer(sockets: [net.Conn]) {
-  for socket in sockets {
-    if ask(socket, "LIST\n") == "closed" { panic("a connection was closed") }
-  }
+  for socket in sockets { _ = read_list(socket) }
 }
 
 // acme signs in as often as it can, and keeps every connection busy.
 fn take_all() -> List<net.Conn> {
   var sockets = List<net.Conn>()
   for i in 0..capacity {
-    socket = net.connect("127.0.0.1", server.customer_port())
-    if ask(socket, account_line("acme", i % 5)) == "OK" { sockets.push(socket) }
+    socket = connect()
+    if reply_to(socket, account_line("acme", i % 5)) == "OK" { sockets.push(socket) }
   }
 
   check_all_answer(sockets)
-  if ask(sign_in("bolt", 0), "REQUEST 198.51.100.1\n") != "OK 1" { panic("bolt wasn't served") }
+  if reply_to(sign_in("bolt", 0), "REQUEST 198.51.100.1\n") != "OK 1" {
+    panic("bolt wasn't served")
+  }
 
   if sockets.size != share { panic("acme got {sockets.size} connections") }
   check_turned_away(account_line("acme", 0), "ERR try-later")
@@ -67,7 +48,7 @@ fn replace_closed(edit sockets: List<net.Conn>) {
 
 fn replace_silent(edit sockets: List<net.Conn>) {
   silent = sockets.pop() else panic("acme has no connection")
-  if ask(silent, "REQUEST 10.0.0.7\n") != "OK 1" { panic("acme wasn't served") }
+  if reply_to(silent, "REQUEST 10.0.0.7\n") != "OK 1" { panic("acme wasn't served") }
   for _ in 0..6 {
     _ = tasks.sleep(1s)
     check_all_answer(sockets)
@@ -77,8 +58,8 @@ fn replace_silent(edit sockets: List<net.Conn>) {
   if tasks.limit_waits(5s, () => silent.next()) is not none { panic("the silent one is open") }
   check_all_answer(sockets)
 
-  list = ask(sockets[0], "LIST\n")
-  if not list.starts_with("10.0.0.7 ") or not list.ends_with(" {7.zero_pad(63)}\nEND") {
+  list = read_list(sockets[0])
+  if not list.starts_with("10.0.0.7 ") or not list.ends_with(" {system_name(7)}\nEND\n") {
     panic("a request went with its connection")
   }
 }
@@ -102,10 +83,8 @@ const refusals: List<(Bool, Text, Text)> = [
 fn ignore_refusals(busy: [net.Conn], signs_in: Bool, line: Str, expected: Str) {
   var refused = List<net.Conn>()
   for i in 0..capacity {
-    refused.push(
-      if signs_in { sign_in("acme", 0) } else { net.connect("127.0.0.1", server.customer_port()) }
-    )
-    reply = ask(refused[i], line)
+    refused.push(if signs_in { sign_in("acme", 0) } else { connect() })
+    reply = reply_to(refused[i], line)
     if reply != expected { panic("a client got {reply}, and not {expected}") }
     if i % 20 == 0 {
       for socket in refused { _ = Net.write(socket, "LIST\n") }

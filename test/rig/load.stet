@@ -1,9 +1,8 @@
-// What scripts use to keep the built server busy as acme, and to see how other customers fare.
-import net
+// Keeps the built server busy as acme, and sees how other customers fare.
 import tasks
-import ./harness { account_line }
-import ./rig/announcer
-import ./rig/server
+import ./announcer
+import ./client { request, request_lines, send, send_as, sign_in }
+import ./server
 
 // Runs `scene` against an empty server that has an announcer.
 pub fn with_server<E>(open_files: Int = 1024, memory: Literal = "8G", scene: fn() fails E) {
@@ -13,45 +12,6 @@ pub fn with_server<E>(open_files: Int = 1024, memory: Literal = "8G", scene: fn(
     scene()
     server.stop(process)
   })
-}
-
-// Sends the lines, and returns a line of reply for each.
-pub fn send(socket: net.Conn, lines: Str) -> Text {
-  socket.add(lines)
-  var replies = List<u8>(), owed = lines.count("\n")
-  while owed > 0 {
-    more = socket.next() else panic("a connection was closed")
-    owed -= more.count(byte => byte == '\n')
-    replies.extend(more)
-  }
-
-  if replies.contains("ERR try-later") { panic("\"{lines.cut('\n').0}\" was put off") }
-  replies.utf8_lossy()
-}
-
-pub fn sign_in(customer: Str, system: Int = 0) -> net.Conn {
-  socket = net.connect("127.0.0.1", server.customer_port())
-  if send(socket, account_line(customer, system)) != "OK\n" { panic("{customer} was denied") }
-  socket
-}
-
-pub fn read_list(socket: net.Conn) {
-  socket.add("LIST\n")
-  var tail = List<u8>()
-  while not tail.ends_with("END\n") {
-    tail = concat([tail.last_items(20), socket.next() else panic("a list was cut off")])
-    if tail.ends_with("ERR try-later\n") { panic("a list was put off") }
-  }
-}
-
-pub fn request_lines(addresses: [Text], ending: Str = "") -> Text {
-  addresses.map(text => "REQUEST {text}{ending}\n").join("")
-}
-
-// Requests addresses that nobody else holds.
-pub fn request(customer: Str, addresses: [Text], ending: Str = "") {
-  replies = send(sign_in(customer), request_lines(addresses, ending))
-  if replies != "OK 1\n".repeat(addresses.size) { panic("{customer}'s request was refused") }
 }
 
 // Runs `scene` while each of so many clients does `work` again and again.
@@ -115,5 +75,22 @@ pub fn check_sign_ins(duration: Duration) {
     _ = sign_in("bolt")
     if Clock.monotonic() - began > 5s { panic("bolt waited over 5 s to sign in") }
     pause(100ms)
+  }
+}
+
+// Runs until it's canceled.
+pub fn keep_serving_bolt() {
+  while tasks.sleep(50ms) is :woke {
+    began = Clock.monotonic()
+    reply = tasks.uncanceled(
+      10s,
+      () => send_as("bolt", "TAKEOVER nobody\nREQUEST 198.51.100.7 FOR 60\nLIST"),
+    ) catch _ {
+      panic("another customer couldn't connect")
+    }
+
+    if not reply.starts_with("OK 0\nOK 1\n198.51.100.7 ") or Clock.monotonic() - began > 2s {
+      panic("another customer wasn't served")
+    }
   }
 }
