@@ -96,7 +96,7 @@ fn ignore_refusals(busy: [net.Conn], signs_in: Bool, line: Str, expected: Str) {
   _ = sign_in("bolt", 0)
 }
 
-fn main() {
+fn crowd_the_server() {
   server.reset()
   process = server.start(open_files: open_files)
 
@@ -109,4 +109,24 @@ fn main() {
   sockets.truncate(share / 2)
   for (signs_in, line, reply) in refusals { ignore_refusals(sockets, signs_in, line, reply) }
   server.stop(process)
+}
+
+// The first to sign in is replaced, though the others have been silent for longer.
+fn replace_first_signed_in() {
+  server.reset()
+  process = server.start(open_files: open_files)
+  sockets = List.filled_by(share, _ => sign_in("acme"))
+  _ = tasks.sleep(2s)
+  if read_list(sockets[0]) != "END\n" { panic("the list isn't empty") }
+  _ = tasks.sleep(6s)
+
+  _newcomer = sign_in("acme")
+  if tasks.limit_waits(5s, () => sockets[0].next()) is not none { panic("the first one is open") }
+  check_all_answer(sockets[1..])
+  server.stop(process)
+}
+
+fn main() {
+  crowd_the_server()
+  replace_first_signed_in()
 }
