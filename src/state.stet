@@ -11,6 +11,7 @@ import ./blackholes {
   Blackhole, Findings, Page, Refusal, Request, Table, Takeover, is_after_assign, is_after_expiry,
   is_after_release, is_after_renewal, is_after_request,
 }
+import ./commands { Command, IfNew, SavedCommand }
 import ./customers { Assignments, Name, Requester }
 import ./data_folder
 import ./ends { Cutoff, End }
@@ -70,21 +71,6 @@ pub State is state_machine.InRows {
   }
 }
 
-// `renew` takes the place of both kinds of request while memory is short, since it adds nothing.
-// `expire` goes by just its requester's customer, since the request may have changed hands.
-pub type Command =
-  | assign(Assignments)
-  | request(Requester, Address, now: Moment)
-  | timed_request(Requester, Address, now: Moment, End)
-  | renew(Requester, Address, End?)
-  | release(Requester, Address)
-  | expire(Requester, Address, Cutoff)
-  | forget_new_ends
-  | mark_logged(end: Int)
-  | take_over(Takeover)
-
-pub Command is Bytes
-
 // `count` is how many requesters hold the address after the command, or how many requests a
 // takeover found.
 pub type Answer = done | count(Size)
@@ -123,18 +109,17 @@ pub type QueryResult =
   | journal_end(Int)
   | route_update(RouteUpdate)
 
-pub shared port Engine = state_machine.Machine<State, Command, Query, Answer, Refusal, QueryResult>
+pub shared port Engine =
+  state_machine.Machine<State, SavedCommand, Query, Answer, Refusal, QueryResult>
 
 // Whether the journal has changed just as the command and the change to the table call for.
 spec fn is_journaled(before: State, after: State, command: Command) -> Bool {
   match command {
-    :request(requester, address, _)
-      | :timed_request(requester, address, _, _)
-      | :renew(requester, address, _)
-      | :release(requester, address) =>
-        is_route_noted(before, after, address, requester, is_expiry: false)
-    :expire(found, address, cutoff) => {
-      requester = before.table.first_due(found.customer, address, cutoff) else found
+    :request(requester, address, _, _) | :release(requester, address) =>
+      is_route_noted(before, after, address, requester, is_expiry: false)
+    :expire(customer, address, cutoff) => {
+      requester = before.table.first_due(customer, address, cutoff)
+        else return has_gained(before.journal, after.journal, [])
       is_route_noted(before, after, address, requester, is_expiry: true)
     }
     :assign(_) => {
@@ -190,9 +175,8 @@ spec fn is_trimmed(before: Journal, after: Journal) -> Bool {
 // Why a command has to be refused, or none if it has to succeed.
 spec fn refusal_of(table: Table, command: Command) -> Refusal? {
   match command {
-    :request(requester, address, _) | :timed_request(requester, address, _, _) =>
-      table.request_refusal(requester, address)
-    :renew(requester, address, _) => if table.position(requester, address) is none {
+    :request(requester, address, _, :add(_)) => table.request_refusal(requester, address)
+    :request(requester, address, _, :put_off) => if table.position(requester, address) is none {
       :no_memory
     } else {
       none
@@ -205,15 +189,12 @@ spec fn refusal_of(table: Table, command: Command) -> Refusal? {
 // Whether the table has changed just as a command that succeeds should change it.
 spec fn is_carried_out(before: Table, after: Table, command: Command) -> Bool {
   match command {
-    :request(requester, address, now) =>
-      is_after_request(before, after, Request { requester }, address, now)
-    :timed_request(requester, address, now, end) =>
+    :request(requester, address, end, :add(now)) =>
       is_after_request(before, after, Request { requester, end }, address, now)
-    :renew(requester, address, end) =>
+    :request(requester, address, end, :put_off) =>
       is_after_renewal(before, after, Request { requester, end }, address)
     :release(requester, address) => is_after_release(before, after, requester, address)
-    :expire(requester, address, cutoff) =>
-      is_after_expiry(before, after, requester.customer, address, cutoff)
+    :expire(customer, address, cutoff) => is_after_expiry(before, after, customer, address, cutoff)
     :take_over(takeover) => blackholes.is_after_takeover(before, after, takeover)
     :assign(assignments) => is_after_assign(before, after, assignments)
     :forget_new_ends | :mark_logged(_) => identical(after, before)
@@ -230,10 +211,7 @@ fn State.execute(edit self, command: Command) -> Answer fails Refusal {
   // A customer is told how many requesters hold the address now, or how many requests it took over.
   claim if succeeds {
     match command {
-      :request(_, address, _)
-          | :timed_request(_, address, _, _)
-          | :renew(_, address, _)
-          | :release(_, address) => {
+      :request(_, address, _, _) | :release(_, address) => {
         result is :count(count) and count == @table.requests(address).size
       }
       :take_over(takeover) =>
@@ -247,8 +225,8 @@ fn State.execute(edit self, command: Command) -> Answer fails Refusal {
   claim is_journaled(old self, self, command)
 
   // An end that's given is noted, and stays so until a sweep takes over.
-  claim if succeeds and command is :timed_request(_, _, _, end) | :renew(_, _, some(end)) {
-    ends.is_by(@soonest_new_end, end.time)
+  claim if succeeds and command is :request(_, _, end, _) {
+    ends.is_by(@soonest_new_end, end?.time)
   }
 
   claim command is :forget_new_ends or ends.is_by(@soonest_new_end, old @soonest_new_end)
@@ -258,21 +236,15 @@ fn State.execute(edit self, command: Command) -> Answer fails Refusal {
       for change in @table.assign(assignments) { @journal.add(change) }
       :done
     }
-    :request(requester, address, now) => @request(Request { requester }, address, now)
-    :timed_request(requester, address, now, end) =>
-      @request(Request { requester, end }, address, now)
-    :renew(requester, address, end) => {
-      if not @table.renew(Request { requester, end }, address) { fail Refusal.no_memory }
-      @note_end(end)
-      :count(@table.count(address))
-    }
+    :request(requester, address, end, if_new) =>
+      @request(Request { requester, end }, address, if_new)
     :release(requester, address) => {
       if @table.release(requester, address) is some(change) { @journal.add(change) }
       :count(@table.count(address))
     }
     :take_over(takeover) => :count(@table.take_over(takeover))
-    :expire(requester, address, cutoff) => {
-      if @table.expire(requester.customer, address, cutoff) is some(change) { @journal.add(change) }
+    :expire(customer, address, cutoff) => {
+      if @table.expire(customer, address, cutoff) is some(change) { @journal.add(change) }
       :done
     }
     :forget_new_ends => {
@@ -286,8 +258,12 @@ fn State.execute(edit self, command: Command) -> Answer fails Refusal {
   }
 }
 
-fn State.request(edit self, request: Request, address: Address, now: Moment) -> Answer {
-  if @table.request(request, address, now) is some(change) { @journal.add(change) }
+fn State.request(edit self, request: Request, address: Address, if_new: IfNew) -> Answer {
+  match if_new {
+    :add(now) => if @table.request(request, address, now) is some(change) { @journal.add(change) }
+    :put_off => if not @table.renew(request, address) { fail Refusal.no_memory }
+  }
+
   @note_end(request.end)
   :count(@table.count(address))
 }
@@ -333,15 +309,15 @@ fn State.route_update(self, next: Int?) -> RouteUpdate {
 }
 
 // The engine can't tell a renewal from a new request, so it puts off nothing when memory is short.
-// Whoever sends a request checks the memory first, and sends `:renew` instead if there's none.
+// Whoever sends a request checks the memory first, and marks it `:put_off` if there's none.
 // Whoever sends a takeover checks it too.
-fn may_grow(_command: Command) -> Bool { false }
+fn may_grow(_command: SavedCommand) -> Bool { false }
 
 // What this refuses isn't logged, so a flood of requests that are put off takes no more memory.
 fn State.precheck(self, command: Command) fails Refusal {
   claim if fails refusal { refusal_of(@table, command) == refusal }
 
-  if command is :renew(requester, address, _) and not @table.holds(requester, address) {
+  if command is :request(requester, address, _, :put_off) and not @table.holds(requester, address) {
     fail Refusal.no_memory
   }
 }
@@ -354,11 +330,11 @@ pub fn run(folder: Path, is_new: Bool, serve: concurrent fn() fails error.Error)
     Engine,
     folder,
     () => State {},
-    config: state_machine.Config<Command> { may_grow },
-    execute: (state, command) => state.execute(command),
+    config: state_machine.Config<SavedCommand> { may_grow },
+    execute: (state, saved) => state.execute(saved.command()),
     look_up: (state, query) => state.look_up(query),
     serve: serve,
-    precheck: (state, command) => state.precheck(command),
+    precheck: (state, saved) => state.precheck(saved.command()),
   )
 }
 
@@ -376,7 +352,7 @@ pub fn mark_logged(end: Int) { execute_own(:mark_logged(end)) }
 // Saves a command that changes nothing, and so fails unless saving works.
 pub fn try_saving() { mark_logged(0) }
 
-fn execute_own(take command: Command) {
+fn execute_own(take command: SavedCommand) {
   _ = state_machine.execute(Engine, command) catch Refusal(_) {
     panic("only a customer's command is refused")
   }
@@ -426,7 +402,7 @@ pub fn find_due(cutoff: Cutoff, after: Address?) -> Findings {
 // Ends those of the requests that are still due, whoever has them now. If it fails, some may have
 // ended.
 pub fn expire(due: [(Requester, Address)], cutoff: Cutoff) {
-  calls: List<state_machine.Call<Command, Query>> =
+  calls: List<state_machine.Call<SavedCommand, Query>> =
     due.map(((requester, address)) => :execute(:expire(requester, address, cutoff)))
   for reply in take state_machine.call_all(Engine, calls) {
     if reply is :failed(failure) { fail failure }

@@ -7,11 +7,11 @@ test "an announcer that's further behind than the journal goes gets every route 
   var state = State {}
   _ = state.execute(:assign(customers.parse_assignments(Map.of_pairs([("acme", ["192.0.2.7"])]))))
   for _ in 0..changes_kept {
-    _ = state.execute(:request(requester, address, Moment.epoch()))
+    _ = state.execute(:request(requester, address, none, :add(Moment.epoch())))
     _ = state.execute(:release(requester, address))
   }
 
-  _ = state.execute(:request(requester, address, Moment.epoch()))
+  _ = state.execute(:request(requester, address, none, :add(Moment.epoch())))
   end = 2 * changes_kept + 1
   _ = state.execute(:mark_logged(end))
 
@@ -31,11 +31,8 @@ test "a snapshot brings back the same state, with its quotas" (steps: List<(Bool
     _ = state.execute(
       if is_request or not state.table.holds(requester, address) {
         now = Moment.from_ms(i)
-        if host < 128 {
-          :timed_request(requester, address, now, End { time: now + 1s, run: i })
-        } else {
-          :request(requester, address, now)
-        }
+        end = if host < 128 { some(End { time: now + 1s, run: i }) } else { none }
+        :request(requester, address, end, :add(now))
       } else {
         :release(requester, address)
       }
@@ -126,7 +123,7 @@ fn State.play(edit self, visit: Visit, network: Int) {
   now = Moment.epoch()
   for requester in systems {
     for host in hosts {
-      _ = @execute(:timed_request(requester, host, now, End { time: now + 1s, run: 0 }))
+      _ = @execute(:request(requester, host, End { time: now + 1s, run: 0 }, :add(now)))
     }
   }
 
@@ -134,8 +131,8 @@ fn State.play(edit self, visit: Visit, network: Int) {
     match visit.departure {
       :released => for host in hosts { _ = @execute(:release(requester, host)) }
       :ended => for host in hosts {
-        _ = @execute(:renew(requester, host, End { time: now, run: 0 }))
-        _ = @execute(:expire(requester, host, Cutoff { now }))
+        _ = @execute(:request(requester, host, End { time: now, run: 0 }, :put_off))
+        _ = @execute(:expire(requester.customer, host, Cutoff { now }))
       }
       :merged => if requester != systems[0] {
         _ = @execute(:take_over(Takeover { heir: systems[0], system: requester.system, run: 0 }))

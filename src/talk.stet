@@ -9,12 +9,13 @@ import server/slots
 import server/state_machine
 import ./addresses { Address }
 import ./blackholes { Refusal, Takeover }
+import ./commands { Command, IfNew, SavedCommand }
 import ./customers { Name, Requester }
 import ./ends { End, RunId }
 import ./protocol { Order, max_line_size }
 import ./runs { CurrentRun }
 import ./shares { Seat }
-import ./state { Answer, Command, Engine, Query, QueryResult, State }
+import ./state { Answer, Engine, Query, QueryResult, State }
 import ./turns
 
 const signed_in_idle_timeout = 10m
@@ -187,13 +188,11 @@ spec fn is_command_for(
   run: RunId,
 ) -> Bool {
   match order {
-    :request(address, duration) => match command {
-      :request(by, at, _) => by == requester and at == address and duration is none
-      :timed_request(by, at, _, end) =>
-        by == requester and at == address and is_end_for(end, duration, now, run)
-      :renew(by, at, end) =>
-        by == requester and at == address and is_end_for(end, duration, now, run)
-      else => false
+    :request(address, duration) => {
+      command is :request(by, at, end, _)
+        and by == requester
+        and at == address
+        and is_end_for(end, duration, now, run)
     }
     :release(address) => command is :release(by, at) and by == requester and at == address
   }
@@ -202,39 +201,36 @@ spec fn is_command_for(
 // Returns a line of reply for each order.
 fn carry_out(orders: [Order], requester: Requester, run: RunId) -> Text {
   // The engine is given just these orders, in order, in this requester's name.
-  claim before state_machine.call_all<State, Command, Query, Answer, Refusal, QueryResult>(
+  claim before state_machine.call_all<State, SavedCommand, Query, Answer, Refusal, QueryResult>(
     _, sent,
   ) {
     last Clock.now returned time and sent.size == orders.size and every i in 0..sent.size {
-      sent[i] is :execute(command) and is_command_for(command, orders[i], requester, time, run)
+      sent[i] is :execute(saved)
+        and is_command_for(saved.command(), orders[i], requester, time, run)
     }
   }
 
   // Nothing is added while memory is short, and no request is held back unless it is.
-  claim before state_machine.call_all<State, Command, Query, Answer, Refusal, QueryResult>(
+  claim before state_machine.call_all<State, SavedCommand, Query, Answer, Refusal, QueryResult>(
     _, sent,
   ) {
     any reserve_room(_) returned reserved {
       every call in sent {
-        call is :execute(:release(_, _))
-          or (call is :execute(:renew(_, _, _))) == (reserved is none)
+        call is :execute(saved)
+          and if saved.command() is :request(_, _, _, marked) {
+            (marked is :put_off) == (reserved is none)
+          }
       }
     }
   }
 
   room = reserve_room(orders.size)  // It stays set aside until the engine has answered.
-  has_memory = room is not none
   now = Clock.now()
-  calls: List<state_machine.Call<Command, Query>> = orders.map(order => match order {
+  if_new: IfNew = if room is none { :put_off } else { :add(now) }
+  calls: List<state_machine.Call<SavedCommand, Query>> = orders.map(order => match order {
     :request(address, duration) => {
       end = duration.map(length => End { time: now + length, run })
-      if not has_memory {
-        :execute(:renew(requester, address, end))
-      } else if end is some(given) {
-        :execute(:timed_request(requester, address, now, given))
-      } else {
-        :execute(:request(requester, address, now))
-      }
+      :execute(commands.saved_request(requester, address, end, if_new))
     }
     :release(address) => :execute(:release(requester, address))
   })

@@ -11,11 +11,8 @@ fn outcome_of(edit state: State, command: Command) -> Outcome {
 // Whether the command is the customer's own, or the operator's change of blocks.
 fn concerns(command: Command, customer: Name) -> Bool {
   match command {
-    :request(requester, _, _)
-      | :timed_request(requester, _, _, _)
-      | :renew(requester, _, _)
-      | :release(requester, _)
-      | :expire(requester, _, _) => requester.customer == customer
+    :request(requester, _, _, _) | :release(requester, _) => requester.customer == customer
+    :expire(owner, _, _) => owner == customer
     :take_over(takeover) => takeover.heir.customer == customer
     :assign(_) => true
     :forget_new_ends | :mark_logged(_) => false
@@ -75,12 +72,11 @@ proof fn others_step(before: Table, after: Table, command: Command, customer: Na
     is_carried_out(before, after, command)
   claim blackholes.agree_on(before, after, customer)
 
-  if command is :request(requester, address, _)
-      | :timed_request(requester, address, _, _)
-      | :renew(requester, address, _)
-      | :release(requester, address)
-      | :expire(requester, address, _) {
-    before.assignments.has_one_owner(customer, requester.customer, address)
+  match command {
+    :request(requester, address, _, _) | :release(requester, address) =>
+      before.assignments.has_one_owner(customer, requester.customer, address)
+    :expire(owner, address, _) => before.assignments.has_one_owner(customer, owner, address)
+    :assign(_) | :take_over(_) | :forget_new_ends | :mark_logged(_) => {}
   }
 }
 
