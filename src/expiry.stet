@@ -33,7 +33,7 @@ pub fn run() {
 
 fn Sweeper.sweep_if_due(edit self) {
   // With no other turn under way, each renewal is wholly before the new run or wholly in it.
-  if CurrentRun.is_over() { _ = turns.run_alone(begin_run_if_saving) }
+  if CurrentRun.is_over() { _ = turns.alone(begin_run_if_saving) }
 
   // If this fails, only a sweep can tell whether there's an ending to save.
   @note_new_ends() catch _ { @next_sweep = at_once }
@@ -71,7 +71,7 @@ fn sweep_table() -> Moment? {
   var sweep = Sweep { now: Clock.now() }
   loop {
     asked = Clock.monotonic()
-    match turns.run_alone(() => sweep.advance(Clock.monotonic() - asked)) {
+    match turns.alone(() => sweep.advance(Clock.monotonic() - asked)) {
       some(:unfinished) => {}
       some(:finished) => return sweep.soonest
       some(:abandoned) | none => return at_once

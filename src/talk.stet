@@ -1,17 +1,16 @@
 // Handles one customer's connection: it signs the customer in, and then answers each line.
 import net
-import runtime
 import tasks
 import server/auth_throttle
 import server/config
 import server/listener
-import server/slots
 import server/state_machine
 import ./addresses { Address }
 import ./blackholes { Refusal, Takeover }
 import ./commands { Command, IfNew, SavedCommand }
 import ./customers { Name, Requester }
 import ./ends { End, RunId }
+import ./memory
 import ./protocol { Order, max_line_size }
 import ./runs { CurrentRun }
 import ./shares { Seat }
@@ -20,12 +19,6 @@ import ./turns
 
 const signed_in_idle_timeout = 10m
 const max_orders_at_once = 256
-
-// The most that a request adds to the table and the journal, with the copies that are made of it.
-const max_bytes_per_order = 1024
-
-// The most that a takeover needs for each request: a longer name, and a place in its list of them.
-const max_bytes_per_handover = 128
 
 // How much a client may send while it isn't reading. That fits a line for each request in a quota,
 // with the longest address and duration.
@@ -100,7 +93,7 @@ pub fn handle_connection(edit connection: listener.Connection, tokens: config.To
     match line {
       :order(first) => {
         orders = read_waiting_orders(edit connection, first)
-        replies = turns.run(
+        replies = turns.for_lines(
           requester.customer,
           orders.size,
           () => carry_out(orders, requester, CurrentRun.id()),
@@ -214,7 +207,7 @@ fn carry_out(orders: [Order], requester: Requester, run: RunId) -> Text {
   claim before state_machine.call_all<State, SavedCommand, Query, Answer, Refusal, QueryResult>(
     _, sent,
   ) {
-    any reserve_room(_) returned reserved {
+    any memory.reserve_for_orders(_) returned reserved {
       every call in sent {
         call is :execute(saved)
           and if saved.command() is :request(_, _, _, marked) {
@@ -224,7 +217,7 @@ fn carry_out(orders: [Order], requester: Requester, run: RunId) -> Text {
     }
   }
 
-  room = reserve_room(orders.size)  // It stays set aside until the engine has answered.
+  room = memory.reserve_for_orders(orders.size)  // It's kept until the engine answers.
   now = Clock.now()
   if_new: IfNew = if room is none { :put_off } else { :add(now) }
   calls: List<state_machine.Call<SavedCommand, Query>> = orders.map(order => match order {
@@ -259,48 +252,30 @@ fn has_renewal(requester: Requester, take requested: List<Address>) -> Bool {
   state.holds_any(requester, requested) catch failure { runs.is_disk_failure(failure) }
 }
 
-// Returns none if memory is short. Many connections may pass the first check before the engine has
-// carried out any of their orders, so each also sets aside what its own could add.
-fn reserve_room(order_count: Size) -> runtime.Reservation? {
-  if not config.has_memory_for_growth() { return none }
-  runtime.reserve(order_count * max_bytes_per_order)
-}
-
 // Returns the line of reply.
 fn take_over(heir: Requester, system: Name) -> Text {
   require system != heir.system
 
-  count = in_turn(heir.customer, () => {
+  count = turns.for_takeover(heir.customer, () => {
     take_over_if_room(Takeover { heir, system, run: CurrentRun.id() })
   }) catch failure {
     return protocol.failure_reply(failure)
   }
 
-  if count is some(taken) { "OK {taken}\n" } else { "ERR try-later\n" }
+  if count is some(some(taken)) { "OK {taken}\n" } else { "ERR try-later\n" }
 }
 
-// The engine can't stop partway, so there has to be room for all of the customer's requests to
-// change hands before memory is short. Otherwise this returns none.
+// Returns none unless there's room for all of the customer's requests to change hands.
 fn take_over_if_room(takeover: Takeover) -> Size? {
   request_count = state.request_count(takeover.heir.customer) catch _ { return none }
-  bytes = request_count * max_bytes_per_handover
-  if not config.has_memory_for_growth(bytes) { return none }
-  _room = try runtime.reserve(bytes)  // It stays set aside until the engine has answered.
+  _room = try memory.reserve_for_takeover(request_count)  // It's kept until the engine answers.
   state.take_over(takeover)
-}
-
-// A takeover can keep the engine for tens of milliseconds, so it's given one at a time, and the
-// customers take turns. Returns none if this is canceled before its turn.
-fn in_turn<E>(customer: Name, work: fn() -> Size? fails E) -> Size? fails E {
-  try slots.run_when_free("takeovers of {customer}", () => 1, forever, () => {
-    try turns.run_alone(work)
-  })
 }
 
 fn send_list(edit connection: listener.Connection, customer: Name, with_ends: Bool) {
   var after: Address? = none
   loop {
-    found = turns.run(
+    found = turns.for_lines(
       customer,
       state.requests_per_page,
       () => state.page(customer, after),
