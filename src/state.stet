@@ -112,6 +112,9 @@ pub type QueryResult =
 pub shared port Engine =
   state_machine.Machine<State, SavedCommand, Query, Answer, Refusal, QueryResult>
 
+pub type Call = state_machine.Call<SavedCommand, Query>
+pub type Reply = state_machine.Reply<Answer, Refusal, QueryResult>
+
 // Whether the journal has changed just as the command and the change to the table call for.
 spec fn is_journaled(before: State, after: State, command: Command) -> Bool {
   match command {
@@ -402,7 +405,7 @@ pub fn find_due(cutoff: Cutoff, after: Address?) -> Findings {
 // Ends those of the requests that are still due, whoever has them now. If it fails, some may have
 // ended.
 pub fn expire(due: [(Requester, Address)], cutoff: Cutoff) {
-  calls: List<state_machine.Call<SavedCommand, Query>> =
+  calls: List<Call> =
     due.map(((requester, address)) => :execute(:expire(requester, address, cutoff)))
   for reply in take state_machine.call_all(Engine, calls) {
     if reply is :failed(failure) { fail failure }

@@ -4,17 +4,13 @@ import tasks
 import server/auth_throttle
 import server/config
 import server/listener
-import server/state_machine
 import ./addresses { Address }
-import ./blackholes { Refusal, Takeover }
-import ./commands { Command, IfNew, SavedCommand }
 import ./customers { Name, Requester }
-import ./ends { End, RunId }
-import ./memory
+import ./orders
 import ./protocol { Order, max_line_size }
 import ./runs { CurrentRun }
 import ./shares { Seat }
-import ./state { Answer, Engine, Query, QueryResult, State }
+import ./state
 import ./turns
 
 const signed_in_idle_timeout = 10m
@@ -45,7 +41,7 @@ const max_linger = options.close_wait * 4
 
 pub fn handle_connection(edit connection: listener.Connection, tokens: config.Tokens) {
   // A client acts, and lists, only as the requester that it has signed in as.
-  claim before carry_out(_, actor, _) {
+  claim before orders.carry_out(_, actor, _) {
     last sign_in returned some(signed_in) and signed_in == actor
   }
 
@@ -62,12 +58,17 @@ pub fn handle_connection(edit connection: listener.Connection, tokens: config.To
     last sign_in returned some(signed_in) and signed_in.customer == customer
   }
 
-  claim before carry_out(_, _, _) { shares.take_seat returned some(_) }
+  claim before orders.carry_out(_, _, _) { shares.take_seat returned some(_) }
   claim before state.take_over(_) { shares.take_seat returned some(_) }
   claim before state.page(_, _) { shares.take_seat returned some(_) }
 
   claim before sign_in(_, given) { identical(given, tokens) }
-  claim never uses Engine except [carry_out, state.request_count, state.take_over, state.page]
+  claim never uses state.Engine except [
+    orders.carry_out,
+    state.request_count,
+    state.take_over,
+    state.page,
+  ]
 
   // Any other way to reply stops reading, so it would be stuck if the client were still sending.
   claim never uses network except [
@@ -92,16 +93,11 @@ pub fn handle_connection(edit connection: listener.Connection, tokens: config.To
       else return turn_away(edit connection, "ERR bad-line\n")
     match line {
       :order(first) => {
-        orders = read_waiting_orders(edit connection, first)
-        replies = turns.for_lines(
-          requester.customer,
-          orders.size,
-          () => carry_out(orders, requester, CurrentRun.id()),
-        )
-        send(edit connection, replies else "ERR try-later\n".repeat(orders.size))
+        burst = read_waiting_orders(edit connection, first)
+        send(edit connection, answer_orders(burst, requester))
       }
       :takeover(system) if system != requester.system => {
-        send(edit connection, take_over(requester, system))
+        send(edit connection, answer_takeover(requester, system))
       }
       :list(with_ends) => send_list(edit connection, requester.customer, with_ends)
       :bad_address => refuse(edit connection, requester.customer, "ERR bad-address\n")
@@ -155,121 +151,46 @@ fn is_unfinished_line(input: [u8]) -> Bool {
 // Returns `first`, and the orders that have already arrived right behind it. They share one wait
 // for the disk, which matters when a script sends thousands during an attack.
 fn read_waiting_orders(edit connection: listener.Connection, first: Order) -> List<Order> {
-  var orders: List<Order> = [first]
-  while orders.size < max_orders_at_once {
+  var burst: List<Order> = [first]
+  while burst.size < max_orders_at_once {
     end = connection.buffered().first_items(max_line_size).find('\n') else break
     some(:order(order)) = protocol.parse_line(connection.buffered()[..end]) else break
-    orders.push(order)
+    burst.push(order)
     connection.skip(end + 1)
   }
 
-  orders
-}
-
-// Whether the end is the one that was asked for at `now`, in this run.
-spec fn is_end_for(end: End?, duration: Duration?, now: Moment, run: RunId) -> Bool {
-  wanted = duration else return end is none
-  end is some(given) and given.time == now + wanted and given.run == run
-}
-
-// Whether the command is the order, in this requester's name.
-spec fn is_command_for(
-  command: Command,
-  order: Order,
-  requester: Requester,
-  now: Moment,
-  run: RunId,
-) -> Bool {
-  match order {
-    :request(address, duration) => {
-      command is :request(by, at, end, _)
-        and by == requester
-        and at == address
-        and is_end_for(end, duration, now, run)
-    }
-    :release(address) => command is :release(by, at) and by == requester and at == address
-  }
+  burst
 }
 
 // Returns a line of reply for each order.
-fn carry_out(orders: [Order], requester: Requester, run: RunId) -> Text {
-  // The engine is given just these orders, in order, in this requester's name.
-  claim before state_machine.call_all<State, SavedCommand, Query, Answer, Refusal, QueryResult>(
-    _, sent,
-  ) {
-    last Clock.now returned time and sent.size == orders.size and every i in 0..sent.size {
-      sent[i] is :execute(saved)
-        and is_command_for(saved.command(), orders[i], requester, time, run)
-    }
-  }
-
-  // Nothing is added while memory is short, and no request is held back unless it is.
-  claim before state_machine.call_all<State, SavedCommand, Query, Answer, Refusal, QueryResult>(
-    _, sent,
-  ) {
-    any memory.reserve_for_orders(_) returned reserved {
-      every call in sent {
-        call is :execute(saved)
-          and if saved.command() is :request(_, _, _, marked) {
-            (marked is :put_off) == (reserved is none)
-          }
-      }
-    }
-  }
-
-  room = memory.reserve_for_orders(orders.size)  // It's kept until the engine answers.
-  now = Clock.now()
-  if_new: IfNew = if room is none { :put_off } else { :add(now) }
-  calls: List<state_machine.Call<SavedCommand, Query>> = orders.map(order => match order {
-    :request(address, duration) => {
-      end = duration.map(length => End { time: now + length, run })
-      :execute(commands.saved_request(requester, address, end, if_new))
-    }
-    :release(address) => :execute(:release(requester, address))
+fn answer_orders(burst: [Order], requester: Requester) -> Text {
+  lines = turns.for_lines(requester.customer, burst.size, () => {
+    reply_lines(orders.carry_out(burst, requester, CurrentRun.id()))
   })
 
-  var lines = "", unsaved = List<Address>()
-  for i, reply in state_machine.call_all(Engine, calls) {
+  lines else "ERR try-later\n".repeat(burst.size)
+}
+
+fn reply_lines(replies: [state.Reply]) -> Text {
+  var lines = ""
+  for reply in replies {
     match reply {
       :answered(:count(count)) => lines.add("OK {count}\n")
       :refused(refusal) => lines.add(protocol.refusal_reply(refusal))
-      :failed(failure) => {
-        lines.add(protocol.failure_reply(failure))
-        if orders[i] is :request(address, _) and runs.is_disk_failure(failure) {
-          unsaved.push(address)
-        }
-      }
+      :failed(failure) => lines.add(protocol.failure_reply(failure))
       :answered(:done) | :looked_up(_) => panic("an order is answered with a count")
     }
   }
 
-  if not unsaved.is_empty() and has_renewal(requester, unsaved) { CurrentRun.interrupt() }
   lines
 }
 
-// If the disk is failing too badly to tell, they may be renewals.
-fn has_renewal(requester: Requester, take requested: List<Address>) -> Bool {
-  state.holds_any(requester, requested) catch failure { runs.is_disk_failure(failure) }
-}
-
 // Returns the line of reply.
-fn take_over(heir: Requester, system: Name) -> Text {
+fn answer_takeover(heir: Requester, system: Name) -> Text {
   require system != heir.system
 
-  count = turns.for_takeover(heir.customer, () => {
-    take_over_if_room(Takeover { heir, system, run: CurrentRun.id() })
-  }) catch failure {
-    return protocol.failure_reply(failure)
-  }
-
-  if count is some(some(taken)) { "OK {taken}\n" } else { "ERR try-later\n" }
-}
-
-// Returns none unless there's room for all of the customer's requests to change hands.
-fn take_over_if_room(takeover: Takeover) -> Size? {
-  request_count = state.request_count(takeover.heir.customer) catch _ { return none }
-  _room = try memory.reserve_for_takeover(request_count)  // It's kept until the engine answers.
-  state.take_over(takeover)
+  count = orders.take_over(heir, system) catch failure { return protocol.failure_reply(failure) }
+  if count is some(taken) { "OK {taken}\n" } else { "ERR try-later\n" }
 }
 
 fn send_list(edit connection: listener.Connection, customer: Name, with_ends: Bool) {

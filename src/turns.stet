@@ -14,8 +14,8 @@ const lines_at_once = 1200
 const lines_per_turn = 4
 
 // Every turn also holds one place in a pool of this many, which is more than can ever be wanted, so
-// turns never wait for each other there. But `alone` asks for the whole pool. It gets that once the
-// turns that are under way have ended, and no other can begin until it has given the pool back.
+// turns never wait for each other there. But `alone` asks for the whole pool. It only gets that
+// when no turn is under way, and none can begin until it has given the pool back.
 const all_turns = 1 << 30
 
 // Runs `work`, which has the engine carry out or list so many of the customer's lines.
