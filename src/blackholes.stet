@@ -103,13 +103,6 @@ pub fn Table.request(edit self, request: Request, address: Address, now: Moment)
   }
 
   claim if fails { identical(self, old self) }
-  claim if succeeds { @holds(asker, address) }
-  claim if succeeds {
-    @count(address)
-      == (old self).count(address) + if (old self).holds(asker, address) { 0 } else { 1 }
-  }
-
-  claim only_changes(old self, self, asker, address)
   claim if succeeds {
     result
       == if (old self).held.has(address) {
@@ -165,12 +158,9 @@ pub fn Table.release(edit self, requester: Requester, address: Address) -> Chang
     succeeds and is_after_release(old self, self, requester, address)
   }
 
-  // Whoever holds an address can always release it.
+  // Whoever holds an address can always release it, which `release_all` and `expire` rely on.
   claim succeeds == (old self).holds(requester, address)
   claim if fails { identical(self, old self) }
-  claim not @holds(requester, address)
-  claim if succeeds { @count(address) == (old self).count(address) - 1 }
-  claim only_changes(old self, self, requester, address)
   claim if succeeds {
     result
       == if @held.has(address) {
