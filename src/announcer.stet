@@ -24,7 +24,7 @@ NotConfirmed is Shown {
 }
 
 // Runs until it's canceled.
-pub fn run(announcer: settings.Peer) {
+pub fn keep_updated(announcer: settings.Peer) {
   var failures = 0
   loop {
     connect_and_update(announcer, edit failures) catch e {

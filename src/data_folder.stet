@@ -4,8 +4,8 @@ import system
 import server/config
 import server/wal
 
-// The engine makes a new log wherever it finds none, and gives it this name.
-const log_name = "state_machine"
+// The engine makes new data files wherever it finds none, and their names begin with this.
+const file_stem = "state_machine"
 
 // Fails unless `is_new` is right about the folder. It changes nothing.
 pub fn check(folder: Path, is_new: Bool) {
@@ -30,13 +30,13 @@ pub fn check(folder: Path, is_new: Bool) {
 // state with no requests has some.
 fn has_saved_state(folder: Path) -> Bool {
   var has_record = false
-  wal.read(folder, log_name, _ => {
+  wal.read(folder, file_stem, _ => {
     has_record = true
     true
   }) catch e {
     if system.fs_error_of(e) is some(:missing | :not_folder) { return false }
 
-    // There is a log, and the engine has its own answer to each of these.
+    // There are data files, and the engine has its own answer to each of these.
     if e.cause is :damaged | :busy { return true }
     fail error.with_subject(e, "{folder}")
   }

@@ -278,7 +278,7 @@ test "when memory is short, renewals and endings go on, in order with what's put
     wait(3s)
     expect held() == "1 2"
 
-    // The log gives the same result when it's replayed with memory to spare.
+    // The saved commands give the same result when they're replayed with memory to spare.
     before = list_ends()
     kill()
     runtime.simulate_memory_shortage(false)

@@ -19,7 +19,7 @@ data Sweeper { next_sweep: Moment? = at_once }
 
 // Call this once the server is listening. It runs until a shutdown begins, after which nobody could
 // connect to renew.
-pub fn run() {
+pub fn keep_sweeping() {
   var sweeper = Sweeper {}
   while not tasks.is_canceled() and not listener.is_stopping() {
     // The engine reports a disk that's full or failing.
@@ -61,7 +61,7 @@ fn has_passed(time: Moment?) -> Bool { time is some(moment) and moment <= Clock.
 // when it began, or a customer could keep it going with requests that end just ahead of it.
 data Sweep { now: Moment, after: Address? = none, soonest: Moment? = none }
 
-type Progress = unfinished | finished | abandoned
+type SweepStatus = unfinished | finished | abandoned
 
 // Ends each request that's due, and returns when the next sweep is needed.
 //
@@ -80,7 +80,7 @@ fn sweep_table() -> Moment? {
 }
 
 // Takes one step, and more until the time is up.
-fn Sweep.advance(edit self, time: Duration) -> Progress {
+fn Sweep.advance(edit self, time: Duration) -> SweepStatus {
   // Nothing ends between runs, or in spite of a grace.
   claim before state.expire(_, used) {
     last CurrentRun.cutoff returned some(given) and given == used

@@ -33,16 +33,16 @@ data Options is cli.Cli {
   grace: GraceSeconds = 60,  // customers' seconds to renew after a start or a full disk
 }
 
-type Startup { is_listening: Bool = false }
+type StartupState { is_listening: Bool = false }
 
-fn Startup.mark_listening(edit self) {
+fn StartupState.mark_listening(edit self) {
   @is_listening = true
   began_listening.wake_all()
 }
 
-fn Startup.has_listened(self) -> Bool { @is_listening }
+fn StartupState.has_listened(self) -> Bool { @is_listening }
 
-shared port Progress = Startup { mark_listening, has_listened }
+shared port Startup = StartupState { mark_listening, has_listened }
 
 const began_listening: tasks.Notify = tasks.Notify.new()
 
@@ -54,24 +54,26 @@ fn serve_customers(address: net.Address, listening: listener.Options, tokens: co
     port => {
       Console.line("listening on {address.line_with_port(port)}")
       runs.begin()
-      Progress.mark_listening()
+      Startup.mark_listening()
     },
     connection => talk.handle_connection(edit connection, tokens),
     talk.send_goodbye,
-    background: () => _ = tasks.all(shares.watch_deliveries, expiry.run),
+    background: () => _ = tasks.all(shares.watch_deliveries, expiry.keep_sweeping),
   )
   if not has_listened { fail config.exit_error(1, "couldn't listen for customers") }
 }
 
 // A stray copy that can't listen mustn't replace the real server's routes with its own.
 fn update_announcer(peer: settings.Peer) {
-  if began_listening.wait_until(forever, () => Progress.has_listened()) { announcer.run(peer) }
+  if began_listening.wait_until(forever, () => Startup.has_listened()) {
+    announcer.keep_updated(peer)
+  }
 }
 
-fn main() { run(talk.options) }
+fn main() { serve_with(talk.options) }
 
 // A test passes other options, for a server that's small enough to fill.
-pub fn run(listening: listener.Options) {
+pub fn serve_with(listening: listener.Options) {
   system.private_file_modes()  // so that this machine's other users can't read what it saves
   options = cli.read<Options>("blackhole")
   assignments = customers.read_assignments(options.blocks.path())
@@ -79,17 +81,17 @@ pub fn run(listening: listener.Options) {
   seating = Seating.new(listening.effective_max_connections())
   grace = Duration.from_seconds(options.grace)
   with Engine = state_machine.new(),
-      Progress = Startup {},
+      Startup = StartupState {},
       Shares = take seating,
       CurrentRun = Run.new(grace) {
-    state.run(options.data.path(), options.new, () => {
+    state.with_engine(options.data.path(), options.new, () => {
       state.assign(assignments)
       tasks.cancel_when(
         () => {
           serve_customers(options.listen, listening, tokens)
           _ = tasks.sleep(catch_up_time)
         },
-        () => _ = tasks.all(route_log.run, () => update_announcer(options.announcer)),
+        () => _ = tasks.all(route_log.keep_logging, () => update_announcer(options.announcer)),
       )
     })
   }

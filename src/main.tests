@@ -353,7 +353,7 @@ fn send_and_then_read(lines: Str) -> Text {
   replies.utf8_lossy().trim_prefix("OK\n")
 }
 
-test "a script may send a long run of any lines before it reads any reply" {
+test "a script may send a long series of any lines before it reads any reply" {
   set_time_limit(120s)
   with_server(() => {
     (lines, replies) = each<(Text, Text)>(

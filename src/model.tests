@@ -50,7 +50,7 @@ type Step =
   | takeover(Sender, named: Sender)  // Only the name of the second one's system is sent.
   | restart(Stop, Plan, has_grace: Bool)
 
-type Steps = List<Step> where it.size <= 11  // so that a run ends before midnight
+type Steps = List<Step> where it.size <= 11  // so that a scene ends before midnight
 
 data Model {
   plan: Plan = :first,

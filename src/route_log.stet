@@ -15,7 +15,7 @@ const shutdown_timeout = 1s
 const lines_at_once = 1000
 
 // Runs until it's canceled.
-pub fn run() {
+pub fn keep_logging() {
   var next = 0
   while not tasks.is_canceled() {
     state_machine.on_change().watch(watch => {

@@ -33,7 +33,7 @@ pub fn with_server(scene: fn()) { play(main.main, scene) }
 pub fn with_small_server(capacity: Int, scene: fn()) {
   options = listener.Options { ..talk.options, max_connections: capacity }
   play(() => {
-    main.run(options) catch _ { return 1 }
+    main.serve_with(options) catch _ { return 1 }
     0
   }, scene)
 }

@@ -1,5 +1,6 @@
-// The saved state, and the commands that change it. The engine runs one command at a time, and
-// answers once it's on disk.
+// The saved state, and what each command does to it. The engine carries out one command at a time,
+// and answers once it's saved in the data files. "The log" is always the operator's, which
+// route_log.stet writes.
 part proofs/privacy, proofs/routes, proofs/snapshots
 
 import bytes { Bytes }
@@ -316,7 +317,7 @@ fn State.route_update(self, next: Int?) -> RouteUpdate {
 // Whoever sends a takeover checks it too.
 fn may_grow(_command: SavedCommand) -> Bool { false }
 
-// What this refuses isn't logged, so a flood of requests that are put off takes no more memory.
+// What this refuses isn't saved, so a flood of requests that are put off takes no more memory.
 fn State.precheck(self, command: Command) fails Refusal {
   claim if fails refusal { refusal_of(@table, command) == refusal }
 
@@ -327,7 +328,7 @@ fn State.precheck(self, command: Command) fails Refusal {
 
 // Loads what was saved in `folder`, and runs the engine for as long as `serve` runs. With
 // `is_new`, it starts empty instead.
-pub fn run(folder: Path, is_new: Bool, serve: concurrent fn() fails error.Error) {
+pub fn with_engine(folder: Path, is_new: Bool, serve: concurrent fn() fails error.Error) {
   data_folder.check(folder, is_new)
   state_machine.run(
     Engine,
@@ -341,7 +342,7 @@ pub fn run(folder: Path, is_new: Bool, serve: concurrent fn() fails error.Error)
   )
 }
 
-// Puts the operator's assignments in force. They go through the log, so that a restart replays
+// Puts the operator's assignments in force. They're saved as a command, so that a restart replays
 // each request under the blocks that it was made under.
 pub fn assign(assignments: Assignments) {
   :assignments(saved) = state_machine.look_up(Engine, :assignments) else panic("not assignments")
@@ -352,7 +353,8 @@ pub fn assign(assignments: Assignments) {
 
 pub fn mark_logged(end: Int) { execute_own(:mark_logged(end)) }
 
-// Saves a command that changes nothing, and so fails unless saving works.
+// Saves a command that changes nothing, and so fails unless saving works. Changes are numbered from
+// 0, and the journal's mark never moves back, so this one marks no change as logged.
 pub fn try_saving() { mark_logged(0) }
 
 fn execute_own(take command: SavedCommand) {

@@ -45,8 +45,8 @@ fn order_each(verb: Str, reply: Str) {
   }
 }
 
-// Reads a run of changes that begins with `first`, and then shuts the server down.
-fn read_run(process: exec.Child, first: Int, interruption: Interruption) -> Text {
+// Reads a change for each request, from the one numbered `first`, and then shuts the server down.
+fn read_changes(process: exec.Child, first: Int, interruption: Interruption) -> Text {
   last = first + requests - 1
   if interruption is :nothing { return read_up_to(process, last) + stop(process, :term) }
 
@@ -72,12 +72,12 @@ fn check(withdrawal: Withdrawal, interruption: Interruption) {
   server.reset()
   announcing = server.start(log: :pipe)
   order_each("REQUEST", "OK 1\n")
-  var log = read_run(announcing, 0, interruption)
+  var log = read_changes(announcing, 0, interruption)
 
   if withdrawal is :block_lost { server.set_blocks(`{"acme": []}`) }
   withdrawing = server.start(log: :pipe)
   if withdrawal is :released { order_each("RELEASE", "OK 0\n") }
-  log.add(read_run(withdrawing, requests, interruption))
+  log.add(read_changes(withdrawing, requests, interruption))
 
   // Only a crash may repeat a line.
   var lines: List<Text> =
