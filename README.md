@@ -1,30 +1,49 @@
 # Blackhole request server
 
-A network's customers connect over TCP, and ask for single addresses in their own blocks to be dropped at the edge. The server counts each address's requesters, and tells a route announcer to announce it at the first request and to withdraw it after the last release. A request may be timed, so that it ends by itself unless it's renewed. The server's state survives a restart. NOTES.md has the rules.
+When one of a network's customers is under attack, it can ask for all traffic to the attacked address to be dropped at the network's edge. That's called blackholing the address, and this server takes such requests from customers' scripts, as lines over TCP.
 
-## Running it
-Build it with `stet build`, which writes tmp/main. Then, in bash:
+A customer may only ask for single addresses in its own blocks, and several of its systems may ask for the same one. The server tells a route announcer to announce the address at the first request, and to withdraw it after the last release. A request may be timed, so that it ends by itself unless it's renewed. Requests survive a restart. NOTES.md has the rules that must always hold, and the finer points that this page leaves out.
 
-    mkdir -p run
-    echo '{"acme": ["192.0.2.0/24", "2001:db8:a::/48"]}' > run/blocks.json
-    echo 'acme 0 example-token-0123456789' > run/tokens
+## From the first start to a release
+In bash, from the top of this project, build the server, give it one customer, and start it:
+
+    stet build
+    mkdir -p tmp/example
+    echo '{"acme": ["192.0.2.0/24", "2001:db8:a::/48"]}' > tmp/example/blocks.json
+    echo 'acme 0 example-token-0123456789' > tmp/example/tokens
     tmp/main --listen 127.0.0.1:7000 --announcer 127.0.0.1:7001 \
-      --blocks run/blocks.json --tokens run/tokens --data run/data --new
+      --blocks tmp/example/blocks.json --tokens tmp/example/tokens \
+      --data tmp/example/data --new
 
-And as a customer, in another shell:
+Once it says that it's listening, play acme's detector `ids` in another shell. This signs in, requests an address, lists it and releases it:
 
     exec 3<>/dev/tcp/127.0.0.1/7000
-    printf '%s\n' 'ACCOUNT acme ids example-token-0123456789' 'REQUEST 192.0.2.7' LIST >&3
-    head -n 4 <&3
+    printf '%s\n' 'ACCOUNT acme ids example-token-0123456789' \
+      'REQUEST 192.0.2.7' LIST 'RELEASE 192.0.2.7' >&3
+    head -n 5 <&3
 
-That prints `OK`, `OK 1`, a line such as `192.0.2.7 2027-01-07T09:30:00.123456Z ids`, and `END`. The server logs `info: announce address="192.0.2.7" requester="acme/ids" change=0` to standard error, and warns until an announcer is listening.
+It prints these lines, with the time of your request:
 
+    OK
+    OK 1
+    192.0.2.7 2027-01-07T09:30:00.123456Z ids
+    END
+    OK 0
+
+The server's log goes to standard error. It warns that no announcer is listening, which doesn't hold up customers, and it has the two changes of route:
+
+    info: announce address="192.0.2.7" requester="acme/ids" change=0
+    info: withdraw address="192.0.2.7" requester="acme/ids" change=1
+
+Stop the server with Ctrl-C, and leave out `--new` when you start it again.
+
+## Operating it
 - Each line of the tokens file has a customer, a `0` and a token. Make each token from 16 random bytes, since a shorter one can be guessed, or locked out by wrong tries from the same public address. It may be written as `sha256:` and its hash in hex. Both files are read at startup.
 - Taking a block away releases the requests in it at the next start. Taking a token away leaves the customer's requests in place, though it can't then renew the timed ones.
 - Nothing is encrypted, so keep customers and the announcer on a network that you trust, or behind a TLS tunnel.
 - `--new` is for the very first start, so leave it out after that. Without it, a folder that's missing or has no saved state stops the start, since an empty server would withdraw every route. With it, a folder that has saved state does. Both exit with 2 and change nothing. The first start's log suggests `DATA_THERE=1`, which you don't need.
 - `--grace seconds`, from 0 to 3600 and 60 by default, is how long customers have to renew after a start or a full disk. Any other value exits with 2 and changes nothing.
-- Stop it with SIGTERM before you upgrade, since another build refuses the data that a crash leaves. Requests that were saved before there were ends have none. A build from before then can't read what this one saves, so copy the folder first if you may go back.
+- Stop it with SIGTERM before you upgrade, since another build refuses the data that a crash leaves. An older build may be unable to read what a newer one saves, so copy the folder first if you may go back.
 
 ### Limits that an operator should know
 - A data file that's cut short after a crash, as by a bad copy, doesn't stop the start. The server starts with what's left, and the routes of the requests that were lost are withdrawn.
@@ -113,61 +132,25 @@ The server connects to `--announcer`, and sends batches of lines. Each ends with
 
 Every connection begins with a `FULL` batch, and an announcer that falls over 10,000 changes behind may get another. With no `OK` in 30 s the server reconnects, and the announcer should then drop the old connection. An announcer that needs longer must keep the whole batch, reply `OK`, and then apply it, in order. It should ignore a batch that has no `END`, and keep its routes while it's disconnected.
 
-## What's proved, and what's tested
-These are proved, for every call that returns. Of the blocks (src/customers.stet):
-- A customer may use exactly the addresses in the blocks that are listed for it, and no address is open to two customers. Reading the file, and turning a network into its first and last address, are only tested.
+## What's proved, and what's only tested
+Each point says what's proved, and then where the proof stops. The proofs cover calls that return. They say what a request, release or takeover does once it's carried out, and a full disk may put it off before that.
 
-Of the server's *table* of requests (src/blackholes.stet, src/state.stet). These say what a command does once it reaches the table, and a full disk may put it off before that:
-- Nobody holds an address outside their customer's blocks. A request or release for one is refused as `outside-blocks`, except that a request is put off first if memory is short.
-- An address is in the table exactly when a requester holds it, and no requester is counted twice.
-- A request inside the blocks succeeds unless it's new and either over a quota or short of memory, and a customer's quota counts just the requests that it holds. A release inside the blocks succeeds if the requester holds the address, and is otherwise refused as `not-held`.
-- A request adds its requester last, and a release removes its own. Neither touches anyone else's request, and each is answered with the number of requesters that the address then has.
-- A new address gets the time in the request that announced it, and keeps that until it's withdrawn.
-- A repeated request replaces its own requester's end, and changes no other request, count, order or time. Anything that's refused changes nothing.
-- A takeover gives the sender all of the named system's requests, each with its end, grace and place, and is answered with how many there were. If both hold an address, their two requests become one in the earlier place, which lasts as long as either would have.
-- A takeover changes no other request, no route and no address's time, and adds nothing to the log. That it's saved whole or not at all is only tested.
-- A request only ends by itself once it's *due*, which means that its end has come and the grace doesn't cover it. Ending it takes away no other request, and one with no end never ends.
-- The server searches for due requests in steps, and a step misses none in the addresses that it covers. It isn't proved that a search starts in time or ever finishes, so it isn't proved that every timed request ends.
-- A change of blocks keeps exactly the requests that are still inside their customer's blocks, with their order, times and ends. An address's new owner gets none of the old one's requests.
-- The log and the announcer are fed from a saved *journal*. It gains one announcement or withdrawal, with its requester, each time that an address enters or leaves the table, and nothing else. A withdrawal is marked as expired exactly when a request's ending caused it. The journal keeps each change until it's marked as logged.
-- A page of a list has the customer's next addresses in order, skips none, and names no other customer's system. It only ends the list if there are no more. Joining the pages is only tested.
+- **Customers keep to their own blocks.** Nobody holds an address outside them, and no address is open to two customers. A client only acts and lists as the customer that the check of its token names. A change of blocks keeps exactly the requests that are still inside them. The check of the token itself, reading the blocks file and its networks, and putting the blocks in force at a start are only tested.
+- **An address is blackholed exactly when a requester holds it.** Each requester counts once, a release takes away only its own request, and a renewal changes only its end. The count in the answer is right, and a refusal changes nothing. A request inside the blocks is only refused if it's new, and either over a quota or short of memory. A holder can always release. Telling when memory is short, and freeing it, are only tested.
+- **The routes follow the requests.** An announcer that applies its next update has exactly the addresses that are held. Each announcement and withdrawal is recorded once, with its requester, and kept until it's marked as logged. Sending each update in turn, heartbeats and writing the log are only tested.
+- **No request ends early.** Its end is the clock's time plus the duration that was asked for, and it only ends by itself once that has come and no grace covers it. Its ending takes away no other request. It's only tested that timed requests do end in time, that a start or a full disk gives the grace, and that the right requests get it.
+- **A takeover loses nothing.** The sender gets all of the named system's requests, none of them ends sooner, and no route or other request changes. That it's saved whole or not at all is only tested.
+- **Lists are complete and private.** Each page of a list has the customer's next addresses in order, and skips none. A customer's counts, refusals and pages don't depend on what others hold or do, provided that its timed requests end at the same points. Others can still use up the disk, memory or connections, so that it gets `try-later` or `unconfirmed`. Joining the pages, and how soon replies come, are only tested.
+- **No customer has more than its share of connections counted.** The share only keeps a sign-in out if that customer is at its share with no silent connection, and only one of its own silent ones is picked to make room. Noticing which are silent or have ended, and closing the one that's picked, are only tested. No proof covers what a full server does.
+- **A saved copy of the state has all that a restart needs** to bring back the same blocks, requests, times, ends and quotas. Writing and reading it, keeping confirmed changes through a crash, and opening an earlier build's data are only tested. That saved blocks don't overlap, and that saved requests are inside them, is checked at each load.
+- **The check of the data folder only passes if `--new` matches what it found.** Looking for saved state, and making that check before anything touches the folder, are only tested.
 
-Of runs of commands (src/proofs/):
-- An announcer that applies its next update has exactly the table's routes, whatever commands have run since its last. No update announces a route twice, or withdraws one that's missing. Asking for each update from where the last one ended, and sending it, are only tested.
-- A snapshot's rows bring back the same blocks, requests, times, ends, quotas and journal. Saving and reading the rows is only tested.
-- A customer gets the same counts, refusals and pages whatever other customers hold or do, provided that its timed requests end at the same points. How soon those endings and its replies come is only tested. Other customers can use up the disk, memory or connections, so that it gets `try-later` or `unconfirmed`.
+Everything else is only tested, such as reading lines, wording replies, and keeping a busy customer from holding up the others.
 
-Of the shares (src/shares.stet):
-- The share is a quarter of the number that the listener says it can hold, rounded down, and at least one. No customer has more connections counted than that.
-- The share keeps a sign-in out exactly when that customer is at its share and has no silent connection. A connection is only picked to make room at the share, and it's one of that customer's own that has waited for input for 5 s. A full server may also turn away or drop anyone, which no proof covers.
-- Noting when a connection is waiting and what it's owed, closing the one that's picked, taking one that has ended off the count, and leaving room when clients are turned away are only tested.
+## Running the checks
+`stet prove --thorough` checks the proofs, and `stet test --thorough --scripts` runs the tests. Those in src/ compare the whole server with a model, have several clients act at once, and simulate crashes, power failures and a bad disk. The scripts in test/ try the built server at its quotas, with its memory full, under floods, and with a slow reader of its log.
 
-Of the grace (src/runs.stet, src/expiry.stet):
-- Once a grace has begun, a request that's marked as from before it is due at the later of its end and the grace's, and any other at its end.
-- Once a failure to save has been noted, no request is due until the next grace begins. Noting just the right failures, and beginning that grace when saving works again, are only tested.
-
-Of a start (src/data_folder.stet):
-- The check of the data folder only passes if it found saved state and there's no `--new`, or found none and there is. Looking for that state, and making the check before anything else touches the folder, are only tested.
-
-Of a connection (src/talk.stet):
-- A client is only let in as the customer that the token check names. Its requests, releases, takeovers and lists are made as that customer. The token check itself, and gathering the lines of a burst, are only tested.
-- A request's end is the clock's time plus the duration that was asked for, or none if none was. While the check of memory says that it's short, a request can only renew.
-- A client only uses the share of the customer that it has signed in as, and can't request, release, take over or list until it's been counted.
-
-The rest is only tested:
-- Parsing lines, passing takeovers and lists on to the table, and writing replies and the log.
-- Reading the clock, and marking which requests are from before a grace and so get it.
-- Making lines and takeovers wait their turn, and sending heartbeats on time.
-- Checking that there's memory for a takeover, and freeing that of requests that have gone.
-- Keeping confirmed changes through a crash, reading data from earlier builds, and putting the blocks in force at startup.
-
-The whole server is compared with a model through takeovers, endings, changes of blocks and restarts, and with a second server that another customer isn't using. Simulations check that concurrent clients match one sequential order, and that confirmed changes, including last-moment renewals and takeovers, survive crashes, power failures and a bad disk. test/run.stet runs the built server at its quotas, test/ends.stet as a whole quota ends and with its memory full, test/takeovers.stet as a whole quota changes hands, test/log.stet with a slow reader of its log, test/shares.stet with a customer that tries to take every connection, and test/floods.stet with one that keeps sending each kind of line.
-
-The scripts in slow/ try longer floods, 3,000 connections, and millions of requests coming and going. They take about six minutes in all, and need 20,000 open files, so `stet test` leaves them out. To run one after `stet build`:
+The scripts in slow/ try longer floods, 3,000 connections, and millions of requests coming and going. They take about 12 minutes in all, and need 20,000 open files, so `stet test` leaves them out. To run one after `stet build`:
 
     stet build slow/endings.stet -o tmp/script
     (cd "$(mktemp -d)" && PROGRAM=$OLDPWD/tmp/main PORT=7100 $OLDPWD/tmp/script)
-
-Two things are checked at run time, whenever saved data is loaded: that no two customers' blocks overlap, and that a snapshot's requests are inside its blocks.
-
-Measured once by hand, ten customers made a million requests in about 6 s, in 240 MB of memory, and a restart with them took under 1 s. Ending them all took about 5 s. Taking over one customer's 100,000 took about 40 ms, for which other customers wait. Room for an end adds about 32 bytes to every request, timed or not, which is up to a quarter more than before.
