@@ -136,7 +136,7 @@ Every connection begins with a `FULL` batch, and an announcer that falls over 10
 Each point says what's proved, and then where the proof stops. The proofs cover calls that return. They say what a request, release or takeover does once it's carried out, and a full disk may put it off before that.
 
 - **Customers keep to their own blocks.** Nobody holds an address outside them, and no address is open to two customers. A client only acts and lists as the customer that the check of its token names. A change of blocks keeps exactly the requests that are still inside them. The check of the token itself, reading the blocks file and its networks, and putting the blocks in force at a start are only tested.
-- **An address is blackholed exactly when a requester holds it.** Each requester counts once, a release takes away only its own request, and a renewal changes only its end. The count in the answer is right, and a refusal changes nothing. A request inside the blocks is only refused if it's new, and either over a quota or short of memory. A holder can always release. Telling when memory is short, and freeing it, are only tested.
+- **The server keeps an address exactly as long as a requester holds it.** Each requester counts once, a release takes away only its own request, and a renewal changes only its end. The count in the answer is right, and a refusal changes nothing. A request inside the blocks is only refused if it's new, and either over a quota or short of memory. A holder can always release. Telling when memory is short, and freeing it, are only tested.
 - **The routes follow the requests.** An announcer that applies its next update has exactly the addresses that are held. Each announcement and withdrawal is recorded once, with its requester, and kept until it's marked as logged. Sending each update in turn, heartbeats and writing the log are only tested.
 - **No request ends early.** Its end is the clock's time plus the duration that was asked for, and it only ends by itself once that has come and no grace covers it. Its ending takes away no other request. It's only tested that timed requests do end in time, that a start or a full disk gives the grace, and that the right requests get it.
 - **A takeover loses nothing.** The sender gets all of the named system's requests, none of them ends sooner, and no route or other request changes. That it's saved whole or not at all is only tested.
@@ -145,7 +145,7 @@ Each point says what's proved, and then where the proof stops. The proofs cover 
 - **A saved copy of the state has all that a restart needs** to bring back the same blocks, requests, times, ends and quotas. Writing and reading it, keeping confirmed changes through a crash, and opening an earlier build's data are only tested. That saved blocks don't overlap, and that saved requests are inside them, is checked at each load.
 - **The check of the data folder only passes if `--new` matches what it found.** Looking for saved state, and making that check before anything touches the folder, are only tested.
 
-Everything else is only tested, such as reading lines, wording replies, and keeping a busy customer from holding up the others.
+Everything else is only tested, such as reading lines and the clock, passing takeovers, endings and lists on to be carried out, wording replies, and keeping a busy customer from holding up the others.
 
 ## Running the checks
 `stet prove --thorough` checks the proofs, and `stet test --thorough --scripts` runs the tests. Those in src/ compare the whole server with a model, have several clients act at once, and simulate crashes, power failures and a bad disk. The scripts in test/ try the built server at its quotas, with its memory full, under floods, and with a slow reader of its log.
